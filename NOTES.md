@@ -1,0 +1,23 @@
+# Notes
+
+## Open questions about the spec
+- **What makes a shard busy?** Here it's the updates that it took in one window of time, *not
+  counting its busiest key*. A key can't be divided, so a split can't relieve its traffic. The cost
+  is that two keys that are each just under the limit stay in one shard.
+- **Who may connect?** The spec has no accounts, so anyone who can reach the port may append, and may
+  act under any consumer's name.
+- **How long are updates kept?** The spec doesn't say, so they're kept forever, and a new consumer
+  starts from the very first one.
+- **May a producer send an update twice?** If it gets no reply, it can't tell whether the update was
+  saved. Sending it again may add it a second time.
+
+## Rules that must always hold
+1. Every key belongs to exactly one open shard.
+2. A consumer gets nothing from a shard until it has confirmed the end of all that shard's parents,
+   and it can only confirm an end that's really the end.
+3. A consumer that follows the server's directions gets every update, and each key's in the order
+   that they were accepted. It's never left without a shard to go on with.
+4. Traffic on one busy key never causes endless splitting.
+5. An update, a checkpoint or a confirmation that got `OK` is never lost, even if the power fails.
+6. A busy range is split where its traffic is best balanced, and neighbors are merged only after
+   both have stayed quiet.
