@@ -4,6 +4,7 @@ import net
 import system
 import tasks
 import server/listener
+import server/rules
 import server/saved_state
 import server/saved_state_disk
 import ./state { database }
@@ -33,6 +34,7 @@ fn main() {
   options = cli.read<Options>("shards")
   folder: Path = options.data?.path() else "data"
   with saved_state.Store = saved_state_disk.open_in(database, folder) {
+    database.change(rules.no_caller(), (state, _) => state.shards.ensure_first_shard())
     database.upkeep().run(() => serve(options.listen))
   }
 }

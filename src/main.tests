@@ -15,10 +15,10 @@ fn send(connection: Str, requests: Str) -> Text {
 
 test "confirmed updates survive a power failure" {
   with_server(() => {
-    expect send("before", "APPEND ohio 1\nAPPEND utah 2") == "OK 0\nOK 1"
+    expect send("before", "APPEND ohio 1\nAPPEND utah 2") == "OK 1 0\nOK 1 1"
     power_loss()
     start([])
-    expect send("after", "APPEND ohio 3") == "OK 2"
+    expect send("after", "APPEND ohio 3") == "OK 1 2"
   })
 }
 
@@ -26,7 +26,7 @@ test "producers that append at once each get a position of their own" {
   with_server(() => {
     replies =
       simulate(only: [], () => tasks.map_index(3, i => send("client-{i}", "APPEND ohio {i}")))
-    expect replies.sorted() == ["OK 0", "OK 1", "OK 2"]
+    expect replies.sorted() == ["OK 1 0", "OK 1 1", "OK 1 2"]
   })
 }
 
@@ -34,14 +34,14 @@ test "a line that isn't a command closes the connection, and the lines after it 
   with_server(() => {
     reply = write_bytes("stranger", "HELLO\nAPPEND ohio 1\n", 1s)
     expect reply.bytes() == "ERR unknown\n" and reply.is_closed()
-    expect send("client", "APPEND ohio\nAPPEND ohio 1") == "ERR bad\nOK 0"
+    expect send("client", "APPEND ohio\nAPPEND ohio 1") == "ERR bad\nOK 1 0"
   })
 }
 
 test "the longest update is accepted, and a longer line closes the connection" {
   with_server(() => {
     longest = "APPEND {"k".repeat(128)} {"b".repeat(65_536)}"
-    expect send("client", longest) == "OK 0"
+    expect send("client", longest) == "OK 1 0"
     expect send("client", "{longest}b") == "ERR too_long"
   })
 }
@@ -53,16 +53,26 @@ test "an update that can't be saved closes the connection, so that no later one 
     expect reply.bytes() == "ERR down\n" and reply.is_closed()
 
     set_disk_fault(:ok)
-    expect send("second", "APPEND ohio 1") == "OK 0"
+    expect send("second", "APPEND ohio 1") == "OK 1 0"
   })
 }
 
 test "a shutdown doesn't wait for an idle client" {
   with_server(() => {
-    expect send("client", "APPEND ohio 1") == "OK 0"
+    expect send("client", "APPEND ohio 1") == "OK 1 0"
     since = checkpoint()
     send_sigterm()
     expect since.exit_codes() == [0]
     expect checkpoint().at - since.at < 1000
+  })
+}
+
+test "the server restarts on a full disk" {
+  with_server(() => {
+    expect send("before", "APPEND ohio 1") == "OK 1 0"
+    send_sigterm()
+    set_disk_fault(:full)
+    start([])
+    expect send("after", "APPEND ohio") == "ERR bad"
   })
 }

@@ -1,6 +1,9 @@
-// The log of updates.
+// The shards, their ancestry and their updates. A split or a merge moves no update. It closes
+// shards, and opens empty successors that take over their keys.
+import server/saved_state
 import server/store
-import ./keys { Key }
+import ./keys { Key, Range }
+import ./layout { Layout, OpenShard, ShardId }
 
 pub const max_body_size = 64 << 10
 
@@ -10,15 +13,111 @@ pub type Body = Text
 
 pub data Update { key: Key, body: Body }
 
-pub type Shards { updates: store.Table<Int, Update, store.OnDisk> = store.Table() }
+// Its updates have the positions from 0 up to, but not including, `size`.
+pub data Shard {
+  range: Range,
+  parents: List<ShardId>,
+  successors: List<ShardId> = [],
+  size: Size = 0,
+}
+
+pub fn Shard.is_open(self) -> Bool { @successors.is_empty() }
+
+// Where an update was saved.
+pub data Place { shard: ShardId, position: Size }
+
+// A boundary is the first key of the shard on its right. A split makes one, and a merge removes
+// one.
+pub type Reshard = split(boundary: Text) | merge(boundary: Text)
+
+pub type Shards {
+  pub readonly layout: Layout = Layout.new(),
+  pub readonly by_id: store.Table<ShardId, Shard> = store.Table(),
+  pub readonly updates: store.Table<(ShardId, Int), Update, store.OnDisk> = store.Table(),
+}
 
 pub Shards is store.Tables
 
 pub fn Shards.new() -> Shards { Shards {} }
 
-// Returns the update's position.
-pub fn Shards.append(edit self, update: Update) -> Size {
-  position = @updates.size()
-  @updates.insert(position, update)
-  position
+// A store's tables start empty, so this has to come before any other change.
+pub fn Shards.ensure_first_shard(edit self) {
+  if @by_id.size() == 0 { @add(@layout.open[0], []) }
+}
+
+// For an id that the server stored. Shards are never removed.
+pub fn Shards.at(self, id: ShardId) -> Shard { @by_id.get(id) else panic("the shard exists") }
+
+pub fn Shards.append(edit self, update: Update) -> Place {
+  id = @layout.open[@layout.find(update.key)].id
+  shard = @at(id)
+  @updates.insert((id, shard.size), update)
+  @by_id.put(id, Shard { ..shard, size: shard.size + 1 })
+  Place { shard: id, position: shard.size }
+}
+
+pub fn Shards.reshard(edit self, step: Reshard) {
+  match step {
+    :split(boundary) => @split(boundary)
+    :merge(boundary) => @merge(boundary)
+  }
+}
+
+fn Shards.split(edit self, boundary: Str) {
+  index = @layout.find(boundary)
+  parent = @layout.open[index].id
+  (left, right) = (ShardId(@by_id.size() + 1), ShardId(@by_id.size() + 2))
+  @layout.split(index, boundary, left, right)
+  @close(parent, [left, right])
+  @add(@layout.open[index], [parent])
+  @add(@layout.open[index + 1], [parent])
+}
+
+fn Shards.merge(edit self, boundary: Str) {
+  index = @layout.find(boundary)
+  if index == 0 or @layout.open[index].range.low != boundary { panic("two shards meet there") }
+
+  (left, right) = (@layout.open[index - 1].id, @layout.open[index].id)
+  merged = ShardId(@by_id.size() + 1)
+  @layout.merge(index - 1, merged)
+  @close(left, [merged])
+  @close(right, [merged])
+  @add(@layout.open[index - 1], [left, right])
+}
+
+fn Shards.close(edit self, id: ShardId, take successors: List<ShardId>) {
+  @by_id.put(id, Shard { ..@at(id), successors })
+}
+
+fn Shards.add(edit self, shard: OpenShard, take parents: List<ShardId>) {
+  @by_id.insert(shard.id, Shard { range: shard.range, parents })
+}
+
+// ## Rules for every change
+
+pub fn check_rules(before: Shards, after: Shards, edit tx: saved_state.Tx) {
+  updates_are_fixed = after.updates.all_old_rows(before.updates, _ => false)
+  tx.guard_rule("an update is never changed or removed", updates_are_fixed)
+
+  closed_are_fixed = after.by_id.all_old_rows(before.by_id, shard => shard.is_open())
+  tx.guard_rule("a closed shard never changes", closed_are_fixed)
+
+  updates_are_placed = after.updates.all_changes(before.updates, ((id, position), _, added) => {
+    added is some(update)
+      and after.by_id.get(id) is some(shard)
+      and shard.range.covers(update.key)
+      and (before.by_id.get(id)?.size else 0) <= position < shard.size
+  })
+
+  tx.guard_rule("an update goes at the end of a shard that covers its key", updates_are_placed)
+
+  layout_matches = after.by_id.all_changes(before.by_id, (id, _, changed) => {
+    changed is some(shard) and shard.is_open() == after.lists(id, shard.range)
+  })
+
+  tx.guard_rule("a shard is open exactly when the layout lists it", layout_matches)
+}
+
+fn Shards.lists(self, id: ShardId, range: Range) -> Bool {
+  @layout.open[@layout.find(range.low)] == OpenShard { id, range }
 }

@@ -40,8 +40,8 @@ pub fn handle_connection(edit connection: listener.Connection) {
 fn respond(request: protocol.Request) -> Text {
   match request {
     :append(update) => {
-      position = database.change(rules.no_caller(), (state, _) => state.shards.append(update))
-      "OK {position}\n"
+      place = database.change(rules.no_caller(), (state, _) => state.shards.append(update))
+      "OK {place.shard} {place.position}\n"
     }
   }
 }
