@@ -67,12 +67,12 @@ test "a shutdown doesn't wait for an idle client" {
   })
 }
 
-test "the server restarts on a full disk" {
+test "the server restarts on a full disk, and still answers queries" {
   with_server(() => {
     expect send("before", "APPEND ohio 1") == "OK 1 0"
     send_sigterm()
     set_disk_fault(:full)
     start([])
-    expect send("after", "APPEND ohio") == "ERR bad"
+    expect send("after", "SHARD 1") == "OK 1 open size=1 parents= successors= from= before="
   })
 }

@@ -1,4 +1,5 @@
 // Why a request was rejected. The client gets "ERR" and the case's name.
 pub type Rejection =
-  | unknown  // There's no such command.
-  | bad      // An argument is missing, extra, malformed or out of range.
+  | unknown   // There's no such command.
+  | bad       // An argument is missing, extra, malformed or out of range.
+  | no_shard  // No shard has that id.

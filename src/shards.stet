@@ -4,6 +4,7 @@ import server/saved_state
 import server/store
 import ./keys { Key, Range }
 import ./layout { Layout, OpenShard, ShardId }
+import ./rejection { Rejection }
 
 pub const max_body_size = 64 << 10
 
@@ -44,6 +45,9 @@ pub fn Shards.new() -> Shards { Shards {} }
 pub fn Shards.ensure_first_shard(edit self) {
   if @by_id.size() == 0 { @add(@layout.open[0], []) }
 }
+
+// For an id that a client sent.
+pub fn Shards.get(self, id: ShardId) -> Shard { @by_id.get(id) else fail Rejection.no_shard }
 
 // For an id that the server stored. Shards are never removed.
 pub fn Shards.at(self, id: ShardId) -> Shard { @by_id.get(id) else panic("the shard exists") }

@@ -1,8 +1,11 @@
-// Handles one connection. A write gets its reply only once it's safely on disk.
+// Handles one connection. A write gets its reply only once it's safely on disk, and a read sees
+// only what's on disk.
 import error
 import net
 import server/listener
 import server/rules
+import server/store
+import ./commands
 import ./protocol
 import ./rejection { Rejection }
 import ./state { database }
@@ -41,8 +44,9 @@ fn respond(request: protocol.Request) -> Text {
   match request {
     :append(update) => {
       place = database.change(rules.no_caller(), (state, _) => state.shards.append(update))
-      "OK {place.shard} {place.position}\n"
+      commands.appended(place)
     }
+    :query(query) => store.read_state(database.state(), state => commands.answer(state, query))
   }
 }
 
