@@ -1,7 +1,8 @@
 // Carries out requests on the State, and words their replies. Nothing here waits.
+import ./consumers { Cursor }
 import ./layout { ShardId }
-import ./protocol { Query }
-import ./shards { Place, Shard }
+import ./protocol { Command, Query }
+import ./shards { Page, Place, Shard }
 import ./state { State }
 
 pub fn answer(state: State, query: Query) -> Text {
@@ -9,7 +10,19 @@ pub fn answer(state: State, query: Query) -> Text {
     :shards =>
       listing(state.shards.layout.open.map(open => shard_line(open.id, state.shards.at(open.id))))
     :shard(id) => "OK {shard_line(id, state.shards.get(id))}\n"
+    :ready(name) => cursor_listing(state, state.consumers.ready(name))
+    :read(name, id, start) => page_listing(state.consumers.read(state.shards, name, id, start))
   }
+}
+
+pub fn run(edit state: State, command: Command) -> Text {
+  match command {
+    :join(name) => state.consumers.join(name)
+    :leave(name) => state.consumers.leave(name)
+    :checkpoint(name, id, position) => state.consumers.checkpoint(state.shards, name, id, position)
+  }
+
+  "OK\n"
 }
 
 pub fn appended(place: Place) -> Text { "OK {place.shard} {place.position}\n" }
@@ -26,4 +39,20 @@ fn shard_line(id: ShardId, shard: Shard) -> Text {
   ancestry = "parents={id_list(shard.parents)} successors={id_list(shard.successors)}"
   range = "from={shard.range.low} before={shard.range.high else ""}"
   "{id} {status(shard)} size={shard.size} {ancestry} {range}"
+}
+
+fn cursor_listing(state: State, cursors: [(ShardId, Cursor)]) -> Text {
+  listing(cursors.map(((id, cursor)) => {
+    shard = state.shards.at(id)
+    "{id} {status(shard)} size={shard.size} checkpoint={cursor.checkpoint}"
+  }))
+}
+
+fn page_listing(page: Page) -> Text {
+  var reply = "OK {page.updates.size} {page.start + page.updates.size} {page.rest.name}\n"
+  for index, update in page.updates {
+    reply.add("{page.start + index} {update.key} {update.body}\n")
+  }
+
+  reply
 }

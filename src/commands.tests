@@ -12,12 +12,19 @@ fn State.send(edit self, line: Str) -> Text {
   reply = match protocol.parse(line) {
     :append(update) => appended(draft.shards.append(update))
     :query(query) => answer(draft, query)
+    :command(command) => run(edit draft, command)
   } catch Rejection(reason) {
     return "ERR {reason.name}"
   }
 
   self = draft
   reply.trim_end()
+}
+
+fn state_after(lines: [Str]) -> State {
+  var state = new_state()
+  for line in lines { expect state.send(line).starts_with("OK") }
+  state
 }
 
 test "SHARDS lists the open shards in the order of their keys, and SHARD shows any shard" {
@@ -35,6 +42,65 @@ test "SHARDS lists the open shards in the order of their keys, and SHARD shows a
   expect state.send("SHARD 7") == "ERR no_shard"
 }
 
+test "a consumer reads from its own checkpoint, or from where it says" {
+  var state = state_after(["APPEND ohio 1 in", "APPEND utah 2 in", "JOIN map", "JOIN bars"])
+  expect state.send("READ map 1") == "OK 2 2 live\n0 ohio 1 in\n1 utah 2 in"
+  expect state.send("CHECKPOINT map 1 1") == "OK"
+  expect state.send("READ map 1") == "OK 1 2 live\n1 utah 2 in"
+  expect state.send("READ map 1 2") == "OK 0 2 live"
+  expect state.send("READ map 1 3") == "ERR ahead"
+  expect state.send("READY map") == "OK 1\n1 open size=2 checkpoint=1"
+  expect state.send("READY bars") == "OK 1\n1 open size=2 checkpoint=0"
+
+  state.shards.reshard(:split("p"))
+  expect state.send("READ map 1") == "OK 1 2 end\n1 utah 2 in"
+  expect state.send("READ map 2") == "ERR not_ready"
+  expect state.send("READ map 4") == "ERR no_shard"
+  expect state.send("READ pie 1") == "ERR no_consumer"
+}
+
+test "a checkpoint only moves forward, and no further than the shard's end" {
+  var state = state_after(["APPEND ohio 1", "APPEND ohio 2", "JOIN map", "CHECKPOINT map 1 2"])
+  expect state.send("CHECKPOINT map 1 2") == "OK"
+  expect state.send("CHECKPOINT map 1 1") == "ERR behind"
+  expect state.send("CHECKPOINT map 1 3") == "ERR ahead"
+}
+
+test "joining again keeps a consumer's place, and leaving forgets only its own" {
+  var state = state_after(["APPEND ohio 1", "JOIN map", "JOIN maps"])
+  for line in ["CHECKPOINT map 1 1", "CHECKPOINT maps 1 1", "JOIN maps", "LEAVE map"] {
+    expect state.send(line) == "OK"
+  }
+
+  expect state.send(each("READY map", "LEAVE map")) == "ERR no_consumer"
+  expect state.send("JOIN map") == "OK"
+  expect state.send("READY map") == "OK 1\n1 open size=1 checkpoint=0"
+  expect state.send("READY maps") == "OK 1\n1 open size=1 checkpoint=1"
+}
+
+test "there's room for 10,000 consumers" {
+  var state = new_state()
+  for number in 0..10_000 { state.consumers.join("chart-{number}") }
+  expect state.send("JOIN map") == "ERR too_many"
+  expect state.send("JOIN chart-0") == "OK"
+  expect state.send("LEAVE chart-0") == "OK"
+  expect state.send("JOIN map") == "OK"
+}
+
+test "a page ends after 1,000 updates or 256 KiB" {
+  var state = state_after(["JOIN map"])
+  for _ in 0..1_000 {
+    _ = state.shards.append(shards.Update { key: "a", body: "1" })
+  }
+
+  for _ in 0..5 { _ = state.send("APPEND a {"b".repeat(65_535)}") }
+  state.shards.reshard(:split("m"))
+
+  expect state.send("READ map 1").lines()[0] == "OK 1000 1000 more"
+  expect state.send("READ map 1 1000").lines()[0] == "OK 4 1004 more"
+  expect state.send("READ map 1 1001").lines()[0] == "OK 4 1005 end"
+}
+
 test "a malformed request is rejected" {
   var state = new_state()
   expect state.send(each("", "append ohio 1", " SHARDS", "GET / HTTP/1.1")) == "ERR unknown"
@@ -50,6 +116,10 @@ test "a malformed request is rejected" {
     "SHARDS 1",
     "SHARD",
     "SHARD -1",
+    "JOIN",
+    "JOIN {"n".repeat(129)}",
+    "READ map 1 x",
+    "CHECKPOINT map 1",
     "SHARD 99999999999999999999",
   ] {
     expect state.send(line) == "ERR bad"
@@ -57,7 +127,10 @@ test "a malformed request is rejected" {
 }
 
 test "no bytes after a command make the parser panic" (arguments: List<u8>) {
-  _ = protocol.parse(concat([each("APPEND ", "SHARD "), arguments])) catch reason {
+  _ = protocol.parse(concat([
+    each("APPEND ", "SHARD ", "READ map ", "JOIN "),
+    arguments,
+  ])) catch reason {
     expect reason is :bad
     return
   }

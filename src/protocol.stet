@@ -1,4 +1,5 @@
 // Parses a line into a request. README.md lists the commands.
+import ./consumers { Name }
 import ./keys { Key }
 import ./layout { ShardId }
 import ./rejection { Rejection }
@@ -6,9 +7,15 @@ import ./shards { Body, Update }
 
 pub const max_line_size = "APPEND ".size + keys.max_key_size + " ".size + shards.max_body_size
 
-pub type Request = append(Update) | query(Query)
+pub type Request = append(Update) | query(Query) | command(Command)
 
-pub type Query = shards | shard(ShardId)
+pub type Query =
+  | shards
+  | shard(ShardId)
+  | ready(Name)
+  | read(name: Name, shard: ShardId, start: Size?)
+
+pub type Command = join(Name) | leave(Name) | checkpoint(name: Name, shard: ShardId, position: Size)
 
 pub fn parse(line: [u8]) -> Request {
   (command, arguments) = line.cut(' ')
@@ -20,11 +27,21 @@ pub fn parse(line: [u8]) -> Request {
   match (line.utf8() else fail Rejection.bad).words().list() {
     ["SHARDS"] => :query(:shards)
     ["SHARD", id] => :query(:shard(parse_shard(id)))
+    ["READY", name] => :query(:ready(parse_name(name)))
+    ["READ", name, id] => :query(:read(parse_name(name), parse_shard(id), none))
+    ["READ", name, id, start] =>
+      :query(:read(parse_name(name), parse_shard(id), parse_number(start)))
+    ["JOIN", name] => :command(:join(parse_name(name)))
+    ["LEAVE", name] => :command(:leave(parse_name(name)))
+    ["CHECKPOINT", name, id, position] =>
+      :command(:checkpoint(parse_name(name), parse_shard(id), parse_number(position)))
     else => fail Rejection.bad
   }
 }
 
-fn is_command(word: Str) -> Bool { word is "APPEND" | "SHARDS" | "SHARD" }
+fn is_command(word: Str) -> Bool {
+  word is "APPEND" | "SHARDS" | "SHARD" | "READY" | "READ" | "JOIN" | "LEAVE" | "CHECKPOINT"
+}
 
 fn parse_update(arguments: [u8]) -> Update? {
   (key, body) = (try arguments.utf8()).cut(' ')
@@ -36,3 +53,5 @@ fn parse_number(word: Str) -> Size {
 }
 
 fn parse_shard(word: Str) -> ShardId { ShardId(parse_number(word)) }
+
+fn parse_name(word: Str) -> Name { Name.of(word) else fail Rejection.bad }

@@ -1,5 +1,10 @@
 // Why a request was rejected. The client gets "ERR" and the case's name.
 pub type Rejection =
-  | unknown   // There's no such command.
-  | bad       // An argument is missing, extra, malformed or out of range.
-  | no_shard  // No shard has that id.
+  | unknown      // There's no such command.
+  | bad          // An argument is missing, extra, malformed or out of range.
+  | no_shard     // No shard has that id.
+  | no_consumer  // No consumer has joined under that name.
+  | too_many     // There's no room for another consumer.
+  | not_ready    // The consumer hasn't confirmed the end of all the shard's parents.
+  | ahead        // The position is past the shard's last update.
+  | behind       // The position is before the consumer's checkpoint.

@@ -8,6 +8,10 @@ import ./rejection { Rejection }
 
 pub const max_body_size = 64 << 10
 
+// A page ends with the update that reaches either limit.
+const max_page_updates = 1_000
+pub const full_page_size = 256 << 10
+
 // What a producer says about a key. It's the rest of a line, so it can't hold a line break.
 pub type Body = Text
   where 1 <= it.size <= max_body_size and it.bytes.all(byte => byte >= ' ' or byte == '\t')
@@ -26,6 +30,14 @@ pub fn Shard.is_open(self) -> Bool { @successors.is_empty() }
 
 // Where an update was saved.
 pub data Place { shard: ShardId, position: Size }
+
+// What comes after a page.
+pub type Rest =
+  | more  // There are more updates to read already.
+  | live  // There are none yet, but the shard is open.
+  | end   // There will never be any.
+
+pub data Page { start: Size, updates: List<Update>, rest: Rest }
 
 // A boundary is the first key of the shard on its right. A split makes one, and a merge removes
 // one.
@@ -58,6 +70,29 @@ pub fn Shards.append(edit self, update: Update) -> Place {
   @updates.insert((id, shard.size), update)
   @by_id.put(id, Shard { ..shard, size: shard.size + 1 })
   Place { shard: id, position: shard.size }
+}
+
+pub fn Shards.page(self, id: ShardId, start: Size) -> Page {
+  shard = @get(id)
+  if start > shard.size { fail Rejection.ahead }
+
+  var updates = List<Update>(), bytes = 0
+  for row in @updates.all().under(id).from((id, start)).limit(max_page_updates) {
+    update = row.value()
+    bytes += update.key.size + update.body.size
+    updates.push(update)
+    if bytes >= full_page_size { break }
+  }
+
+  rest: Rest = if start + updates.size < shard.size {
+    :more
+  } else if shard.is_open() {
+    :live
+  } else {
+    :end
+  }
+
+  Page { start, updates, rest }
 }
 
 pub fn Shards.reshard(edit self, step: Reshard) {

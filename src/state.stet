@@ -1,9 +1,10 @@
 // The stored data, and the rules that every change to it has to follow.
 import server/saved_state
 import server/store
+import ./consumers { Consumers }
 import ./shards { Shards }
 
-pub type State { pub shards: Shards = Shards.new() }
+pub type State { pub shards: Shards = Shards.new(), pub consumers: Consumers = Consumers.new() }
 
 pub State is store.Tables
 

@@ -8,6 +8,7 @@ import server/store
 import ./commands
 import ./protocol
 import ./rejection { Rejection }
+import ./shards
 import ./state { database }
 
 pub const options: listener.Options = listener.Options {
@@ -15,7 +16,7 @@ pub const options: listener.Options = listener.Options {
   request_read_timeout: 30s,
   shutdown_timeout: 4s,
   files_per_connection: 0,
-  memory_per_connection: 4 * protocol.max_line_size,
+  memory_per_connection: 4 * shards.full_page_size,
 }
 
 pub fn handle_connection(edit connection: listener.Connection) {
@@ -47,6 +48,8 @@ fn respond(request: protocol.Request) -> Text {
       commands.appended(place)
     }
     :query(query) => store.read_state(database.state(), state => commands.answer(state, query))
+    :command(command) =>
+      database.change(rules.no_caller(), (state, _) => commands.run(edit state, command))
   }
 }
 
