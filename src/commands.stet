@@ -20,6 +20,10 @@ pub fn run(edit state: State, command: Command) -> Text {
     :join(name) => state.consumers.join(name)
     :leave(name) => state.consumers.leave(name)
     :checkpoint(name, id, position) => state.consumers.checkpoint(state.shards, name, id, position)
+    :finish(name, id, position) => {
+      state.consumers.finish(state.shards, name, id, position)
+      return cursor_listing(state, state.consumers.ready_after(state.shards, name, id))
+    }
   }
 
   "OK\n"

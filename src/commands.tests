@@ -66,6 +66,53 @@ test "a checkpoint only moves forward, and no further than the shard's end" {
   expect state.send("CHECKPOINT map 1 3") == "ERR ahead"
 }
 
+test "a split's successors are ready once their parent's real end is confirmed" {
+  var state = state_after(["APPEND ohio 1", "JOIN map", "JOIN bars"])
+  expect state.send("FINISH map 1 1") == "ERR open"
+
+  // An update slips in between the consumer's last read and the split.
+  expect state.send("APPEND ohio 2") == "OK 1 1"
+  state.shards.reshard(:split("m"))
+  expect state.send("APPEND ohio 3") == "OK 3 0"
+  expect state.send("FINISH map 1 1") == "ERR unread"
+  expect state.send("FINISH map 1 3") == "ERR ahead"
+
+  // Reading to the end and checkpointing there don't confirm it.
+  expect state.send("READ map 1 1") == "OK 1 2 end\n1 ohio 2"
+  expect state.send("CHECKPOINT map 1 2") == "OK"
+  expect state.send(each("READ map 3", "CHECKPOINT map 3 0", "FINISH map 3 1")) == "ERR not_ready"
+
+  successors = "OK 2\n2 open size=0 checkpoint=0\n3 open size=1 checkpoint=0"
+  expect state.send("FINISH map 1 2") == successors
+  expect state.send("READY map") == successors
+  expect state.send("READ map 3") == "OK 1 1 live\n0 ohio 3"
+  expect state.send("READ map 1 0") == "ERR finished"
+  expect state.send("CHECKPOINT map 1 2") == "ERR finished"
+  expect state.send("READ bars 3") == "ERR not_ready"
+}
+
+test "a merged shard waits for both its parents, in either order, even if they're empty" {
+  var state = state_after(["JOIN map"])
+  state.shards.reshard(:split("m"))
+  state.shards.reshard(:merge("m"))
+  _ = state.send("FINISH map 1 0")
+
+  (first, second) = each((2, 3), (3, 2))
+  expect state.send("FINISH map {first} 0") == "OK 0"
+  expect state.send("READ map 4") == "ERR not_ready"
+  expect state.send("READY map") == "OK 1\n{second} closed size=0 checkpoint=0"
+  expect state.send("FINISH map {second} 0") == "OK 1\n4 open size=0 checkpoint=0"
+}
+
+test "confirming an end again doesn't move a consumer back" {
+  var state = state_after(["JOIN map"])
+  state.shards.reshard(:split("m"))
+  for line in ["APPEND ohio 1", "FINISH map 1 0", "CHECKPOINT map 3 1"] { _ = state.send(line) }
+  state.shards.reshard(:split("c"))
+  _ = state.send("FINISH map 2 0")
+  expect state.send("FINISH map 1 0") == "OK 1\n3 open size=1 checkpoint=1"
+}
+
 test "joining again keeps a consumer's place, and leaving forgets only its own" {
   var state = state_after(["APPEND ohio 1", "JOIN map", "JOIN maps"])
   for line in ["CHECKPOINT map 1 1", "CHECKPOINT maps 1 1", "JOIN maps", "LEAVE map"] {

@@ -1,5 +1,6 @@
 // How far each consumer has got. A consumer has a cursor on a shard only once that shard is ready
 // for it, and can read only where it has a cursor.
+import server/saved_state
 import server/store
 import ./keys { Key }
 import ./layout { first_shard, ShardId }
@@ -11,11 +12,21 @@ const max_consumers = 10_000
 // A name is spelled as a key is.
 pub type Name = Key
 
-// A checkpoint is the position of the next update to read.
-pub data Cursor { checkpoint: Size = 0 }
+// A checkpoint is the position of the next update to read. A cursor is finished once its consumer
+// has confirmed the shard's end.
+pub data Cursor { checkpoint: Size = 0, is_finished: Bool = false }
+
+pub data CursorIndexes { unfinished: store.Index<Name> }
+
+pub CursorIndexes is store.Indexes<(Name, ShardId), Cursor> {
+  fn add_keys(edit self, key: (Name, ShardId), cursor: Cursor) {
+    if not cursor.is_finished { @unfinished.add(key.0) }
+  }
+}
 
 pub type Consumers {
-  pub readonly cursors: store.Table<(Name, ShardId), Cursor> = store.Table(),
+  pub readonly cursors: store.Table<(Name, ShardId), Cursor, store.InMemory, CursorIndexes> =
+    store.Table(),
   names: store.Table<Name, ()> = store.Table(max_rows: max_consumers),
 }
 
@@ -44,7 +55,10 @@ fn Consumers.check_joined(self, name: Name) {
 // Returns the shards that a consumer may read now, oldest first.
 pub fn Consumers.ready(self, name: Name) -> List<(ShardId, Cursor)> {
   @check_joined(name)
-  @cursors.all().under(name).to_list().map((((_, id), cursor)) => (id, cursor))
+  @cursors
+    .all_with_key(it => it.unfinished, name)
+    .to_list()
+    .map((((_, id), cursor)) => (id, cursor))
 }
 
 fn Consumers.cursor(self, shards: Shards, name: Name, id: ShardId) -> Cursor {
@@ -53,15 +67,75 @@ fn Consumers.cursor(self, shards: Shards, name: Name, id: ShardId) -> Cursor {
   @cursors.get((name, id)) else fail Rejection.not_ready
 }
 
+// A finished shard is off limits too, since its updates are older than its successors'.
+fn Consumers.unfinished_cursor(self, shards: Shards, name: Name, id: ShardId) -> Cursor {
+  cursor = @cursor(shards, name, id)
+  if cursor.is_finished { fail Rejection.finished }
+  cursor
+}
+
 // Reads from `start`, or else from the checkpoint.
 pub fn Consumers.read(self, shards: Shards, name: Name, id: ShardId, start: Size?) -> Page {
-  cursor = @cursor(shards, name, id)
+  cursor = @unfinished_cursor(shards, name, id)
   shards.page(id, start else cursor.checkpoint)
 }
 
 pub fn Consumers.checkpoint(edit self, shards: Shards, name: Name, id: ShardId, position: Size) {
-  cursor = @cursor(shards, name, id)
+  cursor = @unfinished_cursor(shards, name, id)
   if position < cursor.checkpoint { fail Rejection.behind }
   if position > shards.at(id).size { fail Rejection.ahead }
   @cursors.put((name, id), Cursor { checkpoint: position })
+}
+
+// Confirms that a consumer has dealt with all of a closed shard, and makes ready each successor
+// that isn't waiting for another parent. It's safe to repeat.
+pub fn Consumers.finish(edit self, shards: Shards, name: Name, id: ShardId, position: Size) {
+  cursor = @cursor(shards, name, id)
+  shard = shards.at(id)
+  if shard.is_open() { fail Rejection.open }
+  if position < shard.size { fail Rejection.unread }
+  if position > shard.size { fail Rejection.ahead }
+  if cursor.is_finished { return }
+
+  @cursors.put((name, id), Cursor { checkpoint: position, is_finished: true })
+  for successor in shard.successors {
+    if @has_finished_all(name, shards.at(successor).parents) {
+      @cursors.insert((name, successor), Cursor {})
+    }
+  }
+}
+
+fn Consumers.has_finished_all(self, name: Name, ids: [ShardId]) -> Bool {
+  ids.all(id => @cursors.get((name, id))?.is_finished == true)
+}
+
+// Returns those of a shard's successors that a consumer may read now.
+pub fn Consumers.ready_after(
+  self,
+  shards: Shards,
+  name: Name,
+  id: ShardId,
+) -> List<(ShardId, Cursor)> {
+  shards.at(id).successors.filter_map(successor => {
+    cursor = try @cursors.get((name, successor))
+    if cursor.is_finished { none } else { (successor, cursor) }
+  })
+}
+
+// ## Rules for every change
+
+pub fn check_rules(before: Consumers, after: Consumers, shards: Shards, edit tx: saved_state.Tx) {
+  parents_come_first = after.cursors.all_changes(before.cursors, ((name, id), _, changed) => {
+    changed is none or after.has_finished_all(name, shards.at(id).parents)
+  })
+
+  tx.guard_rule("a consumer gets to a shard only after all its parents", parents_come_first)
+
+  ends_are_real = after.cursors.all_changes(before.cursors, ((_, id), _, changed) => {
+    cursor = changed else return true
+    shard = shards.at(id)
+    not cursor.is_finished or (not shard.is_open() and cursor.checkpoint == shard.size)
+  })
+
+  tx.guard_rule("a consumer finishes only a closed shard, at its end", ends_are_real)
 }

@@ -15,7 +15,11 @@ pub type Query =
   | ready(Name)
   | read(name: Name, shard: ShardId, start: Size?)
 
-pub type Command = join(Name) | leave(Name) | checkpoint(name: Name, shard: ShardId, position: Size)
+pub type Command =
+  | join(Name)
+  | leave(Name)
+  | checkpoint(name: Name, shard: ShardId, position: Size)
+  | finish(name: Name, shard: ShardId, position: Size)
 
 pub fn parse(line: [u8]) -> Request {
   (command, arguments) = line.cut(' ')
@@ -35,12 +39,15 @@ pub fn parse(line: [u8]) -> Request {
     ["LEAVE", name] => :command(:leave(parse_name(name)))
     ["CHECKPOINT", name, id, position] =>
       :command(:checkpoint(parse_name(name), parse_shard(id), parse_number(position)))
+    ["FINISH", name, id, position] =>
+      :command(:finish(parse_name(name), parse_shard(id), parse_number(position)))
     else => fail Rejection.bad
   }
 }
 
 fn is_command(word: Str) -> Bool {
   word is "APPEND" | "SHARDS" | "SHARD" | "READY" | "READ" | "JOIN" | "LEAVE" | "CHECKPOINT"
+    | "FINISH"
 }
 
 fn parse_update(arguments: [u8]) -> Update? {

@@ -8,3 +8,6 @@ pub type Rejection =
   | not_ready    // The consumer hasn't confirmed the end of all the shard's parents.
   | ahead        // The position is past the shard's last update.
   | behind       // The position is before the consumer's checkpoint.
+  | open         // The shard is still open, so it has no end yet.
+  | unread       // The shard has more updates after the position.
+  | finished     // The consumer has already confirmed the shard's end.

@@ -14,5 +14,6 @@ pub State is saved_state.Stored {
   // This runs after every change, and nothing is saved if a rule is broken.
   fn rules(before: State, after: State, edit tx: saved_state.Tx) {
     shards.check_rules(before.shards, after.shards, edit tx)
+    consumers.check_rules(before.consumers, after.consumers, after.shards, edit tx)
   }
 }
