@@ -7,15 +7,46 @@ import server/listener
 import server/rules
 import server/saved_state
 import server/saved_state_disk
+import ./balancing { Policy }
+import ./resharding
 import ./state { database }
 import ./talk
+import ./traffic { Meter, Traffic }
+
+// This is well under the number of keys that a window counts, so a busy shard is always noticed.
+type Limit = Int where 0 <= it <= 100_000
+type WindowCount = Int where 1 <= it <= 1_000_000
+type ShardCount = Int where 1 <= it <= 4_096
 
 data Options is cli.Cli {
-  listen: net.Address,  // where clients connect
-  data: cli.File?,      // the folder that holds the log (data by default)
+  listen: net.Address,     // where clients connect
+  data: cli.File?,         // the folder that holds the log (data by default)
+  window: Duration = 10s,  // how long traffic is measured before each decision
+  // split above this many updates a window, not counting the busiest key
+  busy_above: Limit = 1_000,
+  quiet_up_to: Limit = 100,       // a shard is quiet with at most this many updates a window
+  calm_windows: WindowCount = 6,  // merge neighbors that have been quiet for this many windows
+  max_shards: ShardCount = 256,   // the most shards that may be open
 }
 
-fn serve(address: net.Address) {
+fn Options.policy(self) -> Policy {
+  if @window < 10ms {
+    fail cli.invalid("shards", "--window has to be at least 10ms")
+  }
+
+  if 2 * @quiet_up_to > @busy_above {
+    fail cli.invalid("shards", "--quiet-up-to can be at most half of --busy-above")
+  }
+
+  Policy {
+    busy_above: @busy_above,
+    quiet_up_to: @quiet_up_to,
+    calm_windows: @calm_windows,
+    max_shards: @max_shards,
+  }
+}
+
+fn serve(address: net.Address, window: Duration, policy: Policy) {
   has_listened = listener.serve(
     address.host,
     address.port,
@@ -23,6 +54,7 @@ fn serve(address: net.Address) {
     port => Console.line("listening on {address.line_with_port(port)}"),
     connection => talk.handle_connection(edit connection),
     talk.send_goodbye,
+    background: () => resharding.run(window, policy),
   )
   if not has_listened { tasks.quit(1) }
 }
@@ -32,9 +64,10 @@ fn serve(address: net.Address) {
 fn main() {
   system.private_file_modes()  // so that this machine's other users can't read what it saves
   options = cli.read<Options>("shards")
+  policy = options.policy()
   folder: Path = options.data?.path() else "data"
-  with saved_state.Store = saved_state_disk.open_in(database, folder) {
+  with saved_state.Store = saved_state_disk.open_in(database, folder), Meter = Traffic {} {
     database.change(rules.no_caller(), (state, _) => state.shards.ensure_first_shard())
-    database.upkeep().run(() => serve(options.listen))
+    database.upkeep().run(() => serve(options.listen, options.window, policy))
   }
 }

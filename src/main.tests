@@ -1,16 +1,71 @@
 // These tests run the real main on a simulated network, disk and clock.
 import tasks
-import server/scenarios { checkpoint, power_loss, send_sigterm, set_disk_fault, start, write_bytes }
+import server/scenarios {
+  checkpoint, power_loss, send_sigterm, set_disk_fault, start, wait, write_bytes,
+}
 
 with scenarios
 
-const flags: [Str] = ["--listen", "127.0.0.1:8090"]
+const flags: [Str] = [
+  "--listen", "127.0.0.1:8090", "--busy-above", "2", "--quiet-up-to", "1", "--calm-windows", "2",
+]
 
 fn with_server(scenario: fn()) { scenarios.run(main, settings: flags, scenario) }
 
 // Sends requests on the named connection, which stays open, and returns what comes back.
 fn send(connection: Str, requests: Str) -> Text {
   write_bytes(connection, "{requests}\n", 5s).bytes().utf8_lossy().trim_end()
+}
+
+// Enough traffic for a split at "ohio" when the window of 10 seconds ends.
+const flood = "APPEND iowa 1\nAPPEND maine 1\nAPPEND ohio 1\nAPPEND utah 1"
+
+fn open_count() -> Int { send("observer", "SHARDS").lines().size - 1 }
+
+test "a flood splits a shard, calm merges it again, and a consumer is led through both" {
+  with_server(() => {
+    expect send("producer", flood) == "OK 1 0\nOK 1 1\nOK 1 2\nOK 1 3"
+    wait(10s)
+    expect send("producer", "APPEND ohio 2\nAPPEND maine 2") == "OK 3 0\nOK 2 0"
+    wait(10s)
+    expect open_count() == 2
+    wait(10s)
+    expect send("producer", "APPEND ohio 3") == "OK 4 0"
+
+    expect send("map", "JOIN map\nREAD map 4") == "OK\nERR not_ready"
+    expect send("map", "READ map 1 2") == "OK 2 4 end\n2 ohio 1\n3 utah 1"
+    expect send("map", "FINISH map 1 4")
+      == "OK 2\n2 closed size=1 checkpoint=0\n3 closed size=1 checkpoint=0"
+    expect send("map", "READ map 3\nFINISH map 3 1") == "OK 1 1 end\n0 ohio 2\nOK 0"
+    expect send("map", "FINISH map 2 1") == "OK 1\n4 open size=1 checkpoint=0"
+    expect send("map", "READ map 4") == "OK 1 1 live\n0 ohio 3"
+  })
+}
+
+test "a flood on one key splits nothing" {
+  with_server(() => {
+    for _ in 0..3 {
+      _ = send("producer", "APPEND ohio 1\n".repeat(50) + "APPEND utah 1")
+      wait(10s)
+    }
+
+    expect send("observer", "SHARD 1").starts_with("OK 1 open size=153 ")
+  })
+}
+
+test "a split that can't be saved is made in a later window" {
+  with_server(() => {
+    _ = send("producer", flood)
+    set_disk_fault(:full)
+    wait(10s)
+    expect open_count() == 1
+
+    set_disk_fault(:ok)
+    wait(10s)  // The store takes a moment to notice that there's room.
+    expect send("producer", flood).ends_with("OK 1 7")
+    wait(10s)
+    expect open_count() == 2
+  })
 }
 
 test "confirmed updates survive a power failure" {
@@ -74,5 +129,13 @@ test "the server restarts on a full disk, and still answers queries" {
     set_disk_fault(:full)
     start([])
     expect send("after", "SHARD 1") == "OK 1 open size=1 parents= successors= from= before="
+  })
+}
+
+test "limits that would undo each other, and a window of no time, are refused" {
+  scenarios.run(main, autostart: false, () => {
+    since = checkpoint()
+    start(["--listen", "127.0.0.1:8090"] + each(["--busy-above", "199"], ["--window", "0s"]))
+    expect since.exit_codes() == [2]
   })
 }

@@ -10,6 +10,7 @@ import ./protocol
 import ./rejection { Rejection }
 import ./shards
 import ./state { database }
+import ./traffic { Meter }
 
 pub const options: listener.Options = listener.Options {
   idle_timeout: 5m,
@@ -45,6 +46,7 @@ fn respond(request: protocol.Request) -> Text {
   match request {
     :append(update) => {
       place = database.change(rules.no_caller(), (state, _) => state.shards.append(update))
+      Meter.record(update.key)
       commands.appended(place)
     }
     :query(query) => store.read_state(database.state(), state => commands.answer(state, query))
