@@ -1,5 +1,5 @@
 // Carries out requests on the State, and words their replies. Nothing here waits.
-import ./consumers { Cursor }
+import ./consumers { Cursor, Name }
 import ./layout { ShardId }
 import ./protocol { Command, Query }
 import ./shards { Page, Place, Shard }
@@ -27,6 +27,16 @@ pub fn run(edit state: State, command: Command) -> Text {
   }
 
   "OK\n"
+}
+
+// A wait is over when there's something to tell the consumer, even that it no longer exists.
+pub fn has_news(state: State, name: Name) -> Bool {
+  pending = state.consumers.pending(state.shards, name) catch _ { return true }
+  not pending.is_empty()
+}
+
+pub fn news(state: State, name: Name) -> Text {
+  cursor_listing(state, state.consumers.pending(state.shards, name))
 }
 
 pub fn appended(place: Place) -> Text { "OK {place.shard} {place.position}\n" }

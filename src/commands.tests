@@ -13,6 +13,7 @@ fn State.send(edit self, line: Str) -> Text {
     :append(update) => appended(draft.shards.append(update))
     :query(query) => answer(draft, query)
     :command(command) => run(edit draft, command)
+    :wait(name, _) => news(draft, name)
   } catch Rejection(reason) {
     return "ERR {reason.name}"
   }
@@ -167,6 +168,7 @@ test "a malformed request is rejected" {
     "JOIN {"n".repeat(129)}",
     "READ map 1 x",
     "CHECKPOINT map 1",
+    "WAIT map 301",
     "SHARD 99999999999999999999",
   ] {
     expect state.send(line) == "ERR bad"

@@ -61,6 +61,14 @@ pub fn Consumers.ready(self, name: Name) -> List<(ShardId, Cursor)> {
     .map((((_, id), cursor)) => (id, cursor))
 }
 
+// Returns the ready shards that have updates past the checkpoint, or an end to confirm.
+pub fn Consumers.pending(self, shards: Shards, name: Name) -> List<(ShardId, Cursor)> {
+  @ready(name).filter(((id, cursor)) => {
+    shard = shards.at(id)
+    cursor.checkpoint < shard.size or not shard.is_open()
+  })
+}
+
 fn Consumers.cursor(self, shards: Shards, name: Name, id: ShardId) -> Cursor {
   @check_joined(name)
   _ = shards.get(id)

@@ -7,7 +7,13 @@ import ./shards { Body, Update }
 
 pub const max_line_size = "APPEND ".size + keys.max_key_size + " ".size + shards.max_body_size
 
-pub type Request = append(Update) | query(Query) | command(Command)
+const max_wait_seconds = 300
+
+pub type Request =
+  | append(Update)
+  | query(Query)
+  | command(Command)
+  | wait(name: Name, limit: Duration)
 
 pub type Query =
   | shards
@@ -41,13 +47,14 @@ pub fn parse(line: [u8]) -> Request {
       :command(:checkpoint(parse_name(name), parse_shard(id), parse_number(position)))
     ["FINISH", name, id, position] =>
       :command(:finish(parse_name(name), parse_shard(id), parse_number(position)))
+    ["WAIT", name, seconds] => :wait(parse_name(name), parse_wait(seconds))
     else => fail Rejection.bad
   }
 }
 
 fn is_command(word: Str) -> Bool {
   word is "APPEND" | "SHARDS" | "SHARD" | "READY" | "READ" | "JOIN" | "LEAVE" | "CHECKPOINT"
-    | "FINISH"
+    | "FINISH" | "WAIT"
 }
 
 fn parse_update(arguments: [u8]) -> Update? {
@@ -62,3 +69,9 @@ fn parse_number(word: Str) -> Size {
 fn parse_shard(word: Str) -> ShardId { ShardId(parse_number(word)) }
 
 fn parse_name(word: Str) -> Name { Name.of(word) else fail Rejection.bad }
+
+fn parse_wait(word: Str) -> Duration {
+  seconds = parse_number(word)
+  if seconds > max_wait_seconds { fail Rejection.bad }
+  Duration.from_seconds(seconds)
+}

@@ -6,6 +6,7 @@ import server/listener
 import server/rules
 import server/store
 import ./commands
+import ./consumers { Name }
 import ./protocol
 import ./rejection { Rejection }
 import ./shards
@@ -24,11 +25,12 @@ pub fn handle_connection(edit connection: listener.Connection) {
   loop {
     connection.mark_idle()  // A shutdown doesn't wait for a connection that is between requests.
     line = connection.read_line(protocol.max_line_size)
-    reply = respond(protocol.parse(line)) catch e {
+    reply = respond(edit connection, protocol.parse(line)) catch e {
       match e {
         // The client may be speaking another protocol, so its later lines mustn't run as commands.
         Rejection(:unknown) => return connection.send("ERR unknown\n")
         Rejection(reason) => "ERR {reason.name}\n"
+        listener.EndReason(reason) => fail reason
 
         // Updates that were sent after a failed one mustn't overtake it, so this closes too.
         error.Error(failure) => {
@@ -42,7 +44,7 @@ pub fn handle_connection(edit connection: listener.Connection) {
   }
 }
 
-fn respond(request: protocol.Request) -> Text {
+fn respond(edit connection: listener.Connection, request: protocol.Request) -> Text {
   match request {
     :append(update) => {
       place = database.change(rules.no_caller(), (state, _) => state.shards.append(update))
@@ -52,6 +54,24 @@ fn respond(request: protocol.Request) -> Text {
     :query(query) => store.read_state(database.state(), state => commands.answer(state, query))
     :command(command) =>
       database.change(rules.no_caller(), (state, _) => commands.run(edit state, command))
+    :wait(name, limit) => {
+      wait_for_news(edit connection, name, limit)
+      store.read_state(database.state(), state => commands.news(state, name))
+    }
+  }
+}
+
+fn wait_for_news(edit connection: listener.Connection, name: Name, limit: Duration) {
+  connection.flush()
+  deadline = Clock.monotonic() + limit
+  while not store.read_state(database.state(), state => commands.has_news(state, name)) {
+    watch = database.watch(state => commands.has_news(state, name))
+    left = deadline - Clock.monotonic()
+    if left <= 0s or listener.is_draining() { return }
+
+    // A shutdown doesn't end a wait, so this one is short. A client that has closed its sending
+    // side may still be reading, so that's no reason to stop.
+    _ = connection.wait_for(watch.key, min(left, 1s), () => watch.is_due())
   }
 }
 
