@@ -121,6 +121,28 @@ test "producers that append at once each get a position of their own" {
   })
 }
 
+test "updates that arrive together share a sync, and every request is answered in its turn" {
+  with_server(() => {
+    set_disk_fault(:slow(1s))
+    expect send("producer", "APPEND ohio 1\r\n".repeat(99) + "APPEND ohio 1").lines().size == 100
+
+    set_disk_fault(:ok)
+    expect send(
+      "producer",
+      "APPEND a 1\nAPPEND b\nAPPEND c 1\r\nAPPEND d 1\r\nJOIN map\nAPPEND e 1",
+    ) == "OK 1 100\nERR bad\nOK 1 101\nOK 1 102\nOK\nOK 1 103"
+    expect send("map", "READ map 1 102") == "OK 2 104 live\n102 d 1\n103 e 1"
+  })
+}
+
+test "an update whose line is cut off isn't saved" {
+  with_server(() => {
+    expect write_bytes("producer", "APPEND ohio 1\nAPPEND ohio 2", 1s).bytes() == "OK 1 0\n"
+    scenarios.close("producer")
+    expect send("other", "APPEND ohio 3") == "OK 1 1"
+  })
+}
+
 test "a line that isn't a command closes the connection, and the lines after it aren't run" {
   with_server(() => {
     reply = write_bytes("stranger", "HELLO\nAPPEND ohio 1\n", 1s)

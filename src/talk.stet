@@ -9,9 +9,11 @@ import ./commands
 import ./consumers { Name }
 import ./protocol
 import ./rejection { Rejection }
-import ./shards
+import ./shards { Update }
 import ./state { database }
 import ./traffic { Meter }
+
+const max_batch_size = 1_000
 
 pub const options: listener.Options = listener.Options {
   idle_timeout: 5m,
@@ -46,11 +48,7 @@ pub fn handle_connection(edit connection: listener.Connection) {
 
 fn respond(edit connection: listener.Connection, request: protocol.Request) -> Text {
   match request {
-    :append(update) => {
-      place = database.change(rules.no_caller(), (state, _) => state.shards.append(update))
-      Meter.record(update.key)
-      commands.appended(place)
-    }
+    :append(update) => append([update] + take_arrived_updates(edit connection))
     :query(query) => store.read_state(database.state(), state => commands.answer(state, query))
     :command(command) =>
       database.change(rules.no_caller(), (state, _) => commands.run(edit state, command))
@@ -59,6 +57,31 @@ fn respond(edit connection: listener.Connection, request: protocol.Request) -> T
       store.read_state(database.state(), state => commands.news(state, name))
     }
   }
+}
+
+// Takes the APPEND requests that have already arrived, up to the first line that's anything else.
+// Saving them together costs one sync of the disk, which is what lets a producer keep up in a
+// flood.
+fn take_arrived_updates(edit connection: listener.Connection) -> List<Update> {
+  var updates = List<Update>()
+  while updates.size < max_batch_size and connection.buffered().find('\n') is some(end) {
+    line = connection.buffered()[..end]
+    request = protocol.parse(line.strip_suffix("\r") else line) catch _ { break }
+    :append(update) = take request else break
+    updates.push(update)
+    connection.skip(end + 1)
+  }
+
+  updates
+}
+
+fn append(updates: [Update]) -> Text {
+  places = database.change(
+    rules.no_caller(),
+    (state, _) => updates.map(update => state.shards.append(update)),
+  )
+  for update in updates { Meter.record(update.key) }
+  places.map(place => commands.appended(place)).join("")
 }
 
 fn wait_for_news(edit connection: listener.Connection, name: Name, limit: Duration) {
