@@ -1,3 +1,5 @@
+import random
+import ./client
 import ./rejection { Rejection }
 
 fn new_state() -> State {
@@ -183,4 +185,126 @@ test "no bytes after a command make the parser panic" (arguments: List<u8>) {
     expect reason is :bad
     return
   }
+}
+
+// ## A model, written from the spec's words
+
+type District = a | b | c | d
+type Pick = Int where 0 <= it < 16
+
+type Step =
+  | append(District)
+  | toggle_boundary(District)
+  | read(shard: Pick, count: Pick)  // The consumer tries any shard, ready or not.
+  | finish(shard: Pick)
+
+data ModelShard {
+  districts: List<District>,
+  parents: List<Int>,
+  is_open: Bool = true,
+  size: Int = 0,
+}
+
+// Shards are numbered from 1, as the server's are.
+type Model {
+  shards: Map<Int, ModelShard> =
+    Map.of_pairs([(1, ModelShard { districts: District.all, parents: [] })]),
+  checkpoints: Map<Int, Int> = Map(),
+  confirmed: Set<Int> = Set(),
+  sent: List<Text> = [],
+  seen: List<Text> = [],
+}
+
+fn Model.owner(self, district: District) -> Int {
+  owners = @shards.keys().filter(id => @shards[id].is_open and @shards[id].districts.has(district))
+  expect owners.size == 1
+  owners[0]
+}
+
+fn Model.may_read(self, id: Int) -> Bool {
+  not @confirmed.has(id) and @shards[id].parents.all(parent => @confirmed.has(parent))
+}
+
+fn Model.add_successor(edit self, parents: List<Int>, districts: List<District>) {
+  for parent in parents { @shards[parent].is_open = false }
+  @shards[@shards.size + 1] = ModelShard { districts, parents }
+}
+
+fn Model.toggle_boundary(edit self, edit state: State, district: District) {
+  if district is :a { return }
+  (left, right) = (@owner(District.all[Int(district) - 1]), @owner(district))
+  districts = copy @shards[right].districts
+  if left == right {
+    state.shards.reshard(:split(district.name))
+    @add_successor([right], districts.filter(each => Int(each) < Int(district)))
+    @add_successor([right], districts.filter(each => Int(each) >= Int(district)))
+  } else {
+    state.shards.reshard(:merge(district.name))
+    @add_successor([left, right], @shards[left].districts + districts)
+  }
+}
+
+fn Model.take_step(edit self, edit state: State, step: Step) {
+  match step {
+    :append(district) => {
+      (id, update) = (@owner(district), "{district.name} {@sent.size}")
+      expect state.send("APPEND {update}") == "OK {id} {@shards[id].size}"
+      @shards[id].size += 1
+      @sent.push(update)
+    }
+    :toggle_boundary(district) => @toggle_boundary(edit state, district)
+    :read(pick, count) => {
+      id = 1 + pick % @shards.size
+      reply = state.send("READ map {id}")
+      expect reply.starts_with("OK") == @may_read(id)
+      for line in reply.lines()[1..].first_items(count) {
+        @seen.push(line.cut(' ').1 else "")
+        @checkpoints.increment(id)
+        expect state.send("CHECKPOINT map {id} {@checkpoints[id]}") == "OK"
+      }
+    }
+    :finish(pick) => {
+      id = 1 + pick % @shards.size
+      (shard, position) = (@shards[id], @checkpoints.get(id) else 0)
+      is_end = not shard.is_open and position == shard.size
+      is_accepted = state.send("FINISH map {id} {position}").starts_with("OK")
+      expect is_accepted == (is_end and (@may_read(id) or @confirmed.has(id)))
+      if is_accepted { @confirmed.add(id) }
+    }
+  }
+}
+
+fn check_history(steps: [Step]) {
+  var state = state_after(["JOIN map", "JOIN late"]), model = Model {}
+  for step in steps {
+    model.take_step(edit state, step)
+    ready = state.send("READY map").lines()[1..].map(line => line.cut(' ').0.to_int() else 0)
+    expect ready == model.shards.keys().filter(id => model.may_read(id))
+  }
+
+  seen = model.seen + client.read_all("map", line => state.send(line))
+  seen_late = client.read_all("late", line => state.send(line))
+  for district in District.all {
+    sent = client.with_key(model.sent, district.name)
+    expect client.with_key(seen, district.name) == sent
+    expect client.with_key(seen_late, district.name) == sent
+  }
+}
+
+test "whatever a consumer tries, it gets each key's updates once and in order" (steps: List<Step>) {
+  check_history(steps)
+}
+
+// Generated lists are short, and seldom take the consumer past the first few shards.
+test "the same holds over long histories" (seed: u64) {
+  var rng = random.new(seed)
+  check_history(List.filled_by(120, _ => {
+    (district, pick) = (District.all[rng.below(4)], rng.below(16))
+    match rng.below(12) {
+      0 => Step.toggle_boundary(district)
+      1..=3 => Step.append(district)
+      4..=7 => Step.read(pick, rng.below(4))
+      else => Step.finish(pick)
+    }
+  }))
 }

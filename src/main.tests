@@ -3,14 +3,16 @@ import tasks
 import server/scenarios {
   checkpoint, power_loss, send_sigterm, set_disk_fault, start, wait, write_bytes,
 }
+import ./client
 
 with scenarios
 
-const flags: [Str] = [
-  "--listen", "127.0.0.1:8090", "--busy-above", "2", "--quiet-up-to", "1", "--calm-windows", "2",
-]
+fn with_server(scenario: fn()) { with_calm_windows(2, scenario) }
 
-fn with_server(scenario: fn()) { scenarios.run(main, settings: flags, scenario) }
+fn with_calm_windows(count: Int, scenario: fn()) {
+  flags = "--listen 127.0.0.1:8090 --busy-above 2 --quiet-up-to 1 --calm-windows {count}"
+  scenarios.run(main, settings: flags.words().list(), scenario)
+}
 
 // Sends requests on the named connection, which stays open, and returns what comes back.
 fn send(connection: Str, requests: Str) -> Text {
@@ -195,5 +197,95 @@ test "limits that would undo each other, and a window of no time, are refused" {
     since = checkpoint()
     start(["--listen", "127.0.0.1:8090"] + each(["--busy-above", "199"], ["--window", "0s"]))
     expect since.exit_codes() == [2]
+  })
+}
+
+// ## Races and faults
+
+const districts: [Str] = ["iowa", "maine", "ohio", "utah"]
+
+fn read_all(name: Str) -> List<Text> { client.read_all(name, line => send(name, line)) }
+
+test "producers and a consumer that work through a split keep each key in order" {
+  with_server(() => {
+    _ = send("producer", flood)
+    expect send("map", "JOIN map") == "OK"
+    wait(9500ms)
+
+    (_, early) = simulate(
+      only: [],
+      () => tasks.all(
+        () => tasks.map(districts, district => {
+          for number in 2..=6 {
+            expect send(district, "APPEND {district} {number}").starts_with("OK")
+          }
+        }),
+        () => read_all("map"),
+      ),
+    )
+
+    seen = early + read_all("map")
+    for district in districts {
+      expect client.with_key(seen, district) == List.filled_by(6, i => "{district} {i + 1}")
+    }
+
+    expect send("observer", "SHARDS").lines()[1..].all(line => not line.contains("size=0"))
+    expect open_count() == 2
+  })
+}
+
+test "when a merge's two parents are confirmed at once, exactly one reply names the successor" {
+  with_server(() => {
+    _ = send("producer", flood)
+    wait(30s)
+    _ = send("map", "JOIN map\nFINISH map 1 4")
+    replies =
+      simulate(only: [], () => tasks.map([2, 3], id => send("worker-{id}", "FINISH map {id} 0")))
+    expect replies.sorted() == ["OK 0", "OK 1\n4 open size=0 checkpoint=0"]
+  })
+}
+
+// This runs many times, each with a different fault inside `simulate`: a crash, a power loss, a
+// full disk or a failed sync, at each write and sync in turn.
+test "whatever fails during a split, confirmed updates are kept, in order" {
+  with_server(() => {
+    _ = send("producer", flood)
+    wait(9s)
+    replies = simulate(() => {
+      before = send("before", "APPEND ohio 2")
+      wait(1s)
+      [before, send("after", "APPEND ohio 3")]
+    })
+
+    wait(10s)
+    expect send("last", "APPEND ohio 4\nJOIN map").ends_with("\nOK")
+    power_loss()
+    start([])
+
+    ohio = client.with_key(read_all("map"), "ohio")
+    var expected: List<Text> = ["ohio 1"]
+    for index, reply in replies {
+      update = "ohio {index + 2}"
+      if reply.starts_with("OK") or ohio.has(update) { expected.push(update) }
+    }
+
+    expect ohio == expected + ["ohio 4"]
+  })
+}
+
+test "whatever fails, confirmed progress is kept, and an end opens all its successors or none" {
+  // A simulation lets minutes pass after a fault, and the shards mustn't merge in that time.
+  with_calm_windows(1_000, () => {
+    _ = send("producer", flood)
+    wait(10s)
+    _ = send("producer", "APPEND ohio 2\nJOIN map")
+    (finished, checkpointed) =
+      simulate(() => (send("first", "FINISH map 1 4"), send("second", "CHECKPOINT map 3 1")))
+
+    ready = send("map", "READY map")
+    successors = "OK 2\n2 open size=0 checkpoint=0\n3 open size=1 checkpoint="
+    expect ready == "{successors}1"
+      or (checkpointed != "OK" and ready == "{successors}0")
+      or (not finished.starts_with("OK") and ready == "OK 1\n1 closed size=4 checkpoint=0")
   })
 }
