@@ -106,6 +106,8 @@ fn Shards.split(edit self, boundary: Str) {
   index = @layout.find(boundary)
   parent = @layout.open[index].id
   (left, right) = (ShardId(@by_id.size() + 1), ShardId(@by_id.size() + 2))
+
+  // allow(slow-guard): It compares two keys, once for each split.
   @layout.split(index, boundary, left, right)
   @close(parent, [left, right])
   @add(@layout.open[index], [parent])
