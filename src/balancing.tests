@@ -17,7 +17,7 @@ fn Desk.new(boundaries: [Text], max_shards: Size = 100) -> Desk {
 // Ends a window that had this traffic, and returns the steps that were taken.
 fn Desk.window(edit self, counts: [(Key, Int)], is_partial: Bool = false) -> List<Reshard> {
   steps = @balancer.plan(@log.layout, Traffic { counts: Map.of_pairs(counts), is_partial })
-  for step in steps { @log.reshard(step) }
+  @log.reshard_all(steps)
   steps
 }
 

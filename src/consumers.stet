@@ -34,8 +34,48 @@ pub Consumers is store.Tables
 
 pub fn Consumers.new() -> Consumers { Consumers {} }
 
+spec fn Consumers.has_confirmed(self, name: Name, id: ShardId) -> Bool {
+  @cursors.row((name, id)) is some(cursor) and cursor.is_finished
+}
+
+// Whether a consumer has joined, and has confirmed the end of all a shard's parents.
+spec fn Consumers.has_reached(self, shards: Shards, name: Name, id: ShardId) -> Bool {
+  @names.row(name) is not none
+    and if shards.by_id.row(id) is some(shard) {
+      every parent in shard.parents { @has_confirmed(name, parent) }
+    } else {
+      id == first_shard
+    }
+}
+
+// What holds of every stored Consumers, as state.stet proves. A consumer has a cursor on just the
+// shards that it has reached, and each end that it has confirmed is a closed shard's real end.
+pub spec fn Consumers.is_valid(self, shards: Shards) -> Bool {
+  every name: Name, id: ShardId {
+    (@cursors.row((name, id)) is not none) == @has_reached(shards, name, id)
+      and if @has_confirmed(name, id) {
+        shards.by_id.row(id) is some(shard)
+          and not shard.is_open()
+          and @cursors.row((name, id))?.checkpoint == shard.size
+      }
+  }
+}
+
+pub proof fn stays_valid(consumers: Consumers, before: Shards, after: Shards) {
+  claim if before.is_valid()
+      and after.is_valid()
+      and after.follows(before)
+      and consumers.is_valid(before) {
+    consumers.is_valid(after)
+  }
+}
+
 // A new consumer starts at the first shard. Joining again changes nothing.
 pub fn Consumers.join(edit self, name: Name) {
+  claim every shards: Shards {
+    if shards.is_valid() and (old self).is_valid(shards) { @is_valid(shards) }
+  }
+
   if @names.has(name) { return }
   if @names.size() >= max_consumers { fail Rejection.too_many }
   @names.insert(name, ())
@@ -43,6 +83,10 @@ pub fn Consumers.join(edit self, name: Name) {
 }
 
 pub fn Consumers.leave(edit self, name: Name) {
+  claim every shards: Shards {
+    if shards.is_valid() and (old self).is_valid(shards) { @is_valid(shards) }
+  }
+
   @check_joined(name)
   @names.remove(name)
   _ = @cursors.remove_range(:under(name))
@@ -84,11 +128,27 @@ fn Consumers.unfinished_cursor(self, shards: Shards, name: Name, id: ShardId) ->
 
 // Reads from `start`, or else from the checkpoint.
 pub fn Consumers.read(self, shards: Shards, name: Name, id: ShardId, start: Size?) -> Page {
+  // **Parents first.** A consumer gets nothing from a shard until it has confirmed all its parents.
+  claim if @is_valid(shards) and succeeds {
+    shards.by_id.row(id) is some(shard)
+      and every parent in shard.parents { @has_confirmed(name, parent) }
+  }
+
+  // From then on it isn't refused, until it confirms this shard too.
+  claim if @is_valid(shards) and shards.by_id.row(id) is some(shard) and start is some(position) {
+    succeeds
+      == (@has_reached(shards, name, id)
+        and not @has_confirmed(name, id)
+        and position <= shard.size)
+  }
+
   cursor = @unfinished_cursor(shards, name, id)
   shards.page(id, start else cursor.checkpoint)
 }
 
 pub fn Consumers.checkpoint(edit self, shards: Shards, name: Name, id: ShardId, position: Size) {
+  claim if shards.is_valid() and (old self).is_valid(shards) { @is_valid(shards) }
+
   cursor = @unfinished_cursor(shards, name, id)
   if position < cursor.checkpoint { fail Rejection.behind }
   if position > shards.at(id).size { fail Rejection.ahead }
@@ -98,6 +158,24 @@ pub fn Consumers.checkpoint(edit self, shards: Shards, name: Name, id: ShardId, 
 // Confirms that a consumer has dealt with all of a closed shard, and makes ready each successor
 // that isn't waiting for another parent. It's safe to repeat.
 pub fn Consumers.finish(edit self, shards: Shards, name: Name, id: ShardId, position: Size) {
+  // **Real ends.** It's accepted exactly at the end of a closed shard that the consumer has
+  // reached.
+  claim if (old self).is_valid(shards) {
+    succeeds
+      == ((old self).has_reached(shards, name, id)
+        and shards.by_id.row(id) is some(ended)
+        and not ended.is_open()
+        and position == ended.size)
+  }
+
+  // It confirms that one shard for that one consumer.
+  claim every who: Name, other: ShardId {
+    @has_confirmed(who, other)
+      == ((old self).has_confirmed(who, other) or (succeeds and who == name and other == id))
+  }
+
+  claim if shards.is_valid() and (old self).is_valid(shards) { @is_valid(shards) }
+
   cursor = @cursor(shards, name, id)
   shard = shards.at(id)
   if shard.is_open() { fail Rejection.open }
@@ -106,7 +184,20 @@ pub fn Consumers.finish(edit self, shards: Shards, name: Name, id: ShardId, posi
   if cursor.is_finished { return }
 
   @cursors.put((name, id), Cursor { checkpoint: position, is_finished: true })
-  for successor in shard.successors {
+  spec confirmed = self
+  for done, successor in shard.successors {
+    invariant identical(@names, confirmed.names)
+    invariant every who: Name, other: ShardId {
+      @cursors.row((who, other)) == confirmed.cursors.row((who, other))
+        or (confirmed.cursors.row((who, other)) is none
+          and @cursors.row((who, other)) == some(Cursor {})
+          and confirmed.has_reached(shards, who, other))
+    }
+
+    invariant every next in shard.successors[..done] {
+      if confirmed.has_reached(shards, name, next) { @cursors.row((name, next)) is not none }
+    }
+
     if @has_finished_all(name, shards.at(successor).parents) {
       @cursors.insert((name, successor), Cursor {})
     }

@@ -12,9 +12,7 @@ pub fn run(window: Duration, policy: Policy) {
     steps = balancer.plan(database.state().shards.layout, Meter.end_window())
     if steps.is_empty() { continue }
 
-    database.change(rules.no_caller(), (state, _) => {
-      for step in steps { state.shards.reshard(step) }
-    }) catch e {
+    database.change(rules.no_caller(), (state, _) => state.shards.reshard_all(steps)) catch e {
       Log.line("couldn't split or merge, and will look again after the next window: {e}")
       continue
     }

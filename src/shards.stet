@@ -3,7 +3,7 @@
 import server/saved_state
 import server/store
 import ./keys { Key, Range }
-import ./layout { Layout, OpenShard, ShardId }
+import ./layout { first_shard, Layout, OpenShard, ShardId }
 import ./rejection { Rejection }
 
 pub const max_body_size = 64 << 10
@@ -53,8 +53,65 @@ pub Shards is store.Tables
 
 pub fn Shards.new() -> Shards { Shards {} }
 
+// What holds of every stored Shards, as state.stet proves.
+pub spec fn Shards.is_valid(self) -> Bool {
+  if @by_id.row(first_shard) is some(first) {
+    first.parents.is_empty() and @layout_is_right() and @ancestry_is_right()
+  } else {
+    @layout.open == Layout.new().open and @by_id.size() == 0
+  }
+}
+
+// The layout lists the open shards, and no others.
+spec fn Shards.layout_is_right(self) -> Bool {
+  (every listed in @layout.open {
+    @by_id.row(listed.id) is some(shard) and shard.is_open() and shard.range == listed.range
+  })
+    and every id: ShardId {
+      if @by_id.row(id) is some(shard) and shard.is_open() {
+        any listed in @layout.open { listed.id == id }
+      }
+    }
+}
+
+// Every shard but the first has parents, and they name it as a successor.
+spec fn Shards.ancestry_is_right(self) -> Bool {
+  every id: ShardId {
+    if @by_id.row(id) is some(shard) {
+      (id == first_shard or not shard.parents.is_empty()) and every parent in shard.parents {
+        @by_id.row(parent) is some(older) and older.successors.has(id)
+      }
+    }
+  }
+}
+
+// **Coverage.** Once there's a first shard, exactly one stored shard is open and covers each key.
+pub proof fn one_open_shard_covers(shards: Shards, key: Key) {
+  require shards.is_valid() and shards.by_id.row(first_shard) is not none
+  claim every id: ShardId {
+    (shards.by_id.row(id) is some(shard) and shard.is_open() and shard.range.covers(key))
+      == (id == shards.layout.open[shards.layout.find(key)].id)
+  }
+}
+
+// No shard has been removed or given other parents, no closed one has changed, and each new one
+// has a parent that hadn't been closed.
+pub spec fn Shards.follows(self, before: Shards) -> Bool {
+  every id: ShardId {
+    if before.by_id.row(id) is some(was) {
+      @by_id.row(id) is some(now) and now.parents == was.parents and (was.is_open() or now == was)
+    } else if @by_id.row(id) is some(added) {
+      id == first_shard or any parent in added.parents {
+        before.by_id.row(parent) is not some(older) or older.is_open()
+      }
+    }
+  }
+}
+
 // A store's tables start empty, so this has to come before any other change.
 pub fn Shards.ensure_first_shard(edit self) {
+  claim if (old self).is_valid() { @is_valid() and @follows(old self) }
+
   if @by_id.size() == 0 { @add(@layout.open[0], []) }
 }
 
@@ -65,6 +122,18 @@ pub fn Shards.get(self, id: ShardId) -> Shard { @by_id.get(id) else fail Rejecti
 pub fn Shards.at(self, id: ShardId) -> Shard { @by_id.get(id) else panic("the shard exists") }
 
 pub fn Shards.append(edit self, update: Update) -> Place {
+  // The update goes at the end of an open shard that covers its key.
+  claim if (old self).is_valid() {
+    (old self).by_id.row(result.shard) is some(shard)
+      and shard.is_open()
+      and shard.range.covers(update.key)
+      and result.position == shard.size
+  }
+
+  claim @updates.row((result.shard, result.position)) == some(update)
+  claim @by_id.row(result.shard)?.size == result.position + 1
+  claim if (old self).is_valid() { @is_valid() and @follows(old self) }
+
   id = @layout.open[@layout.find(update.key)].id
   shard = @at(id)
   @updates.insert((id, shard.size), update)
@@ -95,6 +164,16 @@ pub fn Shards.page(self, id: ShardId, start: Size) -> Page {
   Page { start, updates, rest }
 }
 
+pub fn Shards.reshard_all(edit self, steps: [Reshard]) {
+  claim if (old self).is_valid() { @is_valid() and @follows(old self) }
+
+  for step in steps {
+    invariant if (old self).is_valid() { @is_valid() and @follows(old self) }
+
+    @reshard(step)
+  }
+}
+
 pub fn Shards.reshard(edit self, step: Reshard) {
   match step {
     :split(boundary) => @split(boundary)
@@ -103,6 +182,8 @@ pub fn Shards.reshard(edit self, step: Reshard) {
 }
 
 fn Shards.split(edit self, boundary: Str) {
+  claim if (old self).is_valid() { @is_valid() and @follows(old self) }
+
   index = @layout.find(boundary)
   parent = @layout.open[index].id
   (left, right) = (ShardId(@by_id.size() + 1), ShardId(@by_id.size() + 2))
@@ -112,9 +193,23 @@ fn Shards.split(edit self, boundary: Str) {
   @close(parent, [left, right])
   @add(@layout.open[index], [parent])
   @add(@layout.open[index + 1], [parent])
+
+  spec was = (old self).layout.open
+  prove every i in 0..was.size {
+    i == index or was[i] == @layout.open[if i < index { i } else { i + 1 }]
+  }
+
+  prove if (old self).is_valid() {
+    every i in 0..was.size { i == index or was[i].id != parent }
+  }
+
+  prove if (old self).is_valid() { @layout_is_right() }
+  prove if (old self).is_valid() { @ancestry_is_right() }
 }
 
 fn Shards.merge(edit self, boundary: Str) {
+  claim if (old self).is_valid() { @is_valid() and @follows(old self) }
+
   index = @layout.find(boundary)
   if index == 0 or @layout.open[index].range.low != boundary { panic("two shards meet there") }
 
@@ -124,6 +219,24 @@ fn Shards.merge(edit self, boundary: Str) {
   @close(left, [merged])
   @close(right, [merged])
   @add(@layout.open[index - 1], [left, right])
+
+  spec was = (old self).layout.open
+  prove every i in 0..was.size {
+    i == index - 1 or i == index or was[i] == @layout.open[if i < index { i } else { i - 1 }]
+  }
+
+  prove every i in 0..@layout.open.size {
+    i == index - 1 or @layout.open[i] == was[if i < index { i } else { i + 1 }]
+  }
+
+  prove if (old self).is_valid() {
+    every i in 0..was.size {
+      i == index - 1 or i == index or (was[i].id != left and was[i].id != right)
+    }
+  }
+
+  prove if (old self).is_valid() { @layout_is_right() }
+  prove if (old self).is_valid() { @ancestry_is_right() }
 }
 
 fn Shards.close(edit self, id: ShardId, take successors: List<ShardId>) {

@@ -15,5 +15,15 @@ pub State is saved_state.Stored {
   fn rules(before: State, after: State, edit tx: saved_state.Tx) {
     shards.check_rules(before.shards, after.shards, edit tx)
     consumers.check_rules(before.consumers, after.consumers, after.shards, edit tx)
+
+    if not tx.skips_proof {
+      proof consumers.stays_valid(before.consumers, before.shards, after.shards)
+      proved require if before.is_valid() { after.is_valid() }
+    }
   }
 }
+
+// A new store is valid, and `rules` proves that every change keeps it so.
+spec fn State.is_valid(self) -> Bool { @shards.is_valid() and @consumers.is_valid(@shards) }
+
+pub proof fn new_state_is_valid() { claim State {}.is_valid() }
