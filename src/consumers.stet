@@ -61,6 +61,30 @@ pub spec fn Consumers.is_valid(self, shards: Shards) -> Bool {
   }
 }
 
+// **Key order.** By the time that a consumer can read a shard, it has confirmed the end of every
+// older shard that covered any of the same keys, however many splits and merges lie between them.
+pub proof fn older_shards_come_first(
+  consumers: Consumers,
+  shards: Shards,
+  name: Name,
+  key: Text,
+  older: ShardId,
+  newer: ShardId,
+) {
+  require shards.is_valid() and consumers.is_valid(shards)
+  require older < newer and shards.covers(older, key) and shards.covers(newer, key)
+  require consumers.has_reached(shards, name, newer)
+  claim consumers.has_confirmed(name, older)
+  decreases Int(newer)
+
+  if shards.by_id.row(newer) is some(shard)
+      and shard.parents.first_where(id => shards.covers(id, key) and older <= id < newer)
+        is some(parent)
+      and parent != older {
+    older_shards_come_first(consumers, shards, name, key, older, parent)
+  }
+}
+
 pub proof fn stays_valid(consumers: Consumers, before: Shards, after: Shards) {
   claim if before.is_valid()
       and after.is_valid()

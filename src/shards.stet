@@ -56,7 +56,10 @@ pub fn Shards.new() -> Shards { Shards {} }
 // What holds of every stored Shards, as state.stet proves.
 pub spec fn Shards.is_valid(self) -> Bool {
   if @by_id.row(first_shard) is some(first) {
-    first.parents.is_empty() and @layout_is_right() and @ancestry_is_right()
+    first.parents.is_empty()
+      and @layout_is_right()
+      and @ancestry_is_right()
+      and @keys_are_handed_down()
   } else {
     @layout.open == Layout.new().open and @by_id.size() == 0
   }
@@ -83,6 +86,56 @@ spec fn Shards.ancestry_is_right(self) -> Bool {
       }
     }
   }
+}
+
+pub spec fn Shards.covers(self, id: ShardId, key: Str) -> Bool {
+  @by_id.row(id) is some(shard) and shard.range.covers(key)
+}
+
+// The shards that have covered a key form one line of descent, in the order of their ids.
+spec fn Shards.keys_are_handed_down(self) -> Bool {
+  (every id: ShardId { @by_id.row(id) is none or 1 <= Int(id) <= @by_id.size() })
+    and every key: Text, older: ShardId, newer: ShardId {
+      if older < newer and @covers(older, key) and @covers(newer, key) {
+        @by_id.row(older) is some(closed)
+          and not closed.is_open()
+          and @by_id.row(newer) is some(shard)
+          and any parent in shard.parents { @covers(parent, key) and older <= parent < newer }
+      }
+    }
+}
+
+// A split or a merge keeps that line whole, since a key passes from its open shard to one new one.
+proof fn hand_down_keys(before: Shards, after: Shards) {
+  require before.keys_are_handed_down()
+  require every id: ShardId {
+    if before.by_id.row(id) is some(was) {
+      after.by_id.row(id) is some(now)
+        and now.range == was.range
+        and now.parents == was.parents
+        and (was.is_open() or not now.is_open())
+        and Int(id) <= after.by_id.size()
+    } else {
+      after.by_id.row(id) is none or before.by_id.size() < Int(id) <= after.by_id.size()
+    }
+  }
+
+  require every key: Text, id: ShardId {
+    if before.by_id.row(id) is none
+        and after.by_id.row(id) is some(added)
+        and added.range.covers(key) {
+      (every other: ShardId {
+        other == id or before.covers(other, key) or not after.covers(other, key)
+      })
+        and any parent in added.parents {
+          before.covers(parent, key)
+            and before.by_id.row(parent)?.is_open() == true
+            and after.by_id.row(parent)?.is_open() == false
+        }
+    }
+  }
+
+  claim after.keys_are_handed_down()
 }
 
 // **Coverage.** Once there's a first shard, exactly one stored shard is open and covers each key.
@@ -128,6 +181,14 @@ pub fn Shards.append(edit self, update: Update) -> Place {
       and shard.is_open()
       and shard.range.covers(update.key)
       and result.position == shard.size
+  }
+
+  // That's the newest shard to cover the key, so a key's updates are in order of shard and
+  // position.
+  claim if (old self).is_valid() {
+    every id: ShardId {
+      if @covers(id, update.key) { id <= result.shard }
+    }
   }
 
   claim @updates.row((result.shard, result.position)) == some(update)
@@ -205,6 +266,7 @@ fn Shards.split(edit self, boundary: Str) {
 
   prove if (old self).is_valid() { @layout_is_right() }
   prove if (old self).is_valid() { @ancestry_is_right() }
+  prove if (old self).is_valid() { @keys_are_handed_down() } by { hand_down_keys(old self, self) }
 }
 
 fn Shards.merge(edit self, boundary: Str) {
@@ -237,6 +299,7 @@ fn Shards.merge(edit self, boundary: Str) {
 
   prove if (old self).is_valid() { @layout_is_right() }
   prove if (old self).is_valid() { @ancestry_is_right() }
+  prove if (old self).is_valid() { @keys_are_handed_down() } by { hand_down_keys(old self, self) }
 }
 
 fn Shards.close(edit self, id: ShardId, take successors: List<ShardId>) {
