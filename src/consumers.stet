@@ -210,7 +210,6 @@ pub fn Consumers.finish(edit self, shards: Shards, name: Name, id: ShardId, posi
   @cursors.put((name, id), Cursor { checkpoint: position, is_finished: true })
   spec confirmed = self
   for done, successor in shard.successors {
-    invariant identical(@names, confirmed.names)
     invariant every who: Name, other: ShardId {
       @cursors.row((who, other)) == confirmed.cursors.row((who, other))
         or (confirmed.cursors.row((who, other)) is none

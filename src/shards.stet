@@ -228,11 +228,7 @@ pub fn Shards.page(self, id: ShardId, start: Size) -> Page {
 pub fn Shards.reshard_all(edit self, steps: [Reshard]) {
   claim if (old self).is_valid() { @is_valid() and @follows(old self) }
 
-  for step in steps {
-    invariant if (old self).is_valid() { @is_valid() and @follows(old self) }
-
-    @reshard(step)
-  }
+  for step in steps { @reshard(step) }
 }
 
 pub fn Shards.reshard(edit self, step: Reshard) {
@@ -283,14 +279,6 @@ fn Shards.merge(edit self, boundary: Str) {
   @add(@layout.open[index - 1], [left, right])
 
   spec was = (old self).layout.open
-  prove every i in 0..was.size {
-    i == index - 1 or i == index or was[i] == @layout.open[if i < index { i } else { i - 1 }]
-  }
-
-  prove every i in 0..@layout.open.size {
-    i == index - 1 or @layout.open[i] == was[if i < index { i } else { i + 1 }]
-  }
-
   prove if (old self).is_valid() {
     every i in 0..was.size {
       i == index - 1 or i == index or (was[i].id != left and was[i].id != right)

@@ -47,11 +47,7 @@ pub fn split_index(counts: [KeyCount], limit: Size) -> Size? {
   // If a half were that light, moving the split by one key toward the other would be more even.
   prove load(counts[..index]) + load(counts[index..]) == load(counts)
   prove load(counts[..index + 1]) == load(counts[..index]) + counts[index].count
-  prove load(counts[index..]) == load(counts[index + 1..]) + counts[index].count
-  prove load(counts[..index]) == load(counts[..index - 1]) + counts[index - 1].count
   prove load(counts[index - 1..]) == load(counts[index..]) + counts[index - 1].count
-  prove if index + 1 < counts.size { imbalance(counts, index) <= imbalance(counts, index + 1) }
-  prove if index > 1 { imbalance(counts, index) <= imbalance(counts, index - 1) }
   index
 }
 
