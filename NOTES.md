@@ -21,3 +21,22 @@
 5. An update, a checkpoint or a confirmation that got `OK` is never lost, even if the power fails.
 6. A busy range is split where its traffic is best balanced, and neighbors are merged only after
    both have stayed quiet.
+
+## Other rules
+- Shards are numbered from 1 in the order that they're made, and a split's left half comes first.
+- Of two equally even splits, the one at the earlier key is chosen.
+- A shard is split or merged at most once a window. Calm neighbors are paired from the left, and a
+  new shard has to be quiet for the whole `--calm-windows` before it's merged.
+- When `--max-shards` leaves room for only some splits, the shards with the most traffic get them.
+  Restarting with a lower limit stops further splits, but forces no merges.
+- Traffic and quiet streaks aren't saved, so a restart measures afresh.
+- A window stops counting once it has seen 250,000 different keys. Its splits go by what it had
+  counted, and no shard counts as quiet in it.
+- A split or a merge that can't be saved is dropped, and is decided again after the next window.
+- Several connections may act as one consumer, and share its checkpoints. Nothing stops two of them
+  from reading the same shard, so they have to divide the shards among themselves.
+- A consumer may read from before its checkpoint, until it confirms the shard's end. It may also skip
+  updates, since the server takes its word for a position.
+- A shutdown answers each `WAIT` early, with whatever there is.
+- A connection is closed after 5 minutes between requests, if a request takes 30 seconds to arrive,
+  if it reads none of a reply for a minute, or if its first line looks like HTTP or TLS.

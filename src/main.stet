@@ -13,17 +13,16 @@ import ./state { database }
 import ./talk
 import ./traffic { Meter, Traffic }
 
-// This is well under the number of keys that a window counts, so a busy shard is always noticed.
+// A limit has to stay under the number of keys that a window counts, or it might never be reached.
 type Limit = Int where 0 <= it <= 100_000
 type WindowCount = Int where 1 <= it <= 1_000_000
 type ShardCount = Int where 1 <= it <= 4_096
 
 data Options is cli.Cli {
-  listen: net.Address,     // where clients connect
-  data: cli.File?,         // the folder that holds the log (data by default)
-  window: Duration = 10s,  // how long traffic is measured before each decision
-  // split above this many updates a window, not counting the busiest key
-  busy_above: Limit = 1_000,
+  listen: net.Address,            // where clients connect
+  data: cli.File?,                // the folder that holds the log (data by default)
+  window: Duration = 10s,         // how long traffic is measured before each decision
+  busy_above: Limit = 1_000,      // split above this many a window, without the busiest key
   quiet_up_to: Limit = 100,       // a shard is quiet with at most this many updates a window
   calm_windows: WindowCount = 6,  // merge neighbors that have been quiet for this many windows
   max_shards: ShardCount = 256,   // the most shards that may be open
