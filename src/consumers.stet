@@ -166,6 +166,11 @@ pub fn Consumers.read(self, shards: Shards, name: Name, id: ShardId, start: Size
         and position <= shard.size)
   }
 
+  claim if shards.is_valid() and succeeds {
+    @cursors.row((name, id)) is some(stored)
+      and shards.has_page(id, start else stored.checkpoint, result)
+  }
+
   cursor = @unfinished_cursor(shards, name, id)
   shards.page(id, start else cursor.checkpoint)
 }

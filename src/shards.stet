@@ -55,13 +55,26 @@ pub fn Shards.new() -> Shards { Shards {} }
 
 // What holds of every stored Shards, as state.stet proves.
 pub spec fn Shards.is_valid(self) -> Bool {
-  if @by_id.row(first_shard) is some(first) {
-    first.parents.is_empty()
-      and @layout_is_right()
-      and @ancestry_is_right()
-      and @keys_are_handed_down()
-  } else {
-    @layout.open == Layout.new().open and @by_id.size() == 0
+  @updates_fill_shards()
+    and if @by_id.row(first_shard) is some(first) {
+      first.parents.is_empty()
+        and @layout_is_right()
+        and @ancestry_is_right()
+        and @keys_are_handed_down()
+    } else {
+      @layout.open == Layout.new().open and @by_id.size() == 0
+    }
+}
+
+// **No gaps.** A shard has an update at every position below its size and at no other, and it
+// covers their keys.
+spec fn Shards.updates_fill_shards(self) -> Bool {
+  every id: ShardId, position: Int {
+    if @by_id.row(id) is some(shard) and 0 <= position < shard.size {
+      @updates.row((id, position)) is some(update) and shard.range.covers(update.key)
+    } else {
+      @updates.row((id, position)) is none
+    }
   }
 }
 
@@ -202,12 +215,45 @@ pub fn Shards.append(edit self, update: Update) -> Place {
   Place { shard: id, position: shard.size }
 }
 
+// Whether a page is exactly a shard's updates from `start`, and is right about what follows them.
+// It's empty only if there's nothing to read, so a reader always gets further.
+pub spec fn Shards.has_page(self, id: ShardId, start: Int, page: Page) -> Bool {
+  next = start + page.updates.size
+  page.start == start
+    and (every i in 0..page.updates.size { @updates.row((id, start + i)) == some(page.updates[i]) })
+    and @by_id.row(id) is some(shard)
+    and match page.rest {
+      :more => start < next < shard.size
+      :live => next == shard.size and shard.is_open()
+      :end => next == shard.size and not shard.is_open()
+    }
+}
+
 pub fn Shards.page(self, id: ShardId, start: Size) -> Page {
+  claim succeeds == (@by_id.row(id) is some(stored) and start <= stored.size)
+  claim if @is_valid() and succeeds { @has_page(id, start, result) }
+
   shard = @get(id)
   if start > shard.size { fail Rejection.ahead }
 
   var updates = List<Update>(), bytes = 0
   for row in @updates.all().under(id).from((id, start)).limit(max_page_updates) {
+    invariant if @is_valid() {
+      every i in 0..updates.size { @updates.row((id, start + i)) == some(updates[i]) }
+    }
+
+    invariant if @is_valid() {
+      every key: (ShardId, Int) {
+        _rest.rows_left().get(key)
+          == if key.0 == id and key.1 >= start + updates.size { @updates.row(key) } else { none }
+      }
+    }
+
+    invariant _rest.rows_allowed() == max_page_updates - updates.size
+
+    prove if @is_valid() { row.key().0 == id and row.key().1 >= start + updates.size }
+    prove if @is_valid() { @updates.row((id, start + updates.size)) is not none }
+    prove if @is_valid() { row.key() == (id, start + updates.size) }
     update = row.value()
     bytes += update.key.size + update.body.size
     updates.push(update)
