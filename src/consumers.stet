@@ -48,11 +48,18 @@ spec fn Consumers.has_reached(self, shards: Shards, name: Name, id: ShardId) -> 
     }
 }
 
+// Whether a consumer may read a shard now.
+spec fn Consumers.is_ready(self, shards: Shards, name: Name, id: ShardId) -> Bool {
+  @has_reached(shards, name, id) and not @has_confirmed(name, id)
+}
+
 // What holds of every stored Consumers, as state.stet proves. A consumer has a cursor on just the
-// shards that it has reached, and each end that it has confirmed is a closed shard's real end.
+// shards that it has reached, no checkpoint is past its shard's updates, and each end that it has
+// confirmed is a closed shard's real end.
 pub spec fn Consumers.is_valid(self, shards: Shards) -> Bool {
   every name: Name, id: ShardId {
     (@cursors.row((name, id)) is not none) == @has_reached(shards, name, id)
+      and (@cursors.row((name, id))?.checkpoint else 0) <= (shards.by_id.row(id)?.size else 0)
       and if @has_confirmed(name, id) {
         shards.by_id.row(id) is some(shard)
           and not shard.is_open()
@@ -96,6 +103,13 @@ pub proof fn stays_valid(consumers: Consumers, before: Shards, after: Shards) {
 
 // A new consumer starts at the first shard. Joining again changes nothing.
 pub fn Consumers.join(edit self, name: Name) {
+  claim succeeds == ((old @names).row(name) is not none or (old @names).size() < max_consumers)
+  claim if succeeds { @names.row(name) is not none }
+  claim every who: Name, id: ShardId {
+    is_new = succeeds and who == name and id == first_shard and (old @names).row(name) is none
+    @cursors.row((who, id)) == if is_new { some(Cursor {}) } else { (old @cursors).row((who, id)) }
+  }
+
   claim every shards: Shards {
     if shards.is_valid() and (old self).is_valid(shards) { @is_valid(shards) }
   }
@@ -107,6 +121,12 @@ pub fn Consumers.join(edit self, name: Name) {
 }
 
 pub fn Consumers.leave(edit self, name: Name) {
+  // No other consumer loses its place.
+  claim every who: Name, id: ShardId {
+    @cursors.row((who, id))
+      == if succeeds and who == name { none } else { (old @cursors).row((who, id)) }
+  }
+
   claim every shards: Shards {
     if shards.is_valid() and (old self).is_valid(shards) { @is_valid(shards) }
   }
@@ -158,12 +178,11 @@ pub fn Consumers.read(self, shards: Shards, name: Name, id: ShardId, start: Size
       and every parent in shard.parents { @has_confirmed(name, parent) }
   }
 
-  // From then on it isn't refused, until it confirms this shard too.
-  claim if @is_valid(shards) and shards.by_id.row(id) is some(shard) and start is some(position) {
+  // From then on it isn't refused, until it confirms this shard too, unless it names a position
+  // that's past the end.
+  claim if @is_valid(shards) and shards.by_id.row(id) is some(shard) {
     succeeds
-      == (@has_reached(shards, name, id)
-        and not @has_confirmed(name, id)
-        and position <= shard.size)
+      == (@is_ready(shards, name, id) and (start is not some(position) or position <= shard.size))
   }
 
   claim if shards.is_valid() and succeeds {
@@ -176,6 +195,25 @@ pub fn Consumers.read(self, shards: Shards, name: Name, id: ShardId, start: Size
 }
 
 pub fn Consumers.checkpoint(edit self, shards: Shards, name: Name, id: ShardId, position: Size) {
+  // It's accepted exactly on a ready shard, from the last checkpoint up to the shard's size.
+  claim if (old self).is_valid(shards) {
+    succeeds
+      == ((old self).is_ready(shards, name, id)
+        and (old @cursors).row((name, id)) is some(was)
+        and shards.by_id.row(id) is some(shard)
+        and was.checkpoint <= position <= shard.size)
+  }
+
+  // It moves that one cursor.
+  claim every who: Name, other: ShardId {
+    @cursors.row((who, other))
+      == if succeeds and who == name and other == id {
+        some(Cursor { checkpoint: position })
+      } else {
+        (old @cursors).row((who, other))
+      }
+  }
+
   claim if shards.is_valid() and (old self).is_valid(shards) { @is_valid(shards) }
 
   cursor = @unfinished_cursor(shards, name, id)
@@ -201,6 +239,13 @@ pub fn Consumers.finish(edit self, shards: Shards, name: Name, id: ShardId, posi
   claim every who: Name, other: ShardId {
     @has_confirmed(who, other)
       == ((old self).has_confirmed(who, other) or (succeeds and who == name and other == id))
+  }
+
+  // It moves no other checkpoint, and a shard that it makes ready is read from its first update.
+  claim every who: Name, other: ShardId {
+    (who == name and other == id)
+      or (@cursors.row((who, other))?.checkpoint else 0)
+        == ((old @cursors).row((who, other))?.checkpoint else 0)
   }
 
   claim if shards.is_valid() and (old self).is_valid(shards) { @is_valid(shards) }
