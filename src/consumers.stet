@@ -140,17 +140,51 @@ fn Consumers.check_joined(self, name: Name) {
   if not @names.has(name) { fail Rejection.no_consumer }
 }
 
-// Returns the shards that a consumer may read now, oldest first.
-pub fn Consumers.ready(self, name: Name) -> List<(ShardId, Cursor)> {
-  @check_joined(name)
-  @cursors
-    .all_with_key(it => it.unfinished, name)
-    .to_list()
-    .map((((_, id), cursor)) => (id, cursor))
+// Whether a list has just the wanted shards, oldest first, each with the consumer's cursor on it.
+spec fn Consumers.lists(
+  self,
+  name: Name,
+  listed: [(ShardId, Cursor)],
+  is_wanted: fn(ShardId) -> Bool,
+) -> Bool {
+  (every (id, cursor) in listed { is_wanted(id) and @cursors.row((name, id)) == some(cursor) })
+    and (every id: ShardId {
+      if is_wanted(id) {
+        any each in listed { each.0 == id }
+      }
+    })
+    and every i in 0..listed.size, j in 0..i { listed[j].0 < listed[i].0 }
 }
 
-// Returns the ready shards that have updates past the checkpoint, or an end to confirm.
+// Returns the shards that a consumer may read now, oldest first.
+pub fn Consumers.ready(self, name: Name) -> List<(ShardId, Cursor)> {
+  claim succeeds == (@names.row(name) is not none)
+  claim every shards: Shards {
+    if @is_valid(shards) and succeeds { @lists(name, result, id => @is_ready(shards, name, id)) }
+  }
+
+  @check_joined(name)
+  rows = @cursors.all_with_key(it => it.unfinished, name).to_list()
+  prove every i in 0..rows.size { @cursors.row(rows[i].0) == some(rows[i].1) }
+  prove every i in 0..rows.size { rows[i].0.0 == name and not rows[i].1.is_finished }
+  prove every i in 0..rows.size, j in 0..i { rows[j].0.1 < rows[i].0.1 }
+  rows.map((((_, id), cursor)) => (id, cursor))
+}
+
+// Whether a shard is ready, and has updates past the checkpoint or an end to confirm.
+spec fn Consumers.is_pending(self, shards: Shards, name: Name, id: ShardId) -> Bool {
+  @is_ready(shards, name, id)
+    and @cursors.row((name, id)) is some(cursor)
+    and shards.by_id.row(id) is some(shard)
+    and (cursor.checkpoint < shard.size or not shard.is_open())
+}
+
 pub fn Consumers.pending(self, shards: Shards, name: Name) -> List<(ShardId, Cursor)> {
+  claim succeeds == (@names.row(name) is not none)
+  claim if @is_valid(shards) and succeeds {
+    @lists(name, result, id => @is_pending(shards, name, id))
+  }
+
   @ready(name).filter(((id, cursor)) => {
     shard = shards.at(id)
     cursor.checkpoint < shard.size or not shard.is_open()
@@ -288,6 +322,10 @@ pub fn Consumers.ready_after(
   name: Name,
   id: ShardId,
 ) -> List<(ShardId, Cursor)> {
+  claim if shards.is_valid() and @is_valid(shards) {
+    @lists(name, result, next => shards.has_parent(next, id) and @is_ready(shards, name, next))
+  }
+
   shards.at(id).successors.filter_map(successor => {
     cursor = try @cursors.get((name, successor))
     if cursor.is_finished { none } else { (successor, cursor) }

@@ -60,6 +60,7 @@ pub spec fn Shards.is_valid(self) -> Bool {
       first.parents.is_empty()
         and @layout_is_right()
         and @ancestry_is_right()
+        and @successors_are_right()
         and @keys_are_handed_down()
     } else {
       @layout.open == Layout.new().open and @by_id.size() == 0
@@ -99,6 +100,22 @@ spec fn Shards.ancestry_is_right(self) -> Bool {
       }
     }
   }
+}
+
+// A shard's successors name it as a parent, are newer than it, and are listed oldest first.
+spec fn Shards.successors_are_right(self) -> Bool {
+  every id: ShardId {
+    if @by_id.row(id) is some(shard) {
+      (every next in shard.successors { id < next and @has_parent(next, id) })
+        and every i in 0..shard.successors.size, j in 0..i {
+          shard.successors[j] < shard.successors[i]
+        }
+    }
+  }
+}
+
+pub spec fn Shards.has_parent(self, id: ShardId, parent: ShardId) -> Bool {
+  @by_id.row(id) is some(shard) and shard.parents.has(parent)
 }
 
 pub spec fn Shards.covers(self, id: ShardId, key: Str) -> Bool {
@@ -311,6 +328,7 @@ fn Shards.split(edit self, boundary: Str) {
 
   prove if (old self).is_valid() { @layout_is_right() }
   prove if (old self).is_valid() { @ancestry_is_right() }
+  prove if (old self).is_valid() { @successors_are_right() }
   prove if (old self).is_valid() { @keys_are_handed_down() } by { hand_down_keys(old self, self) }
 }
 
@@ -336,6 +354,7 @@ fn Shards.merge(edit self, boundary: Str) {
 
   prove if (old self).is_valid() { @layout_is_right() }
   prove if (old self).is_valid() { @ancestry_is_right() }
+  prove if (old self).is_valid() { @successors_are_right() }
   prove if (old self).is_valid() { @keys_are_handed_down() } by { hand_down_keys(old self, self) }
 }
 
