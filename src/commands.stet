@@ -31,6 +31,12 @@ pub fn run(edit state: State, command: Command) -> Text {
 
 // A wait is over when there's something to tell the consumer, even that it no longer exists.
 pub fn has_news(state: State, name: Name) -> Bool {
+  claim if state.consumers.is_valid(state.shards) {
+    result
+      == (not state.consumers.has_joined(name)
+        or any id: ShardId { state.consumers.is_pending(state.shards, name, id) })
+  }
+
   pending = state.consumers.pending(state.shards, name) catch _ { return true }
   not pending.is_empty()
 }

@@ -5,7 +5,7 @@ import server/store
 import ./keys { Key }
 import ./layout { first_shard, ShardId }
 import ./rejection { Rejection }
-import ./shards { Page, Shards }
+import ./shards { Page, Place, Shards }
 
 const max_consumers = 10_000
 
@@ -40,7 +40,7 @@ spec fn Consumers.has_confirmed(self, name: Name, id: ShardId) -> Bool {
 
 // Whether a consumer has joined, and has confirmed the end of all a shard's parents.
 spec fn Consumers.has_reached(self, shards: Shards, name: Name, id: ShardId) -> Bool {
-  @names.row(name) is not none
+  @has_joined(name)
     and if shards.by_id.row(id) is some(shard) {
       every parent in shard.parents { @has_confirmed(name, parent) }
     } else {
@@ -52,6 +52,16 @@ spec fn Consumers.has_reached(self, shards: Shards, name: Name, id: ShardId) -> 
 spec fn Consumers.is_ready(self, shards: Shards, name: Name, id: ShardId) -> Bool {
   @has_reached(shards, name, id) and not @has_confirmed(name, id)
 }
+
+// Whether a shard is ready, and has updates past the checkpoint or an end to confirm.
+pub spec fn Consumers.is_pending(self, shards: Shards, name: Name, id: ShardId) -> Bool {
+  @is_ready(shards, name, id)
+    and @cursors.row((name, id)) is some(cursor)
+    and shards.by_id.row(id) is some(shard)
+    and (cursor.checkpoint < shard.size or not shard.is_open())
+}
+
+pub spec fn Consumers.has_joined(self, name: Name) -> Bool { @names.row(name) is not none }
 
 // What holds of every stored Consumers, as state.stet proves. A consumer has a cursor on just the
 // shards that it has reached, no checkpoint is past its shard's updates, and each end that it has
@@ -92,6 +102,78 @@ pub proof fn older_shards_come_first(
   }
 }
 
+// A shard that isn't confirmed is either ready, or waits for an ancestor that WAIT lists.
+proof fn is_ready_or_has_pending_ancestor(
+  consumers: Consumers,
+  shards: Shards,
+  name: Name,
+  id: ShardId,
+) {
+  require shards.is_valid() and consumers.is_valid(shards) and consumers.has_joined(name)
+  require shards.by_id.row(id) is not none and not consumers.has_confirmed(name, id)
+  claim consumers.is_ready(shards, name, id)
+    or any older: ShardId { consumers.is_pending(shards, name, older) }
+  decreases Int(id)
+
+  if shards.by_id.row(id) is some(shard)
+      and shard.parents.first_where(each => not consumers.has_confirmed(name, each))
+        is some(parent) {
+    is_ready_or_has_pending_ancestor(consumers, shards, name, parent)
+    prove if consumers.is_ready(shards, name, parent) { consumers.is_pending(shards, name, parent) }
+  }
+}
+
+// **Never stranded.** A consumer that has joined always has a shard that it may read.
+pub proof fn some_shard_is_ready(consumers: Consumers, shards: Shards, name: Name) {
+  require shards.is_valid() and consumers.is_valid(shards) and consumers.has_joined(name)
+  require shards.by_id.row(first_shard) is not none
+  claim any id: ShardId {
+    shards.by_id.row(id) is not none and consumers.is_ready(shards, name, id)
+  }
+
+  is_ready_or_has_pending_ancestor(consumers, shards, name, shards.layout.open[0].id)
+}
+
+// **Nothing is held back.** WAIT lists a shard for as long as any update, in any shard, isn't
+// behind the consumer's checkpoint.
+pub proof fn unread_updates_are_announced(
+  consumers: Consumers,
+  shards: Shards,
+  name: Name,
+  id: ShardId,
+  position: Int,
+) {
+  require shards.is_valid() and consumers.is_valid(shards) and consumers.has_joined(name)
+  require shards.updates.row((id, position)) is not none
+  require position >= (consumers.cursors.row((name, id))?.checkpoint else 0)
+  claim any listed: ShardId { consumers.is_pending(shards, name, listed) }
+
+  is_ready_or_has_pending_ancestor(consumers, shards, name, id)
+  prove if consumers.is_ready(shards, name, id) { consumers.is_pending(shards, name, id) }
+}
+
+// **No overtaking.** A consumer can't read an update while one for the same key, in an older shard,
+// isn't behind its checkpoint.
+pub proof fn older_updates_come_first(
+  consumers: Consumers,
+  shards: Shards,
+  name: Name,
+  earlier: Place,
+  later: Place,
+) {
+  require shards.is_valid() and consumers.is_valid(shards)
+  require earlier.shard < later.shard and consumers.has_reached(shards, name, later.shard)
+  require shards.updates.row((earlier.shard, earlier.position)) is some(first)
+    and shards.updates.row((later.shard, later.position)) is some(second)
+    and first.key == second.key
+  claim consumers.cursors.row((name, earlier.shard)) is some(cursor)
+    and earlier.position < cursor.checkpoint
+
+  if shards.updates.row((later.shard, later.position)) is some(update) {
+    older_shards_come_first(consumers, shards, name, update.key, earlier.shard, later.shard)
+  }
+}
+
 pub proof fn stays_valid(consumers: Consumers, before: Shards, after: Shards) {
   claim if before.is_valid()
       and after.is_valid()
@@ -103,10 +185,10 @@ pub proof fn stays_valid(consumers: Consumers, before: Shards, after: Shards) {
 
 // A new consumer starts at the first shard. Joining again changes nothing.
 pub fn Consumers.join(edit self, name: Name) {
-  claim succeeds == ((old @names).row(name) is not none or (old @names).size() < max_consumers)
-  claim if succeeds { @names.row(name) is not none }
+  claim succeeds == ((old self).has_joined(name) or (old @names).size() < max_consumers)
+  claim if succeeds { @has_joined(name) }
   claim every who: Name, id: ShardId {
-    is_new = succeeds and who == name and id == first_shard and (old @names).row(name) is none
+    is_new = succeeds and who == name and id == first_shard and not (old self).has_joined(name)
     @cursors.row((who, id)) == if is_new { some(Cursor {}) } else { (old @cursors).row((who, id)) }
   }
 
@@ -158,7 +240,7 @@ spec fn Consumers.lists(
 
 // Returns the shards that a consumer may read now, oldest first.
 pub fn Consumers.ready(self, name: Name) -> List<(ShardId, Cursor)> {
-  claim succeeds == (@names.row(name) is not none)
+  claim succeeds == @has_joined(name)
   claim every shards: Shards {
     if @is_valid(shards) and succeeds { @lists(name, result, id => @is_ready(shards, name, id)) }
   }
@@ -171,16 +253,8 @@ pub fn Consumers.ready(self, name: Name) -> List<(ShardId, Cursor)> {
   rows.map((((_, id), cursor)) => (id, cursor))
 }
 
-// Whether a shard is ready, and has updates past the checkpoint or an end to confirm.
-spec fn Consumers.is_pending(self, shards: Shards, name: Name, id: ShardId) -> Bool {
-  @is_ready(shards, name, id)
-    and @cursors.row((name, id)) is some(cursor)
-    and shards.by_id.row(id) is some(shard)
-    and (cursor.checkpoint < shard.size or not shard.is_open())
-}
-
 pub fn Consumers.pending(self, shards: Shards, name: Name) -> List<(ShardId, Cursor)> {
-  claim succeeds == (@names.row(name) is not none)
+  claim succeeds == @has_joined(name)
   claim if @is_valid(shards) and succeeds {
     @lists(name, result, id => @is_pending(shards, name, id))
   }
