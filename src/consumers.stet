@@ -78,6 +78,17 @@ pub spec fn Consumers.is_valid(self, shards: Shards) -> Bool {
   }
 }
 
+// No consumer has lost a checkpoint or a confirmation, except by leaving.
+pub spec fn Consumers.follows(self, before: Consumers) -> Bool {
+  every name: Name, id: ShardId {
+    if @has_joined(name) and before.cursors.row((name, id)) is some(was) {
+      @cursors.row((name, id)) is some(now)
+        and now.checkpoint >= was.checkpoint
+        and (now.is_finished or not was.is_finished)
+    }
+  }
+}
+
 // **Key order.** By the time that a consumer can read a shard, it has confirmed the end of every
 // older shard that covered any of the same keys, however many splits and merges lie between them.
 pub proof fn older_shards_come_first(

@@ -177,21 +177,24 @@ pub proof fn one_open_shard_covers(shards: Shards, key: Key) {
   }
 }
 
-// No shard has been removed, shortened or given other parents, no closed one has changed, and each
-// new one has a parent that hadn't been closed.
+// No update has been changed or removed. No shard has been removed, shortened or given other
+// parents, no closed one has changed, and each new one has a parent that hadn't been closed.
 pub spec fn Shards.follows(self, before: Shards) -> Bool {
-  every id: ShardId {
-    if before.by_id.row(id) is some(was) {
-      @by_id.row(id) is some(now)
-        and now.size >= was.size
-        and now.parents == was.parents
-        and (was.is_open() or now == was)
-    } else if @by_id.row(id) is some(added) {
-      id == first_shard or any parent in added.parents {
-        before.by_id.row(parent) is not some(older) or older.is_open()
+  (every place: (ShardId, Int) {
+    before.updates.row(place) is none or @updates.row(place) == before.updates.row(place)
+  })
+    and every id: ShardId {
+      if before.by_id.row(id) is some(was) {
+        @by_id.row(id) is some(now)
+          and now.size >= was.size
+          and now.parents == was.parents
+          and (was.is_open() or now == was)
+      } else if @by_id.row(id) is some(added) {
+        id == first_shard or any parent in added.parents {
+          before.by_id.row(parent) is not some(older) or older.is_open()
+        }
       }
     }
-  }
 }
 
 // A store's tables start empty, so this has to come before any other change.

@@ -19,6 +19,10 @@ pub State is saved_state.Stored {
     if not tx.skips_proof {
       proof consumers.stays_valid(before.consumers, before.shards, after.shards)
       proved require if before.is_valid() { after.is_valid() }
+
+      // **Nothing is undone.** No change takes back an update, a checkpoint or a confirmation.
+      proved require if before.is_valid() { after.shards.follows(before.shards) }
+      proved require if before.is_valid() { after.consumers.follows(before.consumers) }
     }
   }
 }
