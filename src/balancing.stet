@@ -1,4 +1,5 @@
 // Turns each window's traffic into splits and merges.
+import ./grouping
 import ./layout { Layout, ShardId }
 import ./shards { Reshard }
 import ./splitting { KeyCount }
@@ -18,7 +19,7 @@ pub fn Balancer.new(policy: Policy) -> Balancer { Balancer { policy } }
 
 // Returns steps that can be taken in order. No two of them close the same shard.
 pub fn Balancer.plan(edit self, layout: Layout, traffic: Traffic) -> List<Reshard> {
-  counts = counts_by_shard(layout, traffic)
+  counts = grouping.counts_by_shard(layout, traffic)
 
   var streaks = Map<ShardId, Size>()
   for index, shard in layout.open {
@@ -32,13 +33,6 @@ pub fn Balancer.plan(edit self, layout: Layout, traffic: Traffic) -> List<Reshar
   merges = @merges(layout)
   room = @policy.max_shards - (layout.open.size - merges.size)
   merges + splits(counts, @policy.busy_above).first_items(max(room, 0))
-}
-
-fn counts_by_shard(layout: Layout, traffic: Traffic) -> List<List<KeyCount>> {
-  var counts = List.filled(layout.open.size, List<KeyCount>())
-  for key, count in traffic.counts { counts[layout.find(key)].push(KeyCount { key, count }) }
-  for edit of_shard in counts { of_shard.sort_by(each => each.key[..]) }
-  counts
 }
 
 fn Balancer.is_calm(self, id: ShardId) -> Bool {

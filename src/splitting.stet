@@ -6,6 +6,14 @@ pub data KeyCount { key: Key, count: Size } where count > 0
 
 pub spec fn load(counts: [KeyCount]) -> Int { counts.sum(each => each.count) }
 
+pub spec fn load_before(counts: [KeyCount], boundary: Str) -> Int {
+  counts.sum(each => if each.key < boundary { each.count } else { 0 })
+}
+
+pub spec fn is_in_key_order(counts: [KeyCount]) -> Bool {
+  every i in 0..counts.size, j in 0..i { counts[j].key < counts[i].key }
+}
+
 // How far apart the two halves' loads are, if the right one begins at `index`.
 spec fn imbalance(counts: [KeyCount], index: Int) -> Int {
   require 0 <= index <= counts.size
