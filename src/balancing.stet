@@ -1,5 +1,6 @@
 // Turns each window's traffic into splits and merges.
 import ./grouping
+import ./keys { Key, Range }
 import ./layout { Layout, ShardId }
 import ./shards { Reshard }
 import ./splitting { KeyCount }
@@ -10,6 +11,53 @@ import ./traffic { Traffic }
 pub data Policy { busy_above: Size, quiet_up_to: Size, calm_windows: Size, max_shards: Size }
   where 2 * quiet_up_to <= busy_above and calm_windows >= 1
 
+// Whether a range would be over the limit without any one of its keys.
+spec fn Policy.is_busy(self, range: Range, traffic: Traffic) -> Bool {
+  traffic.load(range) > @busy_above and every key, count in traffic.counts {
+    if range.covers(key) { traffic.load(range) - count > @busy_above }
+  }
+}
+
+// Whether a range is busy, no other boundary divides its traffic more evenly, and each half gets
+// more than half of the limit.
+spec fn Policy.calls_for_split(self, range: Range, traffic: Traffic, boundary: Str) -> Bool {
+  whole = traffic.load(range)
+  left = traffic.load_before(range, boundary)
+  @is_busy(range, traffic)
+    and range.covers(boundary)
+    and range.low != boundary
+    and 2 * left > @busy_above
+    and 2 * (whole - left) > @busy_above
+    and every other: Text {
+      (2 * left - whole).abs() <= (2 * traffic.load_before(range, other) - whole).abs()
+    }
+}
+
+proof fn one_key_is_never_enough(policy: Policy, range: Range, traffic: Traffic, hot: Key) {
+  require every _, count in traffic.counts { count > 0 }
+  require policy.is_busy(range, traffic)
+  claim traffic.load_without(hot) > policy.busy_above
+
+  spec entries = traffic.counts.entry_list()
+  if entries.find_where(entry => entry.key == hot and range.covers(entry.key)) is some(at) {
+    spec others = entries.without(at)
+    prove every entry in others { entry.key != hot and entry.value > 0 }
+    sum_without(entries, at, entry => if range.covers(entry.key) { entry.value } else { 0 })
+    sum_without(entries, at, entry => if entry.key != hot { entry.value } else { 0 })
+    sum_le(
+      others,
+      entry => if range.covers(entry.key) { entry.value } else { 0 },
+      entry => if entry.key != hot { entry.value } else { 0 },
+    )
+  } else {
+    sum_le(
+      entries,
+      entry => if range.covers(entry.key) { entry.value } else { 0 },
+      entry => if entry.key != hot { entry.value } else { 0 },
+    )
+  }
+}
+
 pub type Balancer {
   policy: Policy,
   quiet_streaks: Map<ShardId, Size> = Map(),  // how many windows in a row each has been quiet
@@ -19,6 +67,21 @@ pub fn Balancer.new(policy: Policy) -> Balancer { Balancer { policy } }
 
 // Returns steps that can be taken in order. No two of them close the same shard.
 pub fn Balancer.plan(edit self, layout: Layout, traffic: Traffic) -> List<Reshard> {
+  // **Splits.** A shard is split only if it's busy, and only where its traffic is best balanced.
+  claim every step in result, shard in layout.open {
+    if step is :split(boundary) and shard.range.covers(boundary) {
+      @policy.calls_for_split(shard.range, traffic, boundary)
+    }
+  }
+
+  // **One busy key.** Whatever one key gets, it takes more than the limit on others to split
+  // anything.
+  claim every hot: Key {
+    if traffic.load_without(hot) <= @policy.busy_above {
+      every step in result { step is not :split(_) }
+    }
+  }
+
   counts = grouping.counts_by_shard(layout, traffic)
 
   var streaks = Map<ShardId, Size>()
@@ -32,7 +95,16 @@ pub fn Balancer.plan(edit self, layout: Layout, traffic: Traffic) -> List<Reshar
   @quiet_streaks = streaks
   merges = @merges(layout)
   room = @policy.max_shards - (layout.open.size - merges.size)
-  merges + splits(counts, @policy.busy_above).first_items(max(room, 0))
+  wanted = @policy.splits(counts, layout, traffic)
+  prove every hot: Key {
+    wanted.is_empty() or traffic.load_without(hot) > @policy.busy_above
+  } by {
+    if wanted.first() is some(split) {
+      one_key_is_never_enough(@policy, layout.open[split.index].range, traffic, hot)
+    }
+  }
+
+  merges + wanted.first_items(max(room, 0)).map(split => Reshard.split(split.boundary))
 }
 
 fn Balancer.is_calm(self, id: ShardId) -> Bool {
@@ -41,6 +113,8 @@ fn Balancer.is_calm(self, id: ShardId) -> Bool {
 
 // Pairs up calm neighbors, from the left.
 fn Balancer.merges(self, layout: Layout) -> List<Reshard> {
+  claim every step in result { step is :merge(_) }
+
   var steps = List<Reshard>(), right = 1
   while right < layout.open.size {
     if @is_calm(layout.open[right - 1].id) and @is_calm(layout.open[right].id) {
@@ -54,10 +128,56 @@ fn Balancer.merges(self, layout: Layout) -> List<Reshard> {
   steps
 }
 
-// The busiest shards come first, in case there isn't room to split them all.
-fn splits(counts: [List<KeyCount>], limit: Size) -> List<Reshard> {
-  counts.sorted_by(of_shard => -splitting.total(of_shard)).filter_map(of_shard => {
-    index = try splitting.split_index(of_shard, limit)
-    Reshard.split(of_shard[index].key)
-  })
+// The shard at `index` in the layout, with its traffic and where to split it.
+data Split { index: Size, load: Int, boundary: Key }
+
+// Returns a split for each busy shard. The busiest come first, in case there isn't room for all.
+fn Policy.splits(self, counts: [List<KeyCount>], layout: Layout, traffic: Traffic) -> List<Split> {
+  proved require grouping.are_by_shard(counts, layout, traffic)
+  claim every split in result {
+    split.index < layout.open.size
+      and split.load == traffic.load(layout.open[split.index].range)
+      and @calls_for_split(layout.open[split.index].range, traffic, split.boundary)
+  }
+
+  claim every index, shard in layout.open {
+    if @is_busy(shard.range, traffic) {
+      any split in result { split.index == index }
+    }
+  }
+
+  claim result.all_distinct(split => split.index)
+  claim every i in 0..result.size, j in 0..i { result[j].load >= result[i].load }
+
+  var splits = List<Split>()
+  for index, of_shard in counts {
+    invariant every split in splits {
+      split.index < index
+        and split.load == traffic.load(layout.open[split.index].range)
+        and @calls_for_split(layout.open[split.index].range, traffic, split.boundary)
+    }
+
+    invariant every i in 0..index {
+      if @is_busy(layout.open[i].range, traffic) {
+        any split in splits { split.index == i }
+      }
+    }
+
+    invariant splits.all_distinct(split => split.index)
+
+    boundary = @split_key(of_shard, layout.open[index].range, traffic) else continue
+    splits.push(Split { index, load: splitting.total(of_shard), boundary })
+  }
+
+  splits.sort_by(split => -split.load)
+  splits
+}
+
+fn Policy.split_key(self, counts: [KeyCount], range: Range, traffic: Traffic) -> Key? {
+  proved require grouping.are_counts_of(counts, range, traffic)
+    and splitting.is_in_key_order(counts)
+  claim (result is not none) == @is_busy(range, traffic)
+  claim if result is some(boundary) { @calls_for_split(range, traffic, boundary) }
+
+  splitting.split_key(counts, @busy_above)
 }

@@ -21,11 +21,16 @@ pub spec fn are_counts_of(counts: [KeyCount], range: Range, traffic: Traffic) ->
     }
 }
 
+// Whether each open shard has the counts of its own keys, in order.
+pub spec fn are_by_shard(counts: [List<KeyCount>], layout: Layout, traffic: Traffic) -> Bool {
+  counts.size == layout.open.size and every i in 0..counts.size {
+    are_counts_of(counts[i], layout.open[i].range, traffic) and splitting.is_in_key_order(counts[i])
+  }
+}
+
 pub fn counts_by_shard(layout: Layout, traffic: Traffic) -> List<List<KeyCount>> {
-  // Each shard is judged by its own keys, in order.
-  claim result.size == layout.open.size
-  claim every i in 0..result.size { are_counts_of(result[i], layout.open[i].range, traffic) }
-  claim every of_shard in result { splitting.is_in_key_order(of_shard) }
+  claim are_by_shard(result, layout, traffic)
+  claim every _, count in traffic.counts { count > 0 }
 
   var counts = group_by_shard(layout, traffic)
   for done, edit of_shard in counts {
@@ -61,6 +66,7 @@ fn sort_by_key(edit counts: List<KeyCount>) {
 fn group_by_shard(layout: Layout, traffic: Traffic) -> List<List<KeyCount>> {
   claim result.size == layout.open.size
   claim every i in 0..result.size { are_counts_of(result[i], layout.open[i].range, traffic) }
+  claim every _, count in traffic.counts { count > 0 }
 
   var counts = List.filled(layout.open.size, List<KeyCount>())
   for key, count in traffic.counts {

@@ -27,12 +27,56 @@ pub fn total(counts: [KeyCount]) -> Int {
   counts.sum(each => each.count)
 }
 
+// If a shard is busy, returns the key that should begin its right half.
+pub fn split_key(counts: [KeyCount], limit: Size) -> Key? {
+  proved require is_in_key_order(counts)
+  claim (result is not none)
+    == (counts.size > 0 and every each in counts { load(counts) - each.count > limit })
+
+  claim if result is some(key) {
+    (any each in counts { each.key == key })
+      and counts[0].key < key
+      and 2 * load_before(counts, key) > limit
+      and 2 * (load(counts) - load_before(counts, key)) > limit
+  }
+
+  // No boundary at all is more even, even one between keys that had traffic.
+  claim if result is some(key) {
+    every other: Text {
+      (2 * load_before(counts, key) - load(counts)).abs()
+        <= (2 * load_before(counts, other) - load(counts)).abs()
+    }
+  }
+
+  index = try split_index(counts, limit)
+  proof boundary_cuts_at(counts, counts[index].key, index)
+  prove load(counts[..index]) + load(counts[index..]) == load(counts)
+  prove every other: Text {
+    imbalance(counts, index) <= (2 * load_before(counts, other) - load(counts)).abs()
+  } by {
+    spec cut = counts.find_where(each => each.key >= other) else counts.size
+    boundary_cuts_at(counts, other, cut)
+    prove load(counts[..cut]) + load(counts[cut..]) == load(counts)
+  }
+
+  counts[index].key
+}
+
+proof fn boundary_cuts_at(counts: [KeyCount], boundary: Str, index: Int) {
+  require 0 <= index <= counts.size
+  require every i in 0..counts.size { (counts[i].key < boundary) == (i < index) }
+  claim load_before(counts, boundary) == load(counts[..index])
+
+  prove load_before(counts[..index], boundary) == load(counts[..index])
+  prove load_before(counts[index..], boundary) == 0
+}
+
 // Takes a shard's counts in the order of their keys. If the shard is busy, returns the index of the
 // key that should begin its right half.
 //
 // The busiest key doesn't count toward the limit. No split can divide its traffic, so a shard that
 // was busy because of it would be just as busy after each split.
-pub fn split_index(counts: [KeyCount], limit: Size) -> Size? {
+fn split_index(counts: [KeyCount], limit: Size) -> Size? {
   // **One busy key.** A shard is split exactly when it would be over the limit without any one key.
   claim (result is not none)
     == (counts.size > 0 and every each in counts { load(counts) - each.count > limit })

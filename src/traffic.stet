@@ -23,6 +23,11 @@ pub spec fn Traffic.load_before(self, range: Range, boundary: Str) -> Int {
   sum_where(SpecMap.of(@counts), key => range.covers(key) and key < boundary)
 }
 
+// How many updates all the keys but one got.
+pub spec fn Traffic.load_without(self, left_out: Key) -> Int {
+  sum_where(SpecMap.of(@counts), key => key != left_out)
+}
+
 pub fn Traffic.record(edit self, key: Key) {
   // An update is counted once, for its own key, or else the window is marked as partial.
   claim @is_partial == (old @is_partial or (old @counts).size >= max_counted_keys)
