@@ -11,6 +11,10 @@ import ./traffic { Traffic }
 pub data Policy { busy_above: Size, quiet_up_to: Size, calm_windows: Size, max_shards: Size }
   where 2 * quiet_up_to <= busy_above and calm_windows >= 1
 
+spec fn Policy.is_quiet(self, range: Range, traffic: Traffic) -> Bool {
+  not traffic.is_partial and traffic.load(range) <= @quiet_up_to
+}
+
 // Whether a range would be over the limit without any one of its keys.
 spec fn Policy.is_busy(self, range: Range, traffic: Traffic) -> Bool {
   traffic.load(range) > @busy_above and every key, count in traffic.counts {
@@ -63,7 +67,53 @@ pub type Balancer {
   quiet_streaks: Map<ShardId, Size> = Map(),  // how many windows in a row each has been quiet
 }
 
-pub fn Balancer.new(policy: Policy) -> Balancer { Balancer { policy } }
+pub fn Balancer.new(policy: Policy) -> Balancer {
+  claim result.policy == policy and every id: ShardId { result.streak(id) == 0 }
+
+  Balancer { policy }
+}
+
+spec fn Balancer.streak(self, id: ShardId) -> Int { @quiet_streaks.get(id) else 0 }
+
+// Whether each open shard's streak has grown by one if it was quiet, and has ended if it wasn't. No
+// other shard has a streak, so a new one starts from nothing.
+spec fn Balancer.has_streaks_after(
+  self,
+  before: Balancer,
+  layout: Layout,
+  traffic: Traffic,
+) -> Bool {
+  (every shard in layout.open {
+    @streak(shard.id)
+      == if @policy.is_quiet(shard.range, traffic) { before.streak(shard.id) + 1 } else { 0 }
+  })
+    and every id: ShardId {
+      @streak(id) == 0 or any shard in layout.open { shard.id == id }
+    }
+}
+
+// Whether the shard at `right` and the one before it have both been quiet for long enough.
+spec fn Balancer.is_calm_pair(self, layout: Layout, right: Int) -> Bool {
+  0 < right < layout.open.size
+    and @streak(layout.open[right - 1].id) >= @policy.calm_windows
+    and @streak(layout.open[right].id) >= @policy.calm_windows
+}
+
+// Whether these steps merge only calm neighbors, and leave two of them apart only because the left
+// one is merged with its other neighbor.
+spec fn Balancer.merges_calm_pairs(self, layout: Layout, steps: [Reshard]) -> Bool {
+  (every step in steps {
+    if step is :merge(boundary) {
+      any i, shard in layout.open { shard.range.low == boundary and @is_calm_pair(layout, i) }
+    }
+  })
+    and every i in 1..layout.open.size {
+      if @is_calm_pair(layout, i) {
+        steps.has(:merge(layout.open[i].range.low))
+          or steps.has(:merge(layout.open[i - 1].range.low))
+      }
+    }
+}
 
 // Returns steps that can be taken in order. No two of them close the same shard.
 pub fn Balancer.plan(edit self, layout: Layout, traffic: Traffic) -> List<Reshard> {
@@ -82,17 +132,13 @@ pub fn Balancer.plan(edit self, layout: Layout, traffic: Traffic) -> List<Reshar
     }
   }
 
+  // **Merges.** Neighbors are merged when both have stayed quiet, and not before.
+  claim @policy == old @policy
+  claim if layout.has_distinct_ids() { @has_streaks_after(old self, layout, traffic) }
+  claim @merges_calm_pairs(layout, result)
+
   counts = grouping.counts_by_shard(layout, traffic)
-
-  var streaks = Map<ShardId, Size>()
-  for index, shard in layout.open {
-    is_quiet = not traffic.is_partial and splitting.total(counts[index]) <= @policy.quiet_up_to
-    if is_quiet {
-      streaks[shard.id] = (@quiet_streaks.get(shard.id) else 0) + 1
-    }
-  }
-
-  @quiet_streaks = streaks
+  @update_streaks(counts, layout, traffic)
   merges = @merges(layout)
   room = @policy.max_shards - (layout.open.size - merges.size)
   wanted = @policy.splits(counts, layout, traffic)
@@ -107,6 +153,37 @@ pub fn Balancer.plan(edit self, layout: Layout, traffic: Traffic) -> List<Reshar
   merges + wanted.first_items(max(room, 0)).map(split => Reshard.split(split.boundary))
 }
 
+fn Balancer.update_streaks(edit self, counts: [List<KeyCount>], layout: Layout, traffic: Traffic) {
+  proved require grouping.are_by_shard(counts, layout, traffic)
+  claim @policy == old @policy
+  claim if layout.has_distinct_ids() { @has_streaks_after(old self, layout, traffic) }
+
+  var streaks = Map<ShardId, Size>()
+  for index, shard in layout.open {
+    invariant every id: ShardId {
+      not streaks.has(id) or any i in 0..index { layout.open[i].id == id }
+    }
+
+    invariant if layout.has_distinct_ids() {
+      every i in 0..index {
+        (streaks.get(layout.open[i].id) else 0)
+          == if @policy.is_quiet(layout.open[i].range, traffic) {
+            @streak(layout.open[i].id) + 1
+          } else {
+            0
+          }
+      }
+    }
+
+    is_quiet = not traffic.is_partial and splitting.total(counts[index]) <= @policy.quiet_up_to
+    if is_quiet {
+      streaks[shard.id] = (@quiet_streaks.get(shard.id) else 0) + 1
+    }
+  }
+
+  @quiet_streaks = streaks
+}
+
 fn Balancer.is_calm(self, id: ShardId) -> Bool {
   @quiet_streaks.get(id) is some(streak) and streak >= @policy.calm_windows
 }
@@ -114,9 +191,22 @@ fn Balancer.is_calm(self, id: ShardId) -> Bool {
 // Pairs up calm neighbors, from the left.
 fn Balancer.merges(self, layout: Layout) -> List<Reshard> {
   claim every step in result { step is :merge(_) }
+  claim @merges_calm_pairs(layout, result)
 
   var steps = List<Reshard>(), right = 1
   while right < layout.open.size {
+    invariant every step in steps {
+      step is :merge(boundary)
+        and any i, shard in layout.open { shard.range.low == boundary and @is_calm_pair(layout, i) }
+    }
+
+    invariant every i in 1..min(right, layout.open.size) {
+      if @is_calm_pair(layout, i) {
+        steps.has(:merge(layout.open[i].range.low))
+          or steps.has(:merge(layout.open[i - 1].range.low))
+      }
+    }
+
     if @is_calm(layout.open[right - 1].id) and @is_calm(layout.open[right].id) {
       steps.push(:merge(layout.open[right].range.low))
       right += 2

@@ -21,6 +21,11 @@ pub fn Layout.new() -> Layout {
   Layout { open: [OpenShard { id: first_shard, range: Range { low: "", high: none } }] }
 }
 
+// This holds of every stored layout, as shards.stet proves.
+pub spec fn Layout.has_distinct_ids(self) -> Bool {
+  every i in 0..@open.size, j in 0..i { @open[j].id != @open[i].id }
+}
+
 // Returns the index in `open` of the shard that takes this key.
 pub fn Layout.find(self, key: Str) -> Size {
   // **Coverage.** Whatever the key, this shard covers it and no other does.

@@ -177,6 +177,11 @@ pub proof fn one_open_shard_covers(shards: Shards, key: Key) {
   }
 }
 
+pub proof fn open_ids_are_distinct(shards: Shards) {
+  require shards.is_valid()
+  claim shards.layout.has_distinct_ids()
+}
+
 // No update has been changed or removed. No shard has been removed, shortened or given other
 // parents, no closed one has changed, and each new one has a parent that hadn't been closed.
 pub spec fn Shards.follows(self, before: Shards) -> Bool {
