@@ -115,6 +115,12 @@ spec fn Balancer.merges_calm_pairs(self, layout: Layout, steps: [Reshard]) -> Bo
     }
 }
 
+spec fn close_different_shards(steps: [Reshard], layout: Layout) -> Bool {
+  every shard in layout.open, i in 0..steps.size, j in 0..i {
+    not (steps[j].closes(shard.range) and steps[i].closes(shard.range))
+  }
+}
+
 // Returns steps that can be taken in order. No two of them close the same shard.
 pub fn Balancer.plan(edit self, layout: Layout, traffic: Traffic) -> List<Reshard> {
   // **Splits.** A shard is split only if it's busy, and only where its traffic is best balanced.
@@ -137,6 +143,9 @@ pub fn Balancer.plan(edit self, layout: Layout, traffic: Traffic) -> List<Reshar
   claim if layout.has_distinct_ids() { @has_streaks_after(old self, layout, traffic) }
   claim @merges_calm_pairs(layout, result)
 
+  claim shards.all_fit(result, layout)
+  claim if layout.has_distinct_ids() { close_different_shards(result, layout) }
+
   counts = grouping.counts_by_shard(layout, traffic)
   @update_streaks(counts, layout, traffic)
   merges = @merges(layout)
@@ -150,7 +159,25 @@ pub fn Balancer.plan(edit self, layout: Layout, traffic: Traffic) -> List<Reshar
     }
   }
 
-  merges + wanted.first_items(max(room, 0)).map(split => Reshard.split(split.boundary))
+  splits = wanted.first_items(max(room, 0)).map(split => Reshard.split(split.boundary))
+
+  // Merges close quiet shards and splits close busy ones, so they never meet.
+  prove if layout.has_distinct_ids() {
+    every step in merges, shard in layout.open {
+      if step.closes(shard.range) { @policy.is_quiet(shard.range, traffic) }
+    }
+  }
+
+  prove every i in 0..splits.size, at in 0..layout.open.size {
+    splits[i].closes(layout.open[at].range) == (at == wanted[i].index)
+  }
+
+  prove every step in splits, shard in layout.open {
+    if step.closes(shard.range) { not @policy.is_quiet(shard.range, traffic) }
+  }
+
+  prove close_different_shards(splits, layout)
+  merges + splits
 }
 
 fn Balancer.update_streaks(edit self, counts: [List<KeyCount>], layout: Layout, traffic: Traffic) {
@@ -192,6 +219,7 @@ fn Balancer.is_calm(self, id: ShardId) -> Bool {
 fn Balancer.merges(self, layout: Layout) -> List<Reshard> {
   claim every step in result { step is :merge(_) }
   claim @merges_calm_pairs(layout, result)
+  claim shards.all_fit(result, layout) and close_different_shards(result, layout)
 
   var steps = List<Reshard>(), right = 1
   while right < layout.open.size {
@@ -200,6 +228,12 @@ fn Balancer.merges(self, layout: Layout) -> List<Reshard> {
         and any i, shard in layout.open { shard.range.low == boundary and @is_calm_pair(layout, i) }
     }
 
+    invariant every step in steps, i in right - 1..layout.open.size {
+      not step.closes(layout.open[i].range)
+    }
+
+    invariant shards.all_fit(steps, layout)
+    invariant close_different_shards(steps, layout)
     invariant every i in 1..min(right, layout.open.size) {
       if @is_calm_pair(layout, i) {
         steps.has(:merge(layout.open[i].range.low))

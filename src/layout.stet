@@ -26,6 +26,10 @@ pub spec fn Layout.has_distinct_ids(self) -> Bool {
   every i in 0..@open.size, j in 0..i { @open[j].id != @open[i].id }
 }
 
+pub spec fn Layout.has_shard_from(self, low: Str) -> Bool {
+  any shard in @open { shard.range.low == low }
+}
+
 // Returns the index in `open` of the shard that takes this key.
 pub fn Layout.find(self, key: Str) -> Size {
   // **Coverage.** Whatever the key, this shard covers it and no other does.
@@ -39,6 +43,13 @@ pub fn Layout.find(self, key: Str) -> Size {
 pub fn Layout.split(edit self, index: Size, boundary: Str, left: ShardId, right: ShardId) {
   require index < @open.size
   require @open[index].range.covers(boundary) and @open[index].range.low != boundary
+  proved require index < @open.size
+    and @open[index].range.covers(boundary)
+    and @open[index].range.low != boundary
+  claim @open.size == (old @open).size + 1
+  claim every low: Text {
+    @has_shard_from(low) == ((old self).has_shard_from(low) or low == boundary)
+  }
 
   Range { low, high } = copy @open[index].range
   @open[index] = OpenShard { id: left, range: Range { low, high: boundary } }
@@ -48,6 +59,11 @@ pub fn Layout.split(edit self, index: Size, boundary: Str, left: ShardId, right:
 // Replaces the shard at `index` and the one after it with a single shard.
 pub fn Layout.merge(edit self, index: Size, merged: ShardId) {
   require index + 1 < @open.size
+  claim @open.size == (old @open).size - 1
+  claim every low: Text {
+    @has_shard_from(low)
+      == ((old self).has_shard_from(low) and low != (old @open)[index + 1].range.low)
+  }
 
   right = @open.remove(index + 1)
   @open[index].id = merged

@@ -43,6 +43,33 @@ pub data Page { start: Size, updates: List<Update>, rest: Rest }
 // one.
 pub type Reshard = split(boundary: Text) | merge(boundary: Text)
 
+spec fn Reshard.key(self) -> Text {
+  match self {
+    :split(boundary) | :merge(boundary) => boundary
+  }
+}
+
+// A split has to be inside a shard, and a merge has to be where two meet.
+pub spec fn Reshard.fits(self, layout: Layout) -> Bool {
+  match self {
+    :split(boundary) => not layout.has_shard_from(boundary)
+    :merge(boundary) => layout.has_shard_from(boundary) and boundary != ""
+  }
+}
+
+pub spec fn Reshard.closes(self, range: Range) -> Bool {
+  match self {
+    :split(boundary) => range.covers(boundary)
+    :merge(boundary) => range.low == boundary or range.high == some(boundary)
+  }
+}
+
+// A step changes only its own boundary, so each of these still fits when its turn comes.
+pub spec fn all_fit(steps: [Reshard], layout: Layout) -> Bool {
+  (every step in steps { step.fits(layout) })
+    and every i in 0..steps.size, j in 0..i { steps[j].key() != steps[i].key() }
+}
+
 pub type Shards {
   pub readonly layout: Layout = Layout.new(),
   pub readonly by_id: store.Table<ShardId, Shard> = store.Table(),
@@ -300,12 +327,30 @@ pub fn Shards.page(self, id: ShardId, start: Size) -> Page {
 }
 
 pub fn Shards.reshard_all(edit self, steps: [Reshard]) {
+  proved require all_fit(steps, @layout)
   claim if (old self).is_valid() { @is_valid() and @follows(old self) }
 
-  for step in steps { @reshard(step) }
+  // It takes every step, and changes no other boundary.
+  claim every low: Text {
+    @layout.has_shard_from(low)
+      == (steps.has(:split(low))
+        or ((old @layout).has_shard_from(low) and not steps.has(:merge(low))))
+  }
+
+  for done, step in steps {
+    invariant every low: Text {
+      @layout.has_shard_from(low)
+        == (steps[..done].has(:split(low))
+          or ((old @layout).has_shard_from(low) and not steps[..done].has(:merge(low))))
+    }
+
+    @reshard(step)
+  }
 }
 
 pub fn Shards.reshard(edit self, step: Reshard) {
+  proved require step.fits(@layout)
+
   match step {
     :split(boundary) => @split(boundary)
     :merge(boundary) => @merge(boundary)
@@ -313,6 +358,11 @@ pub fn Shards.reshard(edit self, step: Reshard) {
 }
 
 fn Shards.split(edit self, boundary: Str) {
+  proved require not @layout.has_shard_from(boundary)
+  claim every low: Text {
+    @layout.has_shard_from(low) == ((old @layout).has_shard_from(low) or low == boundary)
+  }
+
   claim if (old self).is_valid() { @is_valid() and @follows(old self) }
 
   index = @layout.find(boundary)
@@ -341,9 +391,17 @@ fn Shards.split(edit self, boundary: Str) {
 }
 
 fn Shards.merge(edit self, boundary: Str) {
+  proved require @layout.has_shard_from(boundary) and boundary != ""
+  claim every low: Text {
+    @layout.has_shard_from(low) == ((old @layout).has_shard_from(low) and low != boundary)
+  }
+
   claim if (old self).is_valid() { @is_valid() and @follows(old self) }
 
   index = @layout.find(boundary)
+
+  // The panic can't be reached.
+  prove index > 0 and @layout.open[index].range.low == boundary
   if index == 0 or @layout.open[index].range.low != boundary { panic("two shards meet there") }
 
   (left, right) = (@layout.open[index - 1].id, @layout.open[index].id)
