@@ -115,6 +115,10 @@ spec fn Balancer.merges_calm_pairs(self, layout: Layout, steps: [Reshard]) -> Bo
     }
 }
 
+spec fn is_split(range: Range, steps: [Reshard]) -> Bool {
+  any step in steps { step is :split(_) and step.closes(range) }
+}
+
 spec fn close_different_shards(steps: [Reshard], layout: Layout) -> Bool {
   every shard in layout.open, i in 0..steps.size, j in 0..i {
     not (steps[j].closes(shard.range) and steps[i].closes(shard.range))
@@ -142,6 +146,20 @@ pub fn Balancer.plan(edit self, layout: Layout, traffic: Traffic) -> List<Reshar
   claim @policy == old @policy
   claim if layout.has_distinct_ids() { @has_streaks_after(old self, layout, traffic) }
   claim @merges_calm_pairs(layout, result)
+
+  // **The limit.** Only a restart with a lower limit leaves more shards open, and then none is
+  // split.
+  spec open_after = layout.open.size + shards.growth(result)
+  claim open_after <= @policy.max_shards or every step in result { step is :merge(_) }
+
+  // A busy shard is left alone only if shards with at least as much traffic took all the room.
+  claim every shard in layout.open {
+    if @policy.is_busy(shard.range, traffic) and not is_split(shard.range, result) {
+      open_after >= @policy.max_shards and every other in layout.open {
+        if is_split(other.range, result) { traffic.load(other.range) >= traffic.load(shard.range) }
+      }
+    }
+  }
 
   claim shards.all_fit(result, layout)
   claim if layout.has_distinct_ids() { close_different_shards(result, layout) }
@@ -177,6 +195,14 @@ pub fn Balancer.plan(edit self, layout: Layout, traffic: Traffic) -> List<Reshar
   }
 
   prove close_different_shards(splits, layout)
+  prove shards.growth(merges) == -merges.size
+  prove shards.growth(splits) == splits.size
+  prove shards.growth(merges + splits) == splits.size - merges.size
+  prove every at in 0..layout.open.size {
+    is_split(layout.open[at].range, merges + splits)
+      == any i in 0..splits.size { wanted[i].index == at }
+  }
+
   merges + splits
 }
 

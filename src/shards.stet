@@ -70,6 +70,11 @@ pub spec fn all_fit(steps: [Reshard], layout: Layout) -> Bool {
     and every i in 0..steps.size, j in 0..i { steps[j].key() != steps[i].key() }
 }
 
+// How many more shards are open after these steps.
+pub spec fn growth(steps: [Reshard]) -> Int {
+  steps.sum(step => if step is :split(_) { 1 } else { -1 })
+}
+
 pub type Shards {
   pub readonly layout: Layout = Layout.new(),
   pub readonly by_id: store.Table<ShardId, Shard> = store.Table(),
@@ -331,6 +336,7 @@ pub fn Shards.reshard_all(edit self, steps: [Reshard]) {
   claim if (old self).is_valid() { @is_valid() and @follows(old self) }
 
   // It takes every step, and changes no other boundary.
+  claim @layout.open.size == (old @layout).open.size + growth(steps)
   claim every low: Text {
     @layout.has_shard_from(low)
       == (steps.has(:split(low))
@@ -338,6 +344,7 @@ pub fn Shards.reshard_all(edit self, steps: [Reshard]) {
   }
 
   for done, step in steps {
+    invariant @layout.open.size == (old @layout).open.size + growth(steps[..done])
     invariant every low: Text {
       @layout.has_shard_from(low)
         == (steps[..done].has(:split(low))
@@ -359,6 +366,7 @@ pub fn Shards.reshard(edit self, step: Reshard) {
 
 fn Shards.split(edit self, boundary: Str) {
   proved require not @layout.has_shard_from(boundary)
+  claim @layout.open.size == (old @layout).open.size + 1
   claim every low: Text {
     @layout.has_shard_from(low) == ((old @layout).has_shard_from(low) or low == boundary)
   }
@@ -392,6 +400,7 @@ fn Shards.split(edit self, boundary: Str) {
 
 fn Shards.merge(edit self, boundary: Str) {
   proved require @layout.has_shard_from(boundary) and boundary != ""
+  claim @layout.open.size == (old @layout).open.size - 1
   claim every low: Text {
     @layout.has_shard_from(low) == ((old @layout).has_shard_from(low) and low != boundary)
   }
