@@ -1,6 +1,8 @@
 import random
 import ./client
+import ./keys { Key }
 import ./rejection { Rejection }
+import ./shards { Body }
 
 fn new_state() -> State {
   var state = State {}
@@ -60,6 +62,19 @@ test "a consumer reads from its own checkpoint, or from where it says" {
   expect state.send("READ map 2") == "ERR not_ready"
   expect state.send("READ map 4") == "ERR no_shard"
   expect state.send("READ pie 1") == "ERR no_consumer"
+}
+
+// `send` trims a reply, which would hide a change to the end of a body.
+fn check_round_trip(key: Key, body: Body) {
+  var state = state_after(["JOIN map"])
+  expect state.send("APPEND {key} {body}") == "OK 1 0"
+  expect answer(state, :read("map", ShardId(1), none)) == "OK 1 1 live\n0 {key} {body}\n"
+}
+
+test "an update is read back byte for byte" (key: Key, body: Body) { check_round_trip(key, body) }
+
+test "so is one with capitals, accents, or spaces and tabs around its body" {
+  check_round_trip(each("Ohio", "Doña-Ana", "~"), each(" ", "  Two  spaces ", "\t12%\t", "é OK"))
 }
 
 test "a checkpoint only moves forward, and no further than the shard's end" {

@@ -28,6 +28,11 @@ pub type Command =
   | finish(name: Name, shard: ShardId, position: Size)
 
 pub fn parse(line: [u8]) -> Request {
+  // An update is exactly what the producer sent.
+  claim if succeeds and result is :append(update) {
+    line == "APPEND ".bytes + update.key.bytes + [' '] + update.body.bytes
+  }
+
   (command, arguments) = line.cut(' ')
   if not is_command(command.utf8() else "") { fail Rejection.unknown }
   if command == "APPEND" {
@@ -58,6 +63,8 @@ fn is_command(word: Str) -> Bool {
 }
 
 fn parse_update(arguments: [u8]) -> Update? {
+  claim if result is some(update) { arguments == update.key.bytes + [' '] + update.body.bytes }
+
   (key, body) = (try arguments.utf8()).cut(' ')
   Update { key: try Key.of(key), body: try Body.of(try body) }
 }
