@@ -52,6 +52,7 @@ test "a consumer reads from its own checkpoint, or from where it says" {
   expect state.send("READ map 1") == "OK 2 2 live\n0 ohio 1 in\n1 utah 2 in"
   expect state.send("CHECKPOINT map 1 1") == "OK"
   expect state.send("READ map 1") == "OK 1 2 live\n1 utah 2 in"
+  expect state.send("READ map 1 0") == "OK 2 2 live\n0 ohio 1 in\n1 utah 2 in"
   expect state.send("READ map 1 2") == "OK 0 2 live"
   expect state.send("READ map 1 3") == "ERR ahead"
   expect state.send("READY map") == "OK 1\n1 open size=2 checkpoint=1"
@@ -211,13 +212,14 @@ type Step =
   | append(District)
   | toggle_boundary(District)
   | read(shard: Pick, count: Pick)  // The consumer tries any shard, ready or not.
+  | read_from(shard: Pick, position: Pick)
   | finish(shard: Pick)
 
 data ModelShard {
   districts: List<District>,
   parents: List<Int>,
   is_open: Bool = true,
-  size: Int = 0,
+  updates: List<Text> = [],
 }
 
 // Shards are numbered from 1, as the server's are.
@@ -238,6 +240,37 @@ fn Model.owner(self, district: District) -> Int {
 
 fn Model.may_read(self, id: Int) -> Bool {
   not @confirmed.has(id) and @shards[id].parents.all(parent => @confirmed.has(parent))
+}
+
+fn Model.checkpoint(self, id: Int) -> Int { @checkpoints.get(id) else 0 }
+
+fn Model.has_work(self, id: Int) -> Bool {
+  not @shards[id].is_open or @checkpoint(id) < @shards[id].updates.size
+}
+
+// The reply that lists those of the readable shards that are wanted.
+fn Model.listing(self, is_wanted: fn(Int) -> Bool) -> Text {
+  ids = @shards.keys().filter(id => @may_read(id) and is_wanted(id))
+  var reply = "OK {ids.size}"
+  for id in ids {
+    state = if @shards[id].is_open { "open" } else { "closed" }
+    reply.add("\n{id} {state} size={@shards[id].updates.size} checkpoint={@checkpoint(id)}")
+  }
+
+  reply
+}
+
+// The reply to a read. The model's shards never fill a page.
+fn Model.page(self, id: Int, start: Int) -> Text {
+  shard = @shards[id]
+  if @confirmed.has(id) { return "ERR finished" }
+  if not @may_read(id) { return "ERR not_ready" }
+  if start > shard.updates.size { return "ERR ahead" }
+
+  rest = if shard.is_open { "live" } else { "end" }
+  var reply = "OK {shard.updates.size - start} {shard.updates.size} {rest}"
+  for position in start..shard.updates.size { reply.add("\n{position} {shard.updates[position]}") }
+  reply
 }
 
 fn Model.add_successor(edit self, parents: List<Int>, districts: List<District>) {
@@ -263,28 +296,35 @@ fn Model.take_step(edit self, edit state: State, step: Step) {
   match step {
     :append(district) => {
       (id, update) = (@owner(district), "{district.name} {@sent.size}")
-      expect state.send("APPEND {update}") == "OK {id} {@shards[id].size}"
-      @shards[id].size += 1
+      expect state.send("APPEND {update}") == "OK {id} {@shards[id].updates.size}"
+      @shards[id].updates.push(update)
       @sent.push(update)
     }
     :toggle_boundary(district) => @toggle_boundary(edit state, district)
     :read(pick, count) => {
       id = 1 + pick % @shards.size
       reply = state.send("READ map {id}")
-      expect reply.starts_with("OK") == @may_read(id)
+      expect reply == @page(id, @checkpoint(id))
       for line in reply.lines()[1..].first_items(count) {
         @seen.push(line.cut(' ').1 else "")
         @checkpoints.increment(id)
         expect state.send("CHECKPOINT map {id} {@checkpoints[id]}") == "OK"
       }
     }
+    :read_from(pick, position) => {
+      id = 1 + pick % @shards.size
+      expect state.send("READ map {id} {position}") == @page(id, position)
+    }
     :finish(pick) => {
       id = 1 + pick % @shards.size
-      (shard, position) = (@shards[id], @checkpoints.get(id) else 0)
-      is_end = not shard.is_open and position == shard.size
-      is_accepted = state.send("FINISH map {id} {position}").starts_with("OK")
-      expect is_accepted == (is_end and (@may_read(id) or @confirmed.has(id)))
-      if is_accepted { @confirmed.add(id) }
+      is_end = not @shards[id].is_open and @checkpoint(id) == @shards[id].updates.size
+      reply = state.send("FINISH map {id} {@checkpoint(id)}")
+      if is_end and (@may_read(id) or @confirmed.has(id)) {
+        @confirmed.add(id)
+        expect reply == @listing(next => @shards[next].parents.has(id))
+      } else {
+        expect reply.starts_with("ERR")
+      }
     }
   }
 }
@@ -293,8 +333,8 @@ fn check_history(steps: [Step]) {
   var state = state_after(["JOIN map", "JOIN late"]), model = Model {}
   for step in steps {
     model.take_step(edit state, step)
-    ready = state.send("READY map").lines()[1..].map(line => line.cut(' ').0.to_int() else 0)
-    expect ready == model.shards.keys().filter(id => model.may_read(id))
+    expect state.send("READY map") == model.listing(_ => true)
+    expect state.send("WAIT map 0") == model.listing(id => model.has_work(id))
   }
 
   seen = model.seen + client.read_all("map", line => state.send(line))
@@ -312,13 +352,15 @@ test "whatever a consumer tries, it gets each key's updates once and in order" (
 
 // Generated lists are short, and seldom take the consumer past the first few shards.
 test "the same holds over long histories" (seed: u64) {
+  set_time_limit(120s)
   var rng = random.new(seed)
-  check_history(List.filled_by(120, _ => {
+  check_history(List.filled_by(130, _ => {
     (district, pick) = (District.all[rng.below(4)], rng.below(16))
-    match rng.below(12) {
+    match rng.below(13) {
       0 => Step.toggle_boundary(district)
       1..=3 => Step.append(district)
       4..=7 => Step.read(pick, rng.below(4))
+      8 => Step.read_from(pick, rng.below(3))
       else => Step.finish(pick)
     }
   }))
