@@ -10,8 +10,12 @@ with scenarios
 fn with_server(scenario: fn()) { with_calm_windows(2, scenario) }
 
 fn with_calm_windows(count: Int, scenario: fn()) {
-  flags = "--listen 127.0.0.1:8090 --busy-above 2 --quiet-up-to 1 --calm-windows {count}"
-  scenarios.run(main, settings: flags.words().list(), scenario)
+  with_flags("--busy-above 2 --quiet-up-to 1 --calm-windows {count}", scenario)
+}
+
+fn with_flags(flags: Str, scenario: fn()) {
+  line = "--listen 127.0.0.1:8090 {flags}"
+  scenarios.run(main, settings: line.words().list(), scenario)
 }
 
 // Sends requests on the named connection, which stays open, and returns what comes back.
@@ -88,6 +92,53 @@ test "a flood on one key splits nothing" {
     }
 
     expect send("observer", "SHARD 1").starts_with("OK 1 open size=153 ")
+  })
+}
+
+test "each update counts once, in its own window, whether it came alone or with others" {
+  with_flags("--busy-above 200 --window 1m", () => {
+    batch = "APPEND iowa 1\n".repeat(300) + "APPEND ohio 1\n".repeat(198) + "APPEND ohio 1"
+    for alone in [1, 1, 2] {
+      expect open_count() == 1
+      expect send("producer", batch).lines().size == 499
+      for _ in 0..alone { expect send("producer", "APPEND utah 1").starts_with("OK") }
+      wait(30s)
+      expect open_count() == 1
+      wait(30s)
+    }
+
+    expect open_count() == 2
+  })
+}
+
+test "--max-shards stops splits, and restarting with a lower one forces no merges" {
+  flags = "--listen 127.0.0.1:8090 --busy-above 2 --quiet-up-to 1 --max-shards"
+  scenarios.run(main, autostart: false, () => {
+    for limit in ["3", "2"] {
+      start(flags.words().map(word => copy word) + [limit])
+      for _ in 0..3 {
+        _ = send("producer", "{flood}\n{flood}\n{flood}")
+        wait(10s)
+      }
+
+      expect open_count() == 3
+      send_sigterm()
+      for connection in ["producer", "observer"] { scenarios.close(connection) }
+    }
+  })
+}
+
+test "a restart measures afresh, and keeps the shards" {
+  with_server(() => {
+    _ = send("first", flood)
+    wait(20s)  // The halves have now been quiet for one window.
+    _ = send("first", "APPEND a 1\nAPPEND b 1\nAPPEND c 1\nAPPEND d 1")
+    send_sigterm()
+    start([])
+    wait(15s)
+    expect open_count() == 2
+    wait(10s)
+    expect open_count() == 1
   })
 }
 
@@ -169,6 +220,15 @@ test "an update that can't be saved closes the connection, so that no later one 
 
     set_disk_fault(:ok)
     expect send("second", "APPEND ohio 1") == "OK 1 0"
+  })
+}
+
+test "a connection is closed after 5 idle minutes, or 30 seconds into a request" {
+  with_server(() => {
+    (unfinished, limit) = each(("", 5m), ("APPEND ohio", 30s))
+    expect send("client", "JOIN map") == "OK"
+    expect not write_bytes("client", unfinished, limit - 2s).is_closed()
+    expect write_bytes("client", "", 4s).is_closed()
   })
 }
 
