@@ -166,6 +166,45 @@ test "confirmed updates survive a power failure" {
   })
 }
 
+test "so do checkpoints and confirmations" {
+  with_server(() => {
+    _ = send("producer", flood)
+    wait(10s)
+    _ = send("before", "APPEND ohio 2\nJOIN map\nFINISH map 1 4")
+    expect send("before", "CHECKPOINT map 3 1") == "OK"
+    power_loss()
+    start([])
+    expect send("after", "READY map")
+      == "OK 2\n2 open size=0 checkpoint=0\n3 open size=1 checkpoint=1"
+  })
+}
+
+// Otherwise a power failure could give the same position to another update, which it would skip.
+test "a consumer isn't shown an update until it's on disk" {
+  with_server(() => {
+    expect send("map", "JOIN map") == "OK"
+    set_disk_fault(:slow(3s))
+    expect write_bytes("producer", "APPEND ohio 1\n", 1s).bytes() == ""
+    expect send("map", "READ map 1\nWAIT map 0") == "OK 0 0 live\nOK 0"
+    expect receive("producer", 5s) == "OK 1 0"
+    expect send("map", "READ map 1") == "OK 1 1 live\n0 ohio 1"
+  })
+}
+
+test "a merge is made just once, even if saving it takes several windows" {
+  with_server(() => {
+    _ = send("producer", flood)
+    wait(25s)
+    since = checkpoint()
+    set_disk_fault(:slow(45s))
+    wait(1m)
+    set_disk_fault(:ok)
+    wait(1m)
+    expect since.exit_codes() == []
+    expect send("observer", "SHARDS") == "OK 1\n4 open size=0 parents=2,3 successors= from= before="
+  })
+}
+
 test "producers that append at once each get a position of their own" {
   with_server(() => {
     replies =
@@ -330,6 +369,31 @@ test "whatever fails during a split, confirmed updates are kept, in order" {
     }
 
     expect ohio == expected + ["ohio 4"]
+  })
+}
+
+test "whatever fails during a merge, both parents' updates come before their successor's" {
+  with_server(() => {
+    _ = send("producer", flood)
+    wait(29s)
+    replies = simulate(() => {
+      before = tasks.map(["iowa", "utah"], key => send("before-{key}", "APPEND {key} 2"))
+      wait(1s)
+      before
+    })
+
+    wait(30s)
+    expect open_count() == 1
+    expect send("last", "APPEND iowa 3\nAPPEND utah 3\nJOIN map") == "OK 4 0\nOK 4 1\nOK"
+    power_loss()
+    start([])
+
+    seen = read_all("map")
+    for index, key in ["iowa", "utah"] {
+      is_saved = replies[index].starts_with("OK") or seen.has("{key} 2")
+      numbers: List<Int> = if is_saved { [1, 2, 3] } else { [1, 3] }
+      expect client.with_key(seen, key) == numbers.map(number => "{key} {number}")
+    }
   })
 }
 
