@@ -41,25 +41,6 @@ proof fn one_key_is_never_enough(policy: Policy, range: Range, traffic: Traffic,
   require every _, count in traffic.counts { count > 0 }
   require policy.is_busy(range, traffic)
   claim traffic.load_without(hot) > policy.busy_above
-
-  spec entries = traffic.counts.entry_list()
-  if entries.find_where(entry => entry.key == hot and range.covers(entry.key)) is some(at) {
-    spec others = entries.without(at)
-    prove every entry in others { entry.key != hot and entry.value > 0 }
-    sum_without(entries, at, entry => if range.covers(entry.key) { entry.value } else { 0 })
-    sum_without(entries, at, entry => if entry.key != hot { entry.value } else { 0 })
-    sum_le(
-      others,
-      entry => if range.covers(entry.key) { entry.value } else { 0 },
-      entry => if entry.key != hot { entry.value } else { 0 },
-    )
-  } else {
-    sum_le(
-      entries,
-      entry => if range.covers(entry.key) { entry.value } else { 0 },
-      entry => if entry.key != hot { entry.value } else { 0 },
-    )
-  }
 }
 
 pub type Balancer {
@@ -190,13 +171,8 @@ pub fn Balancer.plan(edit self, layout: Layout, traffic: Traffic) -> List<Reshar
     splits[i].closes(layout.open[at].range) == (at == wanted[i].index)
   }
 
-  prove every step in splits, shard in layout.open {
-    if step.closes(shard.range) { not @policy.is_quiet(shard.range, traffic) }
-  }
-
   prove close_different_shards(splits, layout)
   prove shards.growth(merges) == -merges.size
-  prove shards.growth(splits) == splits.size
   prove shards.growth(merges + splits) == splits.size - merges.size
   prove every at in 0..layout.open.size {
     is_split(layout.open[at].range, merges + splits)
@@ -305,12 +281,6 @@ fn Policy.splits(self, counts: [List<KeyCount>], layout: Layout, traffic: Traffi
       split.index < index
         and split.load == traffic.load(layout.open[split.index].range)
         and @calls_for_split(layout.open[split.index].range, traffic, split.boundary)
-    }
-
-    invariant every i in 0..index {
-      if @is_busy(layout.open[i].range, traffic) {
-        any split in splits { split.index == i }
-      }
     }
 
     invariant splits.all_distinct(split => split.index)

@@ -160,7 +160,6 @@ pub proof fn unread_updates_are_announced(
   claim any listed: ShardId { consumers.is_pending(shards, name, listed) }
 
   is_ready_or_has_pending_ancestor(consumers, shards, name, id)
-  prove if consumers.is_ready(shards, name, id) { consumers.is_pending(shards, name, id) }
 }
 
 // **No overtaking.** A consumer can't read an update while one for the same key, in an older shard,
@@ -211,6 +210,15 @@ pub fn Consumers.join(edit self, name: Name) {
   if @names.size() >= max_consumers { fail Rejection.too_many }
   @names.insert(name, ())
   @cursors.insert((name, first_shard), Cursor {})
+
+  // It has confirmed nothing yet, so it hasn't reached any shard that has a parent.
+  prove every shards: Shards, id: ShardId {
+    if (old self).is_valid(shards)
+        and shards.by_id.row(id) is some(shard)
+        and shard.parents.size > 0 {
+      not @has_confirmed(name, shard.parents[0]) and not @has_reached(shards, name, id)
+    }
+  }
 }
 
 pub fn Consumers.leave(edit self, name: Name) {

@@ -33,14 +33,7 @@ pub fn counts_by_shard(layout: Layout, traffic: Traffic) -> List<List<KeyCount>>
   claim every _, count in traffic.counts { count > 0 }
 
   var counts = group_by_shard(layout, traffic)
-  for done, edit of_shard in counts {
-    invariant counts.size == layout.open.size
-    invariant every i in 0..counts.size { are_counts_of(counts[i], layout.open[i].range, traffic) }
-    invariant every i in 0..done { splitting.is_in_key_order(counts[i]) }
-
-    sort_by_key(edit of_shard)
-  }
-
+  for edit of_shard in counts { sort_by_key(edit of_shard) }
   counts
 }
 
@@ -52,14 +45,10 @@ fn sort_by_key(edit counts: List<KeyCount>) {
   }
 
   counts.sort_by(each => each.key[..])
-  prove splitting.load(counts) == splitting.load(old counts)
   prove every boundary: Text {
     splitting.load_before(counts, boundary) == splitting.load_before(old counts, boundary)
-  } by {
-    permutation_sum(counts, old counts, each => if each.key < boundary { each.count } else { 0 })
   }
 
-  proof permutation_distinct(counts, old counts, each => each.key)
   prove if (old counts).all_distinct(each => each.key) { splitting.is_in_key_order(counts) }
 }
 

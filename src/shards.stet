@@ -311,6 +311,7 @@ pub fn Shards.page(self, id: ShardId, start: Size) -> Page {
 
     invariant _rest.rows_allowed() == max_page_updates - updates.size
 
+    // The walk goes in key order and the shard has no gaps, so this row is at the next position.
     prove if @is_valid() { row.key().0 == id and row.key().1 >= start + updates.size }
     prove if @is_valid() { @updates.row((id, start + updates.size)) is not none }
     prove if @is_valid() { row.key() == (id, start + updates.size) }
@@ -384,17 +385,12 @@ fn Shards.split(edit self, boundary: Str) {
   @add(@layout.open[index + 1], [parent])
 
   spec was = (old self).layout.open
-  prove every i in 0..was.size {
-    i == index or was[i] == @layout.open[if i < index { i } else { i + 1 }]
-  }
-
   prove if (old self).is_valid() {
     every i in 0..was.size { i == index or was[i].id != parent }
   }
 
   prove if (old self).is_valid() { @layout_is_right() }
   prove if (old self).is_valid() { @ancestry_is_right() }
-  prove if (old self).is_valid() { @successors_are_right() }
   prove if (old self).is_valid() { @keys_are_handed_down() } by { hand_down_keys(old self, self) }
 }
 
@@ -429,7 +425,6 @@ fn Shards.merge(edit self, boundary: Str) {
 
   prove if (old self).is_valid() { @layout_is_right() }
   prove if (old self).is_valid() { @ancestry_is_right() }
-  prove if (old self).is_valid() { @successors_are_right() }
   prove if (old self).is_valid() { @keys_are_handed_down() } by { hand_down_keys(old self, self) }
 }
 

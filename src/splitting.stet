@@ -56,7 +56,6 @@ pub fn split_key(counts: [KeyCount], limit: Size) -> Key? {
   } by {
     spec cut = counts.find_where(each => each.key >= other) else counts.size
     boundary_cuts_at(counts, other, cut)
-    prove load(counts[..cut]) + load(counts[cut..]) == load(counts)
   }
 
   counts[index].key
@@ -66,9 +65,6 @@ proof fn boundary_cuts_at(counts: [KeyCount], boundary: Str, index: Int) {
   require 0 <= index <= counts.size
   require every i in 0..counts.size { (counts[i].key < boundary) == (i < index) }
   claim load_before(counts, boundary) == load(counts[..index])
-
-  prove load_before(counts[..index], boundary) == load(counts[..index])
-  prove load_before(counts[index..], boundary) == 0
 }
 
 // Takes a shard's counts in the order of their keys. If the shard is busy, returns the index of the
