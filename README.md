@@ -94,28 +94,59 @@ connection, the unanswered writes may or may not have been saved. A producer sho
 in order, so a body is best written as a total and not as a difference.
 
 ## What's proved
-These hold in every state that the server can save, assuming that the store's tables work as
-documented:
+The proofs assume that the store's tables work as documented. They're about calls that return, so
+they don't rule out a panic.
+
+**Shards,** in every state that the server can save:
 - Exactly one open shard covers each key. An update is added at the end of that shard, which is newer
   than any other that has covered its key.
+- A shard has an update at every position below its size and at no other, and it covers their keys.
+- No change alters or removes an update, or alters a closed shard.
+
+**Consumers,** in those states:
 - A read of a shard succeeds only if the consumer has confirmed the end of all its parents. By then it
-  has confirmed every older shard that covered any of the same keys.
-- An end can be confirmed exactly when the consumer has reached the shard, the shard is closed and
-  the position is its size. Each confirmed end stays the shard's real end.
-- Once a consumer has confirmed all a shard's parents, a read at any position up to the shard's size
-  isn't refused, until it confirms that shard too.
+  has confirmed every older shard that covered any of the same keys, and its checkpoints are past all
+  their updates.
+- From then until it confirms that shard too, a read from the checkpoint isn't refused, and nor is
+  one from any position up to the shard's size.
+- A read returns exactly the shard's updates from its start, and at least one if there are any. It
+  says `more` if it stopped short of the last, and otherwise `live` for an open shard and `end` for a
+  closed one.
+- A checkpoint is accepted exactly on a shard that may be read, from the last checkpoint up to the
+  shard's size. An end can be confirmed exactly when the consumer has reached the shard, the shard is
+  closed and the position is its size. Each confirmed end stays the shard's real end.
+- `JOIN`, `LEAVE`, `CHECKPOINT` and `FINISH` move no other consumer's checkpoints, and a shard that
+  becomes ready starts at position 0. No change takes back a checkpoint or a confirmation, unless its
+  consumer leaves.
+- `READY` lists exactly the shards that may be read, `WAIT` those of them with updates past the
+  checkpoint or an end to confirm, and `FINISH` those of them that succeed its shard. Each list is
+  oldest first, and has the saved checkpoints.
+- A consumer that has joined always has a shard that it may read. `WAIT` has one to list for as long
+  as any update, in any shard, isn't behind the consumer's checkpoint.
 
-And given a shard's counts for a window:
-- A split is chosen exactly when the shard would be over the limit without any one of its keys. So
-  the traffic on one key, however heavy, is never enough for a split.
-- No other split is more even, and each half has more than half of the limit.
+**Splits and merges,** given a window's counts and the limits:
+- A shard is split only if its own keys would be over the limit without any one of them. So unless
+  the other keys together pass the limit, no traffic on one key splits anything.
+- No other boundary is more even, and each half has more than half of the limit.
+- No split takes the open shards past `--max-shards`. A busy shard is left whole only if there's no
+  room, and then no shard with less traffic is split.
+- Two neighbors are merged only if both have been quiet for `--calm-windows` windows in a row. Then
+  they are, unless the left one is merged with its other neighbor.
+- No two of a window's steps close the same shard. Each fits the layout when its turn comes, and
+  together they change just the boundaries that were planned.
 
-**Checked on every change,** which isn't saved if it breaks one: an update is never changed or
-removed, and a closed shard never changes.
+**Where the proofs stop.** They cover the pages and lists that replies are made from, and not the
+replies' text. Of the parser, they show only that an update's key and body are the bytes of its line.
+The meter is proved to add one to the key that it's given, until the window is full, but not to be
+given each update.
 
-**Only tested:** counting traffic and grouping it by shard, when shards are merged, that steady
-traffic settles, the limit on open shards, which updates a read returns, what `READY`, `WAIT` and
-`FINISH` list, checkpoints, parsing and replies, and that confirmed writes survive crashes, power
-failures and disk faults. So that a consumer gets each key's updates in order, from end to end, is
-tested: against a model, in simulated races and faults, and on the built server by
-test/election_night.py.
+**Checked as it runs.** A window's steps are saved only if the layout is still the one that they were
+planned for. Every change is also checked against the rules in src/shards.stet and src/consumers.stet,
+and isn't saved if it breaks one.
+
+**Only tested:** that each request reaches the right function, the rest of parsing, the text of
+replies, the size of a page, when a `WAIT` wakes, that flags take effect, that each update is counted
+in its window, which of two equal splits is chosen, and that steady traffic settles. So is that
+nothing is shown before it's on disk, and that confirmed writes survive crashes, power failures and
+disk faults. So that a consumer gets each key's updates in order, from end to end, is tested: against
+a model, in simulated races and faults, and on the built server by test/election_night.py.
