@@ -413,3 +413,26 @@ test "whatever fails, confirmed progress is kept, and an end opens all its succe
       or (not finished.starts_with("OK") and ready == "OK 1\n1 closed size=4 checkpoint=0")
   })
 }
+
+// ## Producers that reconnect
+
+// Opens a producer's connection in the way that README.md says to.
+fn connect_producer(connection: Str, _name: Str) { _ = write_bytes(connection, "", 1ms) }
+
+test "a producer that gives up on a connection, and sends again, ends with its latest total" {
+  with_server(() => {
+    connect_producer("lost", "wire")
+    set_disk_fault(:slow(3s))
+    for total in [100, 200] {
+      expect write_bytes("lost", "APPEND ohio {total}\n", 1s).bytes() == ""
+    }
+
+    connect_producer("new", "wire")
+    replies = send("new", "APPEND ohio 100\nAPPEND ohio 200\nAPPEND ohio 300")
+    expect replies.lines().count(line => line.starts_with("OK")) == 3
+
+    set_disk_fault(:ok)
+    expect send("map", "JOIN map") == "OK"
+    expect read_all("map").last() == "ohio 300"
+  })
+}
