@@ -1,4 +1,5 @@
 // These tests run the real main on a simulated network, disk and clock.
+import random
 import tasks
 import server/scenarios {
   checkpoint, power_loss, send_sigterm, set_disk_fault, start, wait, write_bytes,
@@ -434,5 +435,55 @@ test "a producer that gives up on a connection, and sends again, ends with its l
     set_disk_fault(:ok)
     expect send("map", "JOIN map") == "OK"
     expect read_all("map").last() == "ohio 300"
+  })
+}
+
+// A producer's connections are numbered as they're made, and it has given up on all but the last.
+// What it sent on those may still arrive at any time, and so may their closing.
+type Producer { name: Text, connections: List<Int> = [] }
+
+fn Producer.reconnect(edit self) {
+  number = (@connections.last() else 0) + 1
+  @connections.push(number)
+  connect_producer("{@name}-{number}", @name)
+}
+
+fn Producer.take_random_step(edit self, edit rng: random.Rng) {
+  index = rng.below(@connections.size)
+  (number, is_lost) = (@connections[index], index < @connections.size - 1)
+  match rng.below(5) {
+    0 => @reconnect()
+    1 if is_lost => scenarios.close("{@name}-{@connections.remove(index)}")
+    else => if write_bytes("{@name}-{number}", "APPEND {@name} {number}\n", 10ms).is_closed() {
+      expect is_lost
+      _ = @connections.remove(index)
+    }
+  }
+}
+
+test "a lost connection's updates never follow those of its producer's later ones" (seed: u64) {
+  set_time_limit(120s)
+  with_server(() => {
+    var rng = random.new(seed)
+    var producers = [Producer { name: "wire" }, Producer { name: "stringer" }]
+    for edit producer in producers { producer.reconnect() }
+    for _ in 0..60 {
+      set_disk_fault(if rng.below(2) == 0 { :ok } else { :slow(300ms) })
+      index = rng.below(producers.size)
+      producers[index].take_random_step(edit rng)
+    }
+
+    set_disk_fault(:ok)
+    for Producer { name, connections } in producers {
+      _ = send("{name}-{connections[connections.size - 1]}", "APPEND {name} 99")
+    }
+
+    wait(1s)
+    expect send("map", "JOIN map") == "OK"
+    seen = read_all("map")
+    for producer in producers {
+      numbers = client.with_key(seen, producer.name).filter_map(line => line.cut(' ').1?.to_int())
+      expect numbers.is_sorted() and numbers.last() == 99
+    }
   })
 }
