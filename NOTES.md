@@ -9,7 +9,9 @@
 - **How long are updates kept?** The spec doesn't say, so they're kept forever, and a new consumer
   starts from the very first one.
 - **May a producer send an update twice?** If it gets no reply, it can't tell whether the update was
-  saved. Sending it again may add it a second time.
+  saved. Sending it again may add it a second time, so a chart may step back for a moment.
+- **Should every producer have to name itself?** `PRODUCER` is optional, so that a line client or an
+  existing producer still works. One that reconnects without it can leave a key at an old total.
 
 ## Rules that must always hold
 1. Every key belongs to exactly one open shard.
@@ -21,6 +23,7 @@
 5. An update, a checkpoint or a confirmation that got `OK` is never lost, even if the power fails.
 6. A busy range is split where its traffic is best balanced, and neighbors are merged only after
    both have stayed quiet.
+7. Once `PRODUCER` has got `OK`, no update is accepted from an earlier connection with that name.
 
 ## Other rules
 - Shards are numbered from 1 in the order that they're made, and a split's left half comes first.
@@ -33,6 +36,8 @@
 - A window stops counting once it has seen 250,000 different keys. Its splits go by what it had
   counted, and no shard counts as quiet in it.
 - A split or a merge that can't be saved is dropped, and is decided again after the next window.
+- A connection can name its producer only once. One that's replaced finds out at its next `APPEND`.
+  Producers' names have nothing to do with consumers'.
 - Several connections may act as one consumer, and share its checkpoints. Nothing stops two of them
   from reading the same shard, so they have to divide the shards among themselves.
 - A consumer may read from before its checkpoint, until it confirms the shard's end. It may also skip

@@ -67,6 +67,7 @@ Updates that arrive together are saved together, which is much faster. A reply i
 
 | Request | Reply |
 |-|-|
+| `PRODUCER name` | `OK`. From then on, no earlier connection that gave this name can append |
 | `APPEND key body` | `OK shard position`, once the update is on disk |
 | `SHARDS` | `OK n`, and the open shards in key order. A range includes `from` but not `before`, and an empty one is unbounded |
 | `SHARD shard` | `OK` and, on the same line, that shard, open or closed |
@@ -88,10 +89,15 @@ updates, and send `FINISH` with `next` if the read said `end`, or else `CHECKPOI
 listed only after both its parents are finished. After a crash it gets the updates since its last
 checkpoint again. `JOIN`, `CHECKPOINT` and `FINISH` are safe to repeat.
 
-**Four errors close the connection:** `unknown` (not a command), `too_long`, `busy` (too many
-connections) and `down` (the disk failed, or it or memory is full). After `down` or a lost
-connection, the unanswered writes may or may not have been saved. A producer should send them again
-in order, so a body is best written as a total and not as a difference.
+**Five errors close the connection:** `unknown` (not a command), `too_long`, `busy` (too many
+connections), `replaced` (by the same producer's next connection) and `down` (the disk failed, or it
+or memory is full). After `down` or a lost connection, the unanswered writes may or may not have been
+saved.
+
+**A producer** begins each connection with `PRODUCER` and a name that it alone uses, and waits for the
+`OK`. Then it sends its unanswered updates again, in order, so a body is best written as a total and
+not as a difference. A connection may append without a name. But then nothing stops what's left on
+it from being saved after the next connection's updates, which leaves a key at an old total.
 
 ## What's proved
 The proofs assume that the store's tables work as documented. They're about calls that return, so
@@ -102,6 +108,9 @@ they don't rule out a panic.
   than any other that has covered its key.
 - A shard has an update at every position below its size and at no other, and it covers their keys.
 - No change alters or removes an update, or alters a closed shard.
+
+**Producers:** `PRODUCER` replaces just the earlier connections with that name, and a connection that
+has been replaced adds no update. That each connection is told apart from the others is only tested.
 
 **Consumers,** in those states:
 - A read of a shard succeeds only if the consumer has confirmed the end of all its parents. By then it

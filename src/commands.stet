@@ -1,8 +1,9 @@
 // Carries out requests on the State, and words their replies. Nothing here waits.
 import ./consumers { Cursor, Name }
 import ./layout { ShardId }
+import ./producers { Turn }
 import ./protocol { Command, Query }
-import ./shards { Page, Place, Shard }
+import ./shards { Page, Place, Shard, Update }
 import ./state { State }
 
 pub fn answer(state: State, query: Query) -> Text {
@@ -13,6 +14,16 @@ pub fn answer(state: State, query: Query) -> Text {
     :ready(name) => cursor_listing(state, state.consumers.ready(name))
     :read(name, id, start) => page_listing(state.consumers.read(state.shards, name, id, start))
   }
+}
+
+// `turn` is none for a connection that hasn't named its producer.
+pub fn append(edit state: State, turn: Turn?, updates: [Update]) -> List<Place> {
+  // **No late updates.** A connection that has been replaced adds nothing, and no other is refused.
+  claim succeeds == (turn is not some(held) or (old state).producers.is_current(held))
+  claim succeeds or identical(state, old state)
+
+  if turn is some(held) { state.producers.check_current(held) }
+  updates.map(update => state.shards.append(update))
 }
 
 pub fn run(edit state: State, command: Command) -> Text {

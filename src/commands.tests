@@ -14,7 +14,8 @@ fn new_state() -> State {
 fn State.send(edit self, line: Str) -> Text {
   var draft = copy self
   reply = match protocol.parse(line) {
-    :append(update) => appended(draft.shards.append(update))
+    :producer(_) => panic("only a connection can take a turn")
+    :append(update) => appended(append(edit draft, none, [update])[0])
     :query(query) => answer(draft, query)
     :command(command) => run(edit draft, command)
     :wait(name, _) => news(draft, name)
@@ -179,6 +180,8 @@ test "a malformed request is rejected" {
     "APPEND ohio a\rb",
     "APPEND {"k".repeat(129)} 1",
     "APPEND ohio {"b".repeat(65_537)}",
+    "PRODUCER",
+    "PRODUCER wire desk",
     "SHARDS 1",
     "SHARD",
     "SHARD -1",

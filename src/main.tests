@@ -418,7 +418,9 @@ test "whatever fails, confirmed progress is kept, and an end opens all its succe
 // ## Producers that reconnect
 
 // Opens a producer's connection in the way that README.md says to.
-fn connect_producer(connection: Str, _name: Str) { _ = write_bytes(connection, "", 1ms) }
+fn connect_producer(connection: Str, name: Str) {
+  expect send(connection, "PRODUCER {name}") == "OK"
+}
 
 test "a producer that gives up on a connection, and sends again, ends with its latest total" {
   with_server(() => {
@@ -435,6 +437,39 @@ test "a producer that gives up on a connection, and sends again, ends with its l
     set_disk_fault(:ok)
     expect send("map", "JOIN map") == "OK"
     expect read_all("map").last() == "ohio 300"
+  })
+}
+
+test "a replaced connection is told so and closed, even after its replacement has gone" {
+  with_server(() => {
+    for connection in ["first", "second", "third"] { connect_producer(connection, "wire") }
+    scenarios.close("second")
+    wait(1s)
+    expect send("third", "PRODUCER desk\nAPPEND ohio 2") == "ERR named\nOK 1 0"
+
+    scenarios.close("third")
+    wait(1s)
+    reply = write_bytes("first", "APPEND ohio 1\nJOIN map\n", 1s)
+    expect reply.bytes() == "ERR replaced\n" and reply.is_closed()
+    expect send("unnamed", "APPEND utah 1") == "OK 1 1"
+  })
+}
+
+test "whatever fails while a producer takes over, no old update follows its new one" {
+  with_server(() => {
+    connect_producer("lost", "wire")
+    (_, is_saved) = simulate(
+      () => tasks.all(
+        () => send("lost", "APPEND ohio 1"),
+        () => send("new", "PRODUCER wire") == "OK"
+          and send("new", "APPEND ohio 2").starts_with("OK"),
+      )
+    )
+
+    wait(10s)
+    expect send("map", "JOIN map") == "OK"
+    seen = read_all("map")
+    expect seen.is_sorted() and (seen.has("ohio 2") or not is_saved)
   })
 }
 

@@ -10,6 +10,7 @@ pub const max_line_size = "APPEND ".size + keys.max_key_size + " ".size + shards
 const max_wait_seconds = 300
 
 pub type Request =
+  | producer(Name)
   | append(Update)
   | query(Query)
   | command(Command)
@@ -40,6 +41,7 @@ pub fn parse(line: [u8]) -> Request {
   }
 
   match (line.utf8() else fail Rejection.bad).words().list() {
+    ["PRODUCER", name] => :producer(parse_name(name))
     ["SHARDS"] => :query(:shards)
     ["SHARD", id] => :query(:shard(parse_shard(id)))
     ["READY", name] => :query(:ready(parse_name(name)))
@@ -59,7 +61,7 @@ pub fn parse(line: [u8]) -> Request {
 
 fn is_command(word: Str) -> Bool {
   word is "APPEND" | "SHARDS" | "SHARD" | "READY" | "READ" | "JOIN" | "LEAVE" | "CHECKPOINT"
-    | "FINISH" | "WAIT"
+    | "FINISH" | "WAIT" | "PRODUCER"
 }
 
 fn parse_update(arguments: [u8]) -> Update? {

@@ -2,9 +2,14 @@
 import server/saved_state
 import server/store
 import ./consumers { Consumers }
+import ./producers { Producers }
 import ./shards { Shards }
 
-pub type State { pub shards: Shards = Shards.new(), pub consumers: Consumers = Consumers.new() }
+pub type State {
+  pub shards: Shards = Shards.new(),
+  pub consumers: Consumers = Consumers.new(),
+  pub producers: Producers = Producers.new(),
+}
 
 pub State is store.Tables
 

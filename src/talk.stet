@@ -7,6 +7,7 @@ import server/rules
 import server/store
 import ./commands
 import ./consumers { Name }
+import ./producers { Turn }
 import ./protocol
 import ./rejection { Rejection }
 import ./shards { Update }
@@ -23,14 +24,28 @@ pub const options: listener.Options = listener.Options {
   memory_per_connection: 4 * shards.full_page_size,
 }
 
+// What the server remembers about one connection.
+data Session { turn: Turn? = none }
+
 pub fn handle_connection(edit connection: listener.Connection) {
+  var session = Session {}
+  answer_requests(edit connection, edit session) catch reason {
+    end_turn(session)
+    fail reason
+  }
+
+  end_turn(session)
+}
+
+fn answer_requests(edit connection: listener.Connection, edit session: Session) {
   loop {
     connection.mark_idle()  // A shutdown doesn't wait for a connection that is between requests.
     line = connection.read_line(protocol.max_line_size)
-    reply = respond(edit connection, protocol.parse(line)) catch e {
+    reply = respond(edit connection, edit session, protocol.parse(line)) catch e {
       match e {
         // The client may be speaking another protocol, so its later lines mustn't run as commands.
         Rejection(:unknown) => return connection.send("ERR unknown\n")
+        Rejection(:replaced) => return connection.send("ERR replaced\n")
         Rejection(reason) => "ERR {reason.name}\n"
         listener.EndReason(reason) => fail reason
 
@@ -46,9 +61,18 @@ pub fn handle_connection(edit connection: listener.Connection) {
   }
 }
 
-fn respond(edit connection: listener.Connection, request: protocol.Request) -> Text {
+fn respond(
+  edit connection: listener.Connection,
+  edit session: Session,
+  request: protocol.Request,
+) -> Text {
   match request {
-    :append(update) => append([update] + take_arrived_updates(edit connection))
+    :producer(name) => {
+      if session.turn is not none { fail Rejection.named }
+      session.turn = begin_turn(name)
+      "OK\n"
+    }
+    :append(update) => append(session.turn, [update] + take_arrived_updates(edit connection))
     :query(query) => store.read_state(database.state(), state => commands.answer(state, query))
     :command(command) =>
       database.change(rules.no_caller(), (state, _) => commands.run(edit state, command))
@@ -57,6 +81,20 @@ fn respond(edit connection: listener.Connection, request: protocol.Request) -> T
       store.read_state(database.state(), state => commands.news(state, name))
     }
   }
+}
+
+fn begin_turn(name: Name) -> Turn {
+  database.change(rules.no_caller(), (state, tx) => {
+    turn = Turn { name, id: tx.new_id() }
+    state.producers.begin(turn)
+    turn
+  })
+}
+
+// This only frees memory, so no harm is done if it fails.
+fn end_turn(session: Session) {
+  turn = session.turn else return
+  database.change(rules.no_caller(), (state, _) => state.producers.end(turn)) catch _ {}
 }
 
 // Takes the APPEND requests that have already arrived, up to the first line that's anything else.
@@ -75,11 +113,9 @@ fn take_arrived_updates(edit connection: listener.Connection) -> List<Update> {
   updates
 }
 
-fn append(updates: [Update]) -> Text {
-  places = database.change(
-    rules.no_caller(),
-    (state, _) => updates.map(update => state.shards.append(update)),
-  )
+fn append(turn: Turn?, updates: [Update]) -> Text {
+  places =
+    database.change(rules.no_caller(), (state, _) => commands.append(edit state, turn, updates))
   for update in updates { Meter.record(update.key) }
   places.map(place => commands.appended(place)).join("")
 }
