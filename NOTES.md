@@ -42,6 +42,7 @@
   from reading the same shard, so they have to divide the shards among themselves.
 - A consumer may read from before its checkpoint, until it confirms the shard's end. It may also skip
   updates, since the server takes its word for a position.
-- A shutdown answers each `WAIT` early, with whatever there is.
+- A shutdown answers each `WAIT` early, with whatever there is. So does a client's closing its
+  sending side, since that can't be told from its having gone.
 - A connection is closed after 5 minutes between requests, if a request takes 30 seconds to arrive,
   if it reads none of a reply for a minute, or if its first line looks like HTTP or TLS.

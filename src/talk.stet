@@ -25,7 +25,7 @@ pub const options: listener.Options = listener.Options {
 }
 
 // What the server remembers about one connection.
-data Session { turn: Turn? = none }
+data Session { turn: Turn? = none, has_hung_up: Bool = false }
 
 pub fn handle_connection(edit connection: listener.Connection) {
   var session = Session {}
@@ -77,7 +77,7 @@ fn respond(
     :command(command) =>
       database.change(rules.no_caller(), (state, _) => commands.run(edit state, command))
     :wait(name, limit) => {
-      wait_for_news(edit connection, name, limit)
+      wait_for_news(edit connection, edit session, name, limit)
       store.read_state(database.state(), state => commands.news(state, name))
     }
   }
@@ -120,17 +120,25 @@ fn append(turn: Turn?, updates: [Update]) -> Text {
   places.map(place => commands.appended(place)).join("")
 }
 
-fn wait_for_news(edit connection: listener.Connection, name: Name, limit: Duration) {
+fn wait_for_news(
+  edit connection: listener.Connection,
+  edit session: Session,
+  name: Name,
+  limit: Duration,
+) {
   connection.flush()
   deadline = Clock.monotonic() + limit
   while not store.read_state(database.state(), state => commands.has_news(state, name)) {
     watch = database.watch(state => commands.has_news(state, name))
     left = deadline - Clock.monotonic()
-    if left <= 0s or listener.is_draining() { return }
+    if left <= 0s or listener.is_draining() or session.has_hung_up { return }
 
-    // A shutdown doesn't end a wait, so this one is short. A client that has closed its sending
-    // side may still be reading, so that's no reason to stop.
-    _ = connection.wait_for(watch.key, min(left, 1s), () => watch.is_due())
+    // A shutdown doesn't end a wait, so this one is short.
+    outcome = connection.wait_for(watch.key, min(left, 1s), () => watch.is_due())
+
+    // A client that has closed its sending side may still be reading, so it's answered. But it may
+    // have gone, and mustn't keep others from connecting. The close is only reported once.
+    if outcome is :peer_closed { session.has_hung_up = true }
   }
 }
 

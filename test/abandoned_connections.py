@@ -52,5 +52,11 @@ try:
     assert ask(b"JOIN map\n") == b"OK\n"
     for first, second, is_reset in itertools.product(REQUESTS, REQUESTS, [False, True]):
         abandon(first + second, is_reset)
+
+    # A client that has only closed its sending side still gets every reply.
+    with connect() as reader:
+        reader.sendall(b"WAIT map 300\nWAIT map 300\nAPPEND ohio 1\n")
+        reader.shutdown(socket.SHUT_WR)
+        assert reader.makefile("rb").read() == b"OK 0\nOK 0\nOK 1 0\n"
 finally:
     server.kill()
