@@ -228,6 +228,15 @@ test "updates that arrive together share a sync, and every request is answered i
   })
 }
 
+test "a reply doesn't wait for the requests behind it to be saved" {
+  with_server(() => {
+    set_disk_fault(:slow(2s))
+    (request, reply) = each(("APPEND ohio 1", "OK 1 0\n"), ("SHARD 2", "ERR no_shard\n"))
+    behind = each("JOIN map\nLEAVE map\n", "JOIN map\nAPPEND utah 1\n")
+    expect write_bytes("client", "{request}\n{behind.repeat(10)}", 3s).bytes() == reply
+  })
+}
+
 test "an update whose line is cut off isn't saved" {
   with_server(() => {
     expect write_bytes("producer", "APPEND ohio 1\nAPPEND ohio 2", 1s).bytes() == "OK 1 0\n"
