@@ -44,21 +44,27 @@ fn answer_requests(edit connection: listener.Connection, edit session: Session) 
     reply = respond(edit connection, edit session, protocol.parse(line)) catch e {
       match e {
         // The client may be speaking another protocol, so its later lines mustn't run as commands.
-        Rejection(:unknown) => return connection.send("ERR unknown\n")
-        Rejection(:replaced) => return connection.send("ERR replaced\n")
+        Rejection(:unknown) => return send_now(edit connection, "ERR unknown\n")
+        Rejection(:replaced) => return send_now(edit connection, "ERR replaced\n")
         Rejection(reason) => "ERR {reason.name}\n"
         listener.EndReason(reason) => fail reason
 
         // Updates that were sent after a failed one mustn't overtake it, so this closes too.
         error.Error(failure) => {
           Log.line("the store failed: {failure}")
-          return connection.send("ERR down\n")
+          return send_now(edit connection, "ERR down\n")
         }
       }
     }
 
-    connection.send(reply)
+    send_now(edit connection, reply)
   }
+}
+
+// `send` alone holds a reply back while more requests have arrived, and each may wait for the disk.
+fn send_now(edit connection: listener.Connection, reply: Str) {
+  connection.send(reply)
+  connection.flush()
 }
 
 fn respond(
@@ -126,7 +132,6 @@ fn wait_for_news(
   name: Name,
   limit: Duration,
 ) {
-  connection.flush()
   deadline = Clock.monotonic() + limit
   while not store.read_state(database.state(), state => commands.has_news(state, name)) {
     watch = database.watch(state => commands.has_news(state, name))
