@@ -97,9 +97,10 @@ fn begin_turn(name: Name) -> Turn {
   })
 }
 
-// This only frees memory, so no harm is done if it fails.
+// This only frees memory, so no harm is done if it fails, and a shutdown doesn't need it.
 fn end_turn(session: Session) {
   turn = session.turn else return
+  if listener.is_draining() { return }
   database.change(rules.no_caller(), (state, _) => state.producers.end(turn)) catch _ {}
 }
 
