@@ -222,6 +222,8 @@ pub fn Consumers.join(edit self, name: Name) {
 }
 
 pub fn Consumers.leave(edit self, name: Name) {
+  claim succeeds == (old self).has_joined(name) and not @has_joined(name)
+
   // No other consumer loses its place.
   claim every who: Name, id: ShardId {
     @cursors.row((who, id))

@@ -236,6 +236,7 @@ pub spec fn Shards.follows(self, before: Shards) -> Bool {
 
 // A store's tables start empty, so this has to come before any other change.
 pub fn Shards.ensure_first_shard(edit self) {
+  claim if (old self).is_valid() { @by_id.row(first_shard) is not none }
   claim if (old self).is_valid() { @is_valid() and @follows(old self) }
 
   if @by_id.size() == 0 { @add(@layout.open[0], []) }
@@ -265,6 +266,10 @@ pub fn Shards.append(edit self, update: Update) -> Place {
   }
 
   claim @updates.row((result.shard, result.position)) == some(update)
+  claim every place: (ShardId, Int) {
+    place == (result.shard, result.position) or @updates.row(place) == (old @updates).row(place)
+  }
+
   claim @by_id.row(result.shard)?.size == result.position + 1
   claim if (old self).is_valid() { @is_valid() and @follows(old self) }
 
