@@ -3,11 +3,22 @@
 ## Open questions about the spec
 - **What makes a shard busy?** Here it's the updates that it took in one window of time, *not
   counting its busiest key*. A key can't be divided, so a split can't relieve its traffic. The cost
-  is that two keys that are each just under the limit stay in one shard.
+  is that two keys that are each just under the limit stay in one shard. So does a key with
+  100,000 updates a window, along with 1,000 others that have one each.
 - **Who may connect?** The spec has no accounts, so anyone who can reach the port may append, and may
   act under any consumer's name.
 - **How long are updates kept?** The spec doesn't say, so they're kept forever, and a new consumer
-  starts from the very first one.
+  starts from the very first one. A consumer's place in each closed shard stays in memory until it
+  leaves: 3,000 consumers of 500 shards take about 35 MB.
+- **Should consumers go on when the disk is full?** `CHECKPOINT` and `FINISH` get `ERR down` then, as
+  `APPEND` does, so a consumer can't reach updates that are already saved in a successor. The store
+  has a small reserve that they could use, at the risk of using it up.
+- **Should a window count more than 250,000 keys?** If a backfill of that many comes first, a flood
+  later in the same window goes unseen until the next. Counting more takes more memory. With the
+  longest keys, this many already get a producer cut off under a memory limit of 56 MB.
+- **May a producer send a whole backlog before it reads a reply?** 100,000 short updates worked. With
+  400,000, each side waited for the other after about 36,000, and the connection was reset a minute
+  later. The server could read further ahead, but any connection could then hold that much memory.
 - **May a producer send an update twice?** If it gets no reply, it can't tell whether the update was
   saved. Sending it again may add it a second time, so a chart may step back for a moment.
 - **Should every producer have to name itself?** `PRODUCER` is optional, so that a line client or an

@@ -62,8 +62,10 @@ If all four were in the same window, the shard is split when that ends, within t
 
 ## The protocol
 A request is one line of UTF-8. Requests may be sent without waiting, and are answered in order.
-Updates that arrive together are saved together, which is much faster. A reply is `ERR word`
-(src/rejection.stet explains the words) or `OK …`. Where the table has `OK n`, n lines follow.
+Updates that arrive together are saved together, which is much faster. But read the replies as you go,
+say after each 1,000 updates, since the server stops reading from a client that lets them pile up. A
+reply is `ERR word` (src/rejection.stet explains the words) or `OK …`. Where the table has `OK n`, n
+lines follow.
 
 | Request | Reply |
 |-|-|
@@ -74,7 +76,7 @@ Updates that arrive together are saved together, which is much faster. A reply i
 | `JOIN name` | `OK`. A new consumer starts at shard 1, and an old one keeps its place |
 | `LEAVE name` | `OK`. The consumer's place is forgotten |
 | `READY name` | `OK n`, and the shards that it may read now, oldest first |
-| `WAIT name seconds` | The same, but only those with updates past the checkpoint or an end to confirm. It waits for one, for up to 300 seconds |
+| `WAIT name seconds` | The same, but only those with updates past the checkpoint or an end to confirm. It waits for one, for up to 300 seconds or until the client closes its sending side |
 | `READ name shard [position]` | `OK n next rest`, and the updates from that position or the checkpoint, as `position key body` |
 | `CHECKPOINT name shard position` | `OK`. The position is the next one to read, and can't go back |
 | `FINISH name shard position` | Confirms a closed shard's end, which has to be at that position. `OK n`, and its successors that are ready |
@@ -118,9 +120,9 @@ has been replaced adds no update. That each connection is told apart from the ot
   their updates.
 - From then until it confirms that shard too, a read from the checkpoint isn't refused, and nor is
   one from any position up to the shard's size.
-- A read returns exactly the shard's updates from its start, and at least one if there are any. It
-  says `more` if it stopped short of the last, and otherwise `live` for an open shard and `end` for a
-  closed one.
+- A read returns the shard's updates in order from the position or the checkpoint, with none skipped,
+  and at least one if there are any. It says `more` if it stopped short of the last, and otherwise
+  `live` for an open shard and `end` for a closed one.
 - A checkpoint is accepted exactly on a shard that may be read, from the last checkpoint up to the
   shard's size. An end can be confirmed exactly when the consumer has reached the shard, the shard is
   closed and the position is its size. Each confirmed end stays the shard's real end.
@@ -153,9 +155,11 @@ given each update.
 planned for. Every change is also checked against the rules in src/shards.stet and src/consumers.stet,
 and isn't saved if it breaks one.
 
-**Only tested:** that each request reaches the right function, the rest of parsing, the text of
-replies, the size of a page, when a `WAIT` wakes, that flags take effect, that each update is counted
-in its window, which of two equal splits is chosen, and that steady traffic settles. So is that
-nothing is shown before it's on disk, and that confirmed writes survive crashes, power failures and
-disk faults. So that a consumer gets each key's updates in order, from end to end, is tested: against
-a model, in simulated races and faults, and on the built server by test/election_night.py.
+**Only tested:** that each request reaches the right function, that a connection's updates are all
+saved and in the order that it sent them, the rest of parsing, the text of replies and when they're
+sent, the size of a page, when a `WAIT` wakes, that flags take effect, that each update is counted
+in its window, that each window's plan is made and carried out, which of two equal splits is chosen,
+and that steady traffic settles. So is that nothing is shown before it's on disk, and that confirmed
+writes survive crashes, power failures and disk faults. So that a consumer gets each key's updates
+in order, from end to end, is tested: against a model, in simulated races and faults, and on the
+built server by test/election_night.py.
