@@ -1,28 +1,7 @@
 # Notes
 
 ## Open questions about the spec
-- **What makes a shard busy?** Here it's the updates that it took in one window of time, *not
-  counting its busiest key*. A key can't be divided, so a split can't relieve its traffic. The cost
-  is that two keys that are each just under the limit stay in one shard. So does a key with
-  100,000 updates a window, along with 1,000 others that have one each.
-- **Who may connect?** The spec has no accounts, so anyone who can reach the port may append, and may
-  act under any consumer's name.
-- **How long are updates kept?** The spec doesn't say, so they're kept forever, and a new consumer
-  starts from the very first one. A consumer's place in each closed shard stays in memory until it
-  leaves: 3,000 consumers of 500 shards take about 35 MB.
-- **Should consumers go on when the disk is full?** `CHECKPOINT` and `FINISH` get `ERR down` then, as
-  `APPEND` does, so a consumer can't reach updates that are already saved in a successor. The store
-  has a small reserve that they could use, at the risk of using it up.
-- **Should a window count more than 250,000 keys?** If a backfill of that many comes first, a flood
-  later in the same window goes unseen until the next. Counting more takes more memory. With the
-  longest keys, this many already get a producer cut off under a memory limit of 56 MB.
-- **May a producer send a whole backlog before it reads a reply?** 100,000 short updates worked. With
-  400,000, each side waited for the other after about 36,000, and the connection was reset a minute
-  later. The server could read further ahead, but any connection could then hold that much memory.
-- **May a producer send an update twice?** If it gets no reply, it can't tell whether the update was
-  saved. Sending it again may add it a second time, so a chart may step back for a moment.
-- **Should every producer have to name itself?** `PRODUCER` is optional, so that a line client or an
-  existing producer still works. One that reconnects without it can leave a key at an old total.
+None. The owner settled the earlier ones as the program behaves, and they're under Limits below.
 
 ## Rules that must always hold
 1. Every key belongs to exactly one open shard.
@@ -35,6 +14,11 @@
 6. A busy range is split where its traffic is best balanced, and neighbors are merged only after
    both have stayed quiet.
 7. Once `PRODUCER` has got `OK`, no update is accepted from an earlier connection with that name.
+8. While a consumer has workers, each shard that it may read is held by exactly one of them, and
+   nobody else can read it or move its checkpoint.
+9. A shard that isn't idle leaves its worker only by being finished, or by that worker's ending. So
+   unless one ends, workers that follow the loop get each update exactly once between them, and each
+   key's in order.
 
 ## Other rules
 - Shards are numbered from 1 in the order that they're made, and a split's left half comes first.
@@ -49,11 +33,39 @@
 - A split or a merge that can't be saved is dropped, and is decided again after the next window.
 - A connection can name its producer only once. One that's replaced finds out at its next `APPEND`.
   Producers' names have nothing to do with consumers'.
-- Several connections may act as one consumer, and share its checkpoints. Nothing stops two of them
-  from reading the same shard, so they have to divide the shards among themselves.
+- While a consumer has no workers, several connections may act as it, and share its checkpoints.
+  Nothing then stops two of them from reading the same shard.
+- A `WORKER` that's refused doesn't use up the connection's one chance. To every consumer but its
+  own, a worker is an ordinary connection, even after it has ended.
+- A `READ` that returns no updates leaves a shard idle, wherever it starts.
+- Any whole request restarts a worker's timeout, even one that's refused, but part of a line doesn't.
+  The time that the server takes over a request doesn't count. A worker also ends if a reply can't
+  be sent for that long, because it isn't reading.
 - A consumer may read from before its checkpoint, until it confirms the shard's end. It may also skip
   updates, since the server takes its word for a position.
-- A shutdown answers each `WAIT` early, with whatever there is. So does a client's closing its
-  sending side, since that can't be told from its having gone.
+- A shutdown answers a worker's `WAIT` with `ERR ended`, and any other early, with whatever there is.
+  Other requests that have already arrived are carried out, so a worker's last checkpoint counts.
+- A client's closing its sending side answers its `WAIT` early too, since that can't be told from
+  its having gone.
 - A connection is closed after 5 minutes between requests, if a request takes 30 seconds to arrive,
   if it reads none of a reply for a minute, or if its first line looks like HTTP or TLS.
+
+### Limits
+- **A shard's busiest key doesn't count toward its being busy.** A key can't be divided, so a split
+  can't relieve its traffic. Two keys that are each just under the limit stay in one shard. So does a
+  key with 100,000 updates a window, along with 1,000 others that have one each.
+- **There are no accounts.** Anyone who can reach the port may append, and may act under any
+  consumer's or worker's name.
+- **Updates are kept forever,** and a new consumer starts from the very first one. A consumer's place
+  in each closed shard stays in memory until it leaves: 3,000 consumers of 500 shards take about 35 MB.
+- **On a full disk, `CHECKPOINT` and `FINISH` get `ERR down`,** as `APPEND` does, so a consumer can't
+  reach updates that are already saved in a successor.
+- **A window counts at most 250,000 keys.** If a backfill of that many comes first, a flood later in
+  the same window goes unseen until the next. With the longest keys, this many get a producer cut
+  off under a memory limit of 56 MB.
+- **A producer can't send a whole backlog before it reads a reply.** 100,000 short updates worked.
+  With 400,000, each side waited for the other after about 36,000, and the connection was reset a
+  minute later.
+- **An update that's sent again may be added twice,** so a chart may step back for a moment. A
+  producer that gets no reply can't tell whether it was saved.
+- **`PRODUCER` is optional.** A producer that reconnects without it can leave a key at an old total.
