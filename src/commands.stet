@@ -11,6 +11,10 @@ pub fn answer(state: State, query: Query) -> Text {
     :shards =>
       listing(state.shards.layout.open.map(open => shard_line(open.id, state.shards.at(open.id))))
     :shard(id) => "OK {shard_line(id, state.shards.get(id))}\n"
+    :workers(consumer) => {
+      state.consumers.check_joined(consumer)
+      listing(state.workers.names(consumer).map(name => worker_line(state, consumer, name)))
+    }
     :ready(name) => cursor_listing(state, state.consumers.ready(name))
     :read(name, id, start) => page_listing(state.consumers.read(state.shards, name, id, start))
   }
@@ -29,10 +33,14 @@ pub fn append(edit state: State, turn: Turn?, updates: [Update]) -> List<Place> 
 pub fn run(edit state: State, command: Command) -> Text {
   match command {
     :join(name) => state.consumers.join(name)
-    :leave(name) => state.consumers.leave(name)
+    :leave(name) => {
+      state.consumers.leave(name)
+      state.workers.end_all(name)
+    }
     :checkpoint(name, id, position) => state.consumers.checkpoint(state.shards, name, id, position)
     :finish(name, id, position) => {
       state.consumers.finish(state.shards, name, id, position)
+      state.workers.release(state.consumers, name, id)
       return cursor_listing(state, state.consumers.ready_after(state.shards, name, id))
     }
   }
@@ -70,6 +78,12 @@ fn shard_line(id: ShardId, shard: Shard) -> Text {
   ancestry = "parents={id_list(shard.parents)} successors={id_list(shard.successors)}"
   range = "from={shard.range.low} before={shard.range.high else ""}"
   "{id} {status(shard)} size={shard.size} {ancestry} {range}"
+}
+
+fn worker_line(state: State, consumer: Name, name: Name) -> Text {
+  cursors = state.workers.cursors(state.consumers, consumer, name)
+  behind = cursors.sum(((id, cursor)) => state.shards.at(id).size - cursor.checkpoint)
+  "{name} shards={id_list(cursors.map(each => each.0))} behind={behind}"
 }
 
 fn cursor_listing(state: State, cursors: [(ShardId, Cursor)]) -> Text {

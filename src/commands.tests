@@ -14,7 +14,7 @@ fn new_state() -> State {
 fn State.send(edit self, line: Str) -> Text {
   var draft = copy self
   reply = match protocol.parse(line) {
-    :producer(_) => panic("only a connection can take a turn")
+    :producer(_) | :worker(_, _) => panic("only a connection can name itself")
     :append(update) => appended(append(edit draft, none, [update])[0])
     :query(query) => answer(draft, query)
     :command(command) => run(edit draft, command)
@@ -182,6 +182,11 @@ test "a malformed request is rejected" {
     "APPEND ohio {"b".repeat(65_537)}",
     "PRODUCER",
     "PRODUCER wire desk",
+    "WORKER map",
+    "WORKER map a b",
+    "WORKER map {"n".repeat(129)}",
+    "WORKERS",
+    "WORKERS map a",
     "SHARDS 1",
     "SHARD",
     "SHARD -1",

@@ -239,7 +239,7 @@ pub fn Consumers.leave(edit self, name: Name) {
   _ = @cursors.remove_range(:under(name))
 }
 
-fn Consumers.check_joined(self, name: Name) {
+pub fn Consumers.check_joined(self, name: Name) {
   if not @names.has(name) { fail Rejection.no_consumer }
 }
 
@@ -274,6 +274,11 @@ pub fn Consumers.ready(self, name: Name) -> List<(ShardId, Cursor)> {
   rows.map((((_, id), cursor)) => (id, cursor))
 }
 
+// The same without the cursors, and none for a consumer that hasn't joined.
+pub fn Consumers.ready_ids(self, name: Name) -> List<ShardId> {
+  @cursors.all_with_key(it => it.unfinished, name).keys().map(key => key.1)
+}
+
 pub fn Consumers.pending(self, shards: Shards, name: Name) -> List<(ShardId, Cursor)> {
   claim succeeds == @has_joined(name)
   claim if @is_valid(shards) and succeeds {
@@ -290,6 +295,11 @@ fn Consumers.cursor(self, shards: Shards, name: Name, id: ShardId) -> Cursor {
   @check_joined(name)
   _ = shards.get(id)
   @cursors.get((name, id)) else fail Rejection.not_ready
+}
+
+// For a shard that the consumer is known to have reached.
+pub fn Consumers.cursor_at(self, name: Name, id: ShardId) -> Cursor {
+  @cursors.get((name, id)) else panic("the consumer has reached the shard")
 }
 
 // A finished shard is off limits too, since its updates are older than its successors'.

@@ -531,3 +531,54 @@ test "a lost connection's updates never follow those of its producer's later one
     }
   })
 }
+
+// ## Workers
+
+// "map" may read shard 2, which is empty, and shard 3, which has "ohio 2".
+fn with_two_shards(scenario: fn()) {
+  with_calm_windows(1_000_000, () => {
+    _ = send("producer", flood)
+    wait(10s)
+    expect send("producer", "APPEND ohio 2\nJOIN map\nFINISH map 1 4").contains("OK 2")
+    scenario()
+  })
+}
+
+fn start_workers(names: [Str]) {
+  for name in names { expect send(name, "WORKER map {name}") == "OK" }
+}
+
+fn map_workers() -> Text { send("observer", "WORKERS map") }
+
+test "a connection becomes a worker once, whether or not it's a producer" {
+  with_two_shards(() => {
+    expect send("a", "WORKER bars a\nWORKERS bars") == "ERR no_consumer\nERR no_consumer"
+    expect send("a", each("PRODUCER a\nWORKER map a", "WORKER map a\nPRODUCER a")) == "OK\nOK"
+    expect send("a", "WORKER map a\nWORKER bars b") == "ERR named\nERR named"
+    expect map_workers() == "OK 1\na shards=2,3 behind=1"
+  })
+}
+
+test "a worker's shards are passed on however its connection closes, even on a full disk" {
+  with_two_shards(() => {
+    start_workers(["a", "b"])
+    expect map_workers() == "OK 2\na shards=2 behind=0\nb shards=3 behind=1"
+
+    set_disk_fault(:full)
+    expect send("producer", "APPEND ohio 3") == "ERR down"
+    last_line = each("", "HELLO", "APPEND ohio 3", "APPEND ohio {"b".repeat(70_000)}")
+    if last_line == "" { scenarios.close("a") } else { _ = send("a", last_line) }
+    wait(1s)
+    expect map_workers() == "OK 1\nb shards=2,3 behind=1"
+  })
+}
+
+test "a worker that has been replaced doesn't end its replacement by closing" {
+  with_two_shards(() => {
+    start_workers(["b", "a"])
+    expect send("new", "WORKER map a") == "OK"
+    scenarios.close("a")
+    wait(2s)
+    expect map_workers() == "OK 2\na shards=3 behind=1\nb shards=2 behind=0"
+  })
+}

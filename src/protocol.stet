@@ -11,6 +11,7 @@ const max_wait_seconds = 300
 
 pub type Request =
   | producer(Name)
+  | worker(consumer: Name, name: Name)
   | append(Update)
   | query(Query)
   | command(Command)
@@ -19,6 +20,7 @@ pub type Request =
 pub type Query =
   | shards
   | shard(ShardId)
+  | workers(Name)
   | ready(Name)
   | read(name: Name, shard: ShardId, start: Size?)
 
@@ -42,6 +44,8 @@ pub fn parse(line: [u8]) -> Request {
 
   match (line.utf8() else fail Rejection.bad).words().list() {
     ["PRODUCER", name] => :producer(parse_name(name))
+    ["WORKER", consumer, name] => :worker(parse_name(consumer), parse_name(name))
+    ["WORKERS", name] => :query(:workers(parse_name(name)))
     ["SHARDS"] => :query(:shards)
     ["SHARD", id] => :query(:shard(parse_shard(id)))
     ["READY", name] => :query(:ready(parse_name(name)))
@@ -61,7 +65,7 @@ pub fn parse(line: [u8]) -> Request {
 
 fn is_command(word: Str) -> Bool {
   word is "APPEND" | "SHARDS" | "SHARD" | "READY" | "READ" | "JOIN" | "LEAVE" | "CHECKPOINT"
-    | "FINISH" | "WAIT" | "PRODUCER"
+    | "FINISH" | "WAIT" | "PRODUCER" | "WORKER" | "WORKERS"
 }
 
 fn parse_update(arguments: [u8]) -> Update? {

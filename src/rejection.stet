@@ -11,5 +11,5 @@ pub type Rejection =
   | open         // The shard is still open, so it has no end yet.
   | unread       // The shard has more updates after the position.
   | finished     // The consumer has already confirmed the shard's end.
-  | named        // The connection has already named its producer.
+  | named        // The connection has already named its producer, or its worker.
   | replaced     // Another connection has named the same producer since.

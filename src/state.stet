@@ -4,11 +4,13 @@ import server/store
 import ./consumers { Consumers }
 import ./producers { Producers }
 import ./shards { Shards }
+import ./workers { Workers }
 
 pub type State {
   pub shards: Shards = Shards.new(),
   pub consumers: Consumers = Consumers.new(),
   pub producers: Producers = Producers.new(),
+  pub workers: Workers = Workers.new(),
 }
 
 pub State is store.Tables

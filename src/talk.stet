@@ -11,6 +11,7 @@ import ./producers { Turn }
 import ./protocol
 import ./rejection { Rejection }
 import ./shards { Update }
+import ./shifts { Shift }
 import ./state { database }
 import ./traffic { Meter }
 
@@ -25,7 +26,7 @@ pub const options: listener.Options = listener.Options {
 }
 
 // What the server remembers about one connection.
-data Session { turn: Turn? = none, has_hung_up: Bool = false }
+data Session { turn: Turn? = none, shift: Shift? = none, has_hung_up: Bool = false }
 
 pub fn handle_connection(edit connection: listener.Connection) {
   var session = Session {}
@@ -76,6 +77,11 @@ fn respond(
     :producer(name) => {
       if session.turn is not none { fail Rejection.named }
       session.turn = begin_turn(name)
+      "OK\n"
+    }
+    :worker(consumer, name) => {
+      if session.shift is not none { fail Rejection.named }
+      session.shift = shifts.begin(consumer, name)
       "OK\n"
     }
     :append(update) => append(session.turn, [update] + take_arrived_updates(edit connection))

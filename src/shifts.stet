@@ -1,0 +1,37 @@
+// Ties a worker to its connection, so that its shards are passed on however that ends.
+import codec
+import tasks
+import server/listener
+import server/rules
+import ./consumers { Name }
+import ./state { database }
+import ./workers { Worker }
+
+const retry_delay = 200ms
+
+// The worker ends when this is dropped, even by a panic or a limit.
+pub unique type Shift { pub readonly worker: Worker } cleanup end(worker)
+
+pub fn begin(consumer: Name, name: Name) -> Shift {
+  worker = Worker { consumer, name, id: codec.hex(Random.bytes(16)) }
+
+  // This comes first, since a change that fails or is stopped may still have taken effect.
+  shift = Shift { worker }
+  database.change(rules.no_caller(), (state, _) => state.workers.begin(state.consumers, worker))
+  shift
+}
+
+// Nobody can read the worker's shards until this succeeds, so it keeps trying. A shutdown ends
+// every worker without it.
+fn end(worker: Worker) {
+  while not listener.is_draining() {
+    database.change(rules.no_caller(), (state, tx) => {
+      tx.allow_when_full()
+      state.workers.end(state.consumers, worker)
+    }) catch _ {
+      if tasks.sleep(retry_delay) is :woke { continue }
+    }
+
+    return
+  }
+}

@@ -1,0 +1,116 @@
+// Shares each consumer's shards among its workers. While a consumer has any, each shard that it may
+// read is held by one of them.
+import server/store
+import ./consumers { Consumers, Cursor, Name }
+import ./layout { ShardId }
+
+// One connection's time as a worker. No two workers have the same id.
+pub data Worker { consumer: Name, name: Name, id: Text }
+
+data Hold { holder: Name }
+
+data HoldIndexes { holder: store.Index<(Name, Name)> }
+
+HoldIndexes is store.Indexes<(Name, ShardId), Hold> {
+  fn add_keys(edit self, key: (Name, ShardId), hold: Hold) { @holder.add((key.0, hold.holder)) }
+}
+
+// Each key begins with a consumer's name. A restart ends every worker, so nothing here is saved.
+pub type Workers {
+  ids: store.Table<(Name, Name), Text, store.Unsaved> = store.Table(),
+  holds: store.Table<(Name, ShardId), Hold, store.Unsaved, HoldIndexes> = store.Table(),
+}
+
+pub Workers is store.Tables
+
+pub fn Workers.new() -> Workers { Workers {} }
+
+// Returns the names of a consumer's workers, in order.
+pub fn Workers.names(self, consumer: Name) -> List<Name> {
+  @ids.all().under(consumer).keys().map(key => key.1)
+}
+
+fn Workers.has_ended(self, worker: Worker) -> Bool {
+  @ids.get((worker.consumer, worker.name)) != worker.id
+}
+
+// Returns a worker's shards, oldest first.
+fn Workers.held_by(self, consumer: Name, name: Name) -> List<ShardId> {
+  @holds.all_with_key(it => it.holder, (consumer, name)).keys().map(key => key.1)
+}
+
+// The same, with the consumer's cursor on each.
+pub fn Workers.cursors(
+  self,
+  consumers: Consumers,
+  consumer: Name,
+  name: Name,
+) -> List<(ShardId, Cursor)> {
+  @held_by(consumer, name).map(id => (id, consumers.cursor_at(consumer, id)))
+}
+
+// ## Starting and ending
+
+// This ends any earlier worker with the same names, and takes over its shards.
+pub fn Workers.begin(edit self, consumers: Consumers, worker: Worker) {
+  consumers.check_joined(worker.consumer)
+  @ids.put((worker.consumer, worker.name), worker.id)
+  @share(consumers, worker.consumer)
+}
+
+// It's safe to repeat.
+pub fn Workers.end(edit self, consumers: Consumers, worker: Worker) {
+  if @has_ended(worker) { return }
+  @ids.remove((worker.consumer, worker.name))
+  for id in @held_by(worker.consumer, worker.name) { @holds.remove((worker.consumer, id)) }
+  @share(consumers, worker.consumer)
+}
+
+pub fn Workers.end_all(edit self, consumer: Name) {
+  _ = @ids.remove_range(:under(consumer))
+  _ = @holds.remove_range(:under(consumer))
+}
+
+// ## Sharing
+
+// Lets go of a shard that has been finished, and shares out its successors.
+pub fn Workers.release(edit self, consumers: Consumers, consumer: Name, id: ShardId) {
+  if not @holds.has((consumer, id)) { return }
+  @holds.remove((consumer, id))
+  @share(consumers, consumer)
+}
+
+fn Workers.share(edit self, consumers: Consumers, consumer: Name) {
+  for id in consumers.ready_ids(consumer) {
+    if @holds.has((consumer, id)) { continue }
+    taker = fewest(@loads(consumer)) else return
+    @holds.put((consumer, id), Hold { holder: taker.name })
+  }
+
+  @even_out(consumer)
+}
+
+// How many shards a worker holds.
+data Load { name: Name, count: Int }
+
+// These are in the order of the names, which settles ties.
+fn Workers.loads(self, consumer: Name) -> List<Load> {
+  @names(consumer)
+    .map(name => Load { name, count: @holds.count_by(it => it.holder, (consumer, name)) })
+}
+
+fn fewest(loads: [Load]) -> Load? { loads.min_by(load => load.count) }
+
+fn Workers.even_out(edit self, consumer: Name) {
+  while @next_move(consumer) is some((id, taker)) {
+    @holds.put((consumer, id), Hold { holder: taker })
+  }
+}
+
+// Returns a shard that should change hands, and who should take it.
+fn Workers.next_move(self, consumer: Name) -> (ShardId, Name)? {
+  loads = @loads(consumer)
+  taker = try fewest(loads)
+  giver = try loads.filter(load => load.count - taker.count >= 2).min_by(load => -load.count)
+  (try @held_by(consumer, giver.name).last(), taker.name)
+}
