@@ -5,8 +5,10 @@ import ./producers { Turn }
 import ./protocol { Command, Query }
 import ./shards { Page, Place, Shard, Update }
 import ./state { State }
+import ./workers { Worker }
 
-pub fn answer(state: State, query: Query) -> Text {
+// `caller` is none for a connection that hasn't become a worker.
+pub fn answer(state: State, caller: Worker?, query: Query) -> Text {
   match query {
     :shards =>
       listing(state.shards.layout.open.map(open => shard_line(open.id, state.shards.at(open.id))))
@@ -15,8 +17,8 @@ pub fn answer(state: State, query: Query) -> Text {
       state.consumers.check_joined(consumer)
       listing(state.workers.names(consumer).map(name => worker_line(state, consumer, name)))
     }
-    :ready(name) => cursor_listing(state, state.consumers.ready(name))
-    :read(name, id, start) => page_listing(state.consumers.read(state.shards, name, id, start))
+    :ready(name) => cursor_listing(state, state.workers.ready(state.consumers, caller, name))
+    :read(name, id, start) => page_listing(read_page(state, caller, name, id, start))
   }
 }
 
@@ -30,38 +32,83 @@ pub fn append(edit state: State, turn: Turn?, updates: [Update]) -> List<Place> 
   updates.map(update => state.shards.append(update))
 }
 
-pub fn run(edit state: State, command: Command) -> Text {
+pub fn run(edit state: State, caller: Worker?, command: Command) -> Text {
   match command {
     :join(name) => state.consumers.join(name)
     :leave(name) => {
       state.consumers.leave(name)
       state.workers.end_all(name)
     }
-    :checkpoint(name, id, position) => state.consumers.checkpoint(state.shards, name, id, position)
+    :checkpoint(name, id, position) => checkpoint(edit state, caller, name, id, position)
     :finish(name, id, position) => {
-      state.consumers.finish(state.shards, name, id, position)
-      state.workers.release(state.consumers, name, id)
-      return cursor_listing(state, state.consumers.ready_after(state.shards, name, id))
+      successors = finish(edit state, caller, name, id, position)
+      return cursor_listing(state, successors)
     }
   }
 
   "OK\n"
 }
 
-// A wait is over when there's something to tell the consumer, even that it no longer exists.
-pub fn has_news(state: State, name: Name) -> Bool {
-  claim if state.consumers.is_valid(state.shards) {
+fn read_page(state: State, caller: Worker?, name: Name, id: ShardId, start: Size?) -> Page {
+  state.workers.check_may_use(caller, name, id)
+  state.consumers.read(state.shards, name, id, start)
+}
+
+fn checkpoint(edit state: State, caller: Worker?, name: Name, id: ShardId, position: Size) {
+  state.workers.check_may_use(caller, name, id)
+  state.consumers.checkpoint(state.shards, name, id, position)
+}
+
+// Returns the shard's successors that the caller may now read.
+fn finish(
+  edit state: State,
+  caller: Worker?,
+  name: Name,
+  id: ShardId,
+  position: Size,
+) -> List<(ShardId, Cursor)> {
+  state.workers.check_may_use(caller, name, id)
+  state.consumers.finish(state.shards, name, id, position)
+  state.workers.release(state.consumers, name, id)
+  successors = state.consumers.ready_after(state.shards, name, id)
+  successors.filter(((successor, _)) => state.workers.may_use(caller, name, successor))
+}
+
+fn pending(state: State, caller: Worker?, name: Name) -> List<(ShardId, Cursor)> {
+  claim if state.workers.names(name).is_empty() and caller is none {
+    succeeds == state.consumers.has_joined(name)
+      and if state.consumers.is_valid(state.shards) and succeeds {
+        state.consumers.lists(
+          name,
+          result,
+          id => state.consumers.is_pending(state.shards, name, id),
+        )
+      }
+  }
+
+  state.workers.ready(state.consumers, caller, name).filter(((id, cursor)) => {
+    shard = state.shards.at(id)
+    cursor.checkpoint < shard.size or not shard.is_open()
+  })
+}
+
+// A wait is over when there's something to tell the caller, even that it has ended or that its
+// consumer no longer exists.
+pub fn has_news(state: State, caller: Worker?, name: Name) -> Bool {
+  claim if state.consumers.is_valid(state.shards)
+      and state.workers.names(name).is_empty()
+      and caller is none {
     result
       == (not state.consumers.has_joined(name)
         or any id: ShardId { state.consumers.is_pending(state.shards, name, id) })
   }
 
-  pending = state.consumers.pending(state.shards, name) catch _ { return true }
-  not pending.is_empty()
+  listed = pending(state, caller, name) catch _ { return true }
+  not listed.is_empty()
 }
 
-pub fn news(state: State, name: Name) -> Text {
-  cursor_listing(state, state.consumers.pending(state.shards, name))
+pub fn news(state: State, caller: Worker?, name: Name) -> Text {
+  cursor_listing(state, pending(state, caller, name))
 }
 
 pub fn appended(place: Place) -> Text { "OK {place.shard} {place.position}\n" }

@@ -10,15 +10,17 @@ fn new_state() -> State {
   state
 }
 
+fn State.send(edit self, line: Str) -> Text { @send_as(none, line) }
+
 // Returns the reply to a line. As in the store, a rejected request's edits are discarded.
-fn State.send(edit self, line: Str) -> Text {
+fn State.send_as(edit self, caller: Worker?, line: Str) -> Text {
   var draft = copy self
   reply = match protocol.parse(line) {
     :producer(_) | :worker(_, _) => panic("only a connection can name itself")
     :append(update) => appended(append(edit draft, none, [update])[0])
-    :query(query) => answer(draft, query)
-    :command(command) => run(edit draft, command)
-    :wait(name, _) => news(draft, name)
+    :query(query) => answer(draft, caller, query)
+    :command(command) => run(edit draft, caller, command)
+    :wait(name, _) => news(draft, caller, name)
   } catch Rejection(reason) {
     return "ERR {reason.name}"
   }
@@ -70,7 +72,7 @@ test "a consumer reads from its own checkpoint, or from where it says" {
 fn check_round_trip(key: Key, body: Body) {
   var state = state_after(["JOIN map"])
   expect state.send("APPEND {key} {body}") == "OK 1 0"
-  expect answer(state, :read("map", ShardId(1), none)) == "OK 1 1 live\n0 {key} {body}\n"
+  expect answer(state, none, :read("map", ShardId(1), none)) == "OK 1 1 live\n0 {key} {body}\n"
 }
 
 test "an update is read back byte for byte" (key: Key, body: Body) { check_round_trip(key, body) }
@@ -209,6 +211,47 @@ test "no bytes after a command make the parser panic" (arguments: List<u8>) {
     expect reason is :bad
     return
   }
+}
+
+// ## Workers
+
+fn State.start_worker(edit self, name: Name, id: Str = "first") -> Worker {
+  worker = Worker { consumer: "map", name, id }
+  @workers.begin(@consumers, worker)
+  worker
+}
+
+test "only a shard's holder is told of it or may use it, whatever else is wrong with a request" {
+  var state = state_after(["APPEND ohio 1", "APPEND ohio 2", "JOIN map", "CHECKPOINT map 1 1"])
+  (holder, other) = (state.start_worker("a"), state.start_worker("b"))
+  if each(false, true) { state.shards.reshard(:split("m")) }
+
+  caller = each(none, some(other), some(Worker { ..holder, consumer: "bars" }))
+  for line in ["READY map", "WAIT map 0"] {
+    expect state.send_as(caller, line) == "OK 0"
+    expect state.send_as(holder, line).starts_with("OK 1\n1 ")
+  }
+
+  for command in ["READ", "CHECKPOINT", "FINISH"] {
+    expect state.send_as(caller, "{command} map 9 0") == "ERR no_shard"
+    for position in 0..=3 {
+      expect state.send_as(caller, "{command} map 1 {position}") == "ERR not_held"
+    }
+  }
+}
+
+test "a worker stays ended when its consumer joins again, but only for that consumer" {
+  var state = state_after(["JOIN map", "JOIN bars"])
+  worker = state.start_worker("a")
+  expect state.send("LEAVE map") == "OK"
+  if each(false, true) { expect state.send("JOIN map") == "OK" }
+
+  for line in ["READY map", "WAIT map 0", "READ map 9", "CHECKPOINT map 1 0", "FINISH map 1 0"] {
+    expect state.send_as(worker, line) == "ERR ended"
+  }
+
+  expect state.send_as(worker, "READY bars") == "OK 1\n1 open size=0 checkpoint=0"
+  expect state.send_as(worker, "READ bars 1") == "OK 0 0 live"
 }
 
 // ## A model, written from the spec's words

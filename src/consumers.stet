@@ -244,7 +244,7 @@ pub fn Consumers.check_joined(self, name: Name) {
 }
 
 // Whether a list has just the wanted shards, oldest first, each with the consumer's cursor on it.
-spec fn Consumers.lists(
+pub spec fn Consumers.lists(
   self,
   name: Name,
   listed: [(ShardId, Cursor)],
@@ -277,18 +277,6 @@ pub fn Consumers.ready(self, name: Name) -> List<(ShardId, Cursor)> {
 // The same without the cursors, and none for a consumer that hasn't joined.
 pub fn Consumers.ready_ids(self, name: Name) -> List<ShardId> {
   @cursors.all_with_key(it => it.unfinished, name).keys().map(key => key.1)
-}
-
-pub fn Consumers.pending(self, shards: Shards, name: Name) -> List<(ShardId, Cursor)> {
-  claim succeeds == @has_joined(name)
-  claim if @is_valid(shards) and succeeds {
-    @lists(name, result, id => @is_pending(shards, name, id))
-  }
-
-  @ready(name).filter(((id, cursor)) => {
-    shard = shards.at(id)
-    cursor.checkpoint < shard.size or not shard.is_open()
-  })
 }
 
 fn Consumers.cursor(self, shards: Shards, name: Name, id: ShardId) -> Cursor {

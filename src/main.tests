@@ -582,3 +582,45 @@ test "a worker that has been replaced doesn't end its replacement by closing" {
     expect map_workers() == "OK 2\na shards=3 behind=1\nb shards=2 behind=0"
   })
 }
+
+fn gets_ended(connection: Str, requests: Str) -> Bool {
+  reply = write_bytes(connection, requests, 10ms)
+  reply.bytes() == "ERR ended\n" and reply.is_closed()
+}
+
+test "a worker's wait ends when it's replaced, its consumer leaves or the server stops" {
+  with_two_shards(() => {
+    start_workers(["a", "b"])
+    expect send("a", "WAIT map 300") == ""
+    match each("WORKER map a", "LEAVE map", "") {
+      "" => send_sigterm()
+      line => { expect send("other", line) == "OK" }
+    }
+
+    expect gets_ended("a", "")
+  })
+}
+
+test "a wait wakes when its worker is given a shard, and another's when the last worker ends" {
+  with_two_shards(() => {
+    start_workers(["a", "b"])
+    for connection in ["a", "plain"] { expect send(connection, "WAIT map 300") == "" }
+
+    scenarios.close("b")
+    expect receive("a", 10ms) == "OK 1\n3 open size=1 checkpoint=0"
+    expect receive("plain", 10ms) == ""
+
+    scenarios.close("a")
+    expect receive("plain", 10ms) == "OK 1\n3 open size=1 checkpoint=0"
+  })
+}
+
+test "a worker that hangs up during a wait is ended" {
+  with_two_shards(() => {
+    start_workers(["a", "b"])
+    expect send("a", "WAIT map 300\nWAIT map 300") == ""
+    scenarios.close("a")
+    wait(1s)
+    expect map_workers() == "OK 1\nb shards=2,3 behind=1"
+  })
+}

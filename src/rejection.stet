@@ -13,3 +13,5 @@ pub type Rejection =
   | finished     // The consumer has already confirmed the shard's end.
   | named        // The connection has already named its producer, or its worker.
   | replaced     // Another connection has named the same producer since.
+  | not_held     // The consumer has workers, and another connection holds the shard.
+  | ended        // The connection was one of the consumer's workers, and no longer is.

@@ -14,6 +14,7 @@ import ./shards { Update }
 import ./shifts { Shift }
 import ./state { database }
 import ./traffic { Meter }
+import ./workers { Worker }
 
 const max_batch_size = 1_000
 
@@ -27,6 +28,8 @@ pub const options: listener.Options = listener.Options {
 
 // What the server remembers about one connection.
 data Session { turn: Turn? = none, shift: Shift? = none, has_hung_up: Bool = false }
+
+fn Session.caller(self) -> Worker? { @shift?.worker }
 
 pub fn handle_connection(edit connection: listener.Connection) {
   var session = Session {}
@@ -47,6 +50,7 @@ fn answer_requests(edit connection: listener.Connection, edit session: Session) 
         // The client may be speaking another protocol, so its later lines mustn't run as commands.
         Rejection(:unknown) => return send_now(edit connection, "ERR unknown\n")
         Rejection(:replaced) => return send_now(edit connection, "ERR replaced\n")
+        Rejection(:ended) => return send_now(edit connection, "ERR ended\n")
         Rejection(reason) => "ERR {reason.name}\n"
         listener.EndReason(reason) => fail reason
 
@@ -73,6 +77,7 @@ fn respond(
   edit session: Session,
   request: protocol.Request,
 ) -> Text {
+  caller = session.caller()
   match request {
     :producer(name) => {
       if session.turn is not none { fail Rejection.named }
@@ -85,13 +90,11 @@ fn respond(
       "OK\n"
     }
     :append(update) => append(session.turn, [update] + take_arrived_updates(edit connection))
-    :query(query) => store.read_state(database.state(), state => commands.answer(state, query))
+    :query(query) =>
+      store.read_state(database.state(), state => commands.answer(state, caller, query))
     :command(command) =>
-      database.change(rules.no_caller(), (state, _) => commands.run(edit state, command))
-    :wait(name, limit) => {
-      wait_for_news(edit connection, edit session, name, limit)
-      store.read_state(database.state(), state => commands.news(state, name))
-    }
+      database.change(rules.no_caller(), (state, _) => commands.run(edit state, caller, command))
+    :wait(name, limit) => wait_for_news(edit connection, edit session, name, limit)
   }
 }
 
@@ -138,14 +141,29 @@ fn wait_for_news(
   edit session: Session,
   name: Name,
   limit: Duration,
-) {
+) -> Text {
+  caller = session.caller()
   deadline = Clock.monotonic() + limit
-  while not store.read_state(database.state(), state => commands.has_news(state, name)) {
-    watch = database.watch(state => commands.has_news(state, name))
+  loop {
+    if listener.is_draining() and workers.worker_for(caller, name) is not none {
+      fail Rejection.ended
+    }
+
+    // One read both finds the news and words it, since a shard can be passed on between two.
     left = deadline - Clock.monotonic()
-    if left <= 0s or listener.is_draining() or session.has_hung_up { return }
+    is_over = left <= 0s or listener.is_draining() or session.has_hung_up
+    reply: Text? = store.read_state(database.state(), state => {
+      if is_over or commands.has_news(state, caller, name) {
+        some(commands.news(state, caller, name))
+      } else {
+        none
+      }
+    })
+
+    if reply is some(text) { return text }
 
     // A shutdown doesn't end a wait, so this one is short.
+    watch = database.watch(state => commands.has_news(state, caller, name))
     outcome = connection.wait_for(watch.key, min(left, 1s), () => watch.is_due())
 
     // A client that has closed its sending side may still be reading, so it's answered. But it may

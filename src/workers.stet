@@ -3,6 +3,7 @@
 import server/store
 import ./consumers { Consumers, Cursor, Name }
 import ./layout { ShardId }
+import ./rejection { Rejection }
 
 // One connection's time as a worker. No two workers have the same id.
 pub data Worker { consumer: Name, name: Name, id: Text }
@@ -47,6 +48,45 @@ pub fn Workers.cursors(
   name: Name,
 ) -> List<(ShardId, Cursor)> {
   @held_by(consumer, name).map(id => (id, consumers.cursor_at(consumer, id)))
+}
+
+// ## Who may use a shard
+// A `caller` is the worker that a connection became, if it has become one.
+
+// To every consumer but its own, a worker is an ordinary connection.
+pub fn worker_for(caller: Worker?, consumer: Name) -> Worker? {
+  if caller?.consumer == consumer { caller } else { none }
+}
+
+fn Workers.check_not_ended(self, caller: Worker?, consumer: Name) {
+  if worker_for(caller, consumer) is some(worker) and @has_ended(worker) { fail Rejection.ended }
+}
+
+// A shard that nobody holds is left to the consumer's own rules.
+pub fn Workers.may_use(self, caller: Worker?, consumer: Name, id: ShardId) -> Bool {
+  hold = @holds.get((consumer, id)) else return true
+  worker_for(caller, consumer)?.name == hold.holder
+}
+
+pub fn Workers.check_may_use(self, caller: Worker?, consumer: Name, id: ShardId) {
+  @check_not_ended(caller, consumer)
+  if not @may_use(caller, consumer, id) { fail Rejection.not_held }
+}
+
+// Returns those of a consumer's ready shards that the caller may use, oldest first. It doesn't look
+// at other workers' shards, so that their traffic doesn't wake a WAIT.
+pub fn Workers.ready(
+  self,
+  consumers: Consumers,
+  caller: Worker?,
+  consumer: Name,
+) -> List<(ShardId, Cursor)> {
+  @check_not_ended(caller, consumer)
+  if worker_for(caller, consumer) is some(worker) {
+    return @cursors(consumers, consumer, worker.name)
+  }
+
+  if @ids.count_under(consumer) > 0 { [] } else { consumers.ready(consumer) }
 }
 
 // ## Starting and ending
