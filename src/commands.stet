@@ -18,7 +18,6 @@ pub fn answer(state: State, caller: Worker?, query: Query) -> Text {
       listing(state.workers.names(consumer).map(name => worker_line(state, consumer, name)))
     }
     :ready(name) => cursor_listing(state, state.workers.ready(state.consumers, caller, name))
-    :read(name, id, start) => page_listing(read_page(state, caller, name, id, start))
   }
 }
 
@@ -49,14 +48,25 @@ pub fn run(edit state: State, caller: Worker?, command: Command) -> Text {
   "OK\n"
 }
 
-fn read_page(state: State, caller: Worker?, name: Name, id: ShardId, start: Size?) -> Page {
-  state.workers.check_may_use(caller, name, id)
+// For a connection that never became one of this consumer's workers.
+pub fn read_page(state: State, name: Name, id: ShardId, start: Size?) -> Page {
+  state.workers.check_may_use(none, name, id)
   state.consumers.read(state.shards, name, id, start)
+}
+
+// A worker's read is a change, so that its shard can't be passed on between reading the page and
+// recording that it was given.
+pub fn give_page(edit state: State, worker: Worker, id: ShardId, start: Size?) -> Page {
+  state.workers.check_may_use(worker, worker.consumer, id)
+  page = state.consumers.read(state.shards, worker.consumer, id, start)
+  state.workers.record_given(worker.consumer, id, page)
+  page
 }
 
 fn checkpoint(edit state: State, caller: Worker?, name: Name, id: ShardId, position: Size) {
   state.workers.check_may_use(caller, name, id)
   state.consumers.checkpoint(state.shards, name, id, position)
+  state.workers.even_out(state.consumers, name)
 }
 
 // Returns the shard's successors that the caller may now read.
@@ -140,7 +150,7 @@ fn cursor_listing(state: State, cursors: [(ShardId, Cursor)]) -> Text {
   }))
 }
 
-fn page_listing(page: Page) -> Text {
+pub fn page_listing(page: Page) -> Text {
   var reply = "OK {page.updates.size} {page.start + page.updates.size} {page.rest.name}\n"
   for index, update in page.updates {
     reply.add("{page.start + index} {update.key} {update.body}\n")

@@ -20,6 +20,10 @@ fn State.send_as(edit self, caller: Worker?, line: Str) -> Text {
     :append(update) => appended(append(edit draft, none, [update])[0])
     :query(query) => answer(draft, caller, query)
     :command(command) => run(edit draft, caller, command)
+    :read(name, id, start) => page_listing(match workers.worker_for(caller, name) {
+      some(worker) => give_page(edit draft, worker, id, start)
+      none => read_page(draft, name, id, start)
+    })
     :wait(name, _) => news(draft, caller, name)
   } catch Rejection(reason) {
     return "ERR {reason.name}"
@@ -72,7 +76,7 @@ test "a consumer reads from its own checkpoint, or from where it says" {
 fn check_round_trip(key: Key, body: Body) {
   var state = state_after(["JOIN map"])
   expect state.send("APPEND {key} {body}") == "OK 1 0"
-  expect answer(state, none, :read("map", ShardId(1), none)) == "OK 1 1 live\n0 {key} {body}\n"
+  expect page_listing(read_page(state, "map", ShardId(1), none)) == "OK 1 1 live\n0 {key} {body}\n"
 }
 
 test "an update is read back byte for byte" (key: Key, body: Body) { check_round_trip(key, body) }
@@ -252,6 +256,50 @@ test "a worker stays ended when its consumer joins again, but only for that cons
 
   expect state.send_as(worker, "READY bars") == "OK 1\n1 open size=0 checkpoint=0"
   expect state.send_as(worker, "READ bars 1") == "OK 0 0 live"
+}
+
+// "map" may read shard 2, which has two updates, and shard 3, which has one.
+fn state_with_two_shards() -> State {
+  var state = state_after(["JOIN map"])
+  state.shards.reshard(:split("m"))
+  for line in ["FINISH map 1 0", "APPEND iowa 1", "APPEND iowa 2", "APPEND ohio 1"] {
+    expect state.send(line).starts_with("OK")
+  }
+
+  state
+}
+
+test "a shard stays with its worker until all that it was given is behind the checkpoint" {
+  var state = state_with_two_shards()
+  worker = state.start_worker("a")
+  for line in ["READ map 2", "READ map 3", "APPEND iowa 3"] { _ = state.send_as(worker, line) }
+  _ = state.start_worker("b")
+  expect state.send_as(worker, "CHECKPOINT map 2 1") == "OK"
+  expect state.send("WORKERS map") == "OK 2\na shards=2,3 behind=3\nb shards= behind=0"
+  expect state.send_as(worker, "CHECKPOINT map 2 2") == "OK"
+  expect state.send("WORKERS map") == "OK 2\na shards=3 behind=1\nb shards=2 behind=1"
+}
+
+test "reading an earlier page again doesn't make a shard idle" {
+  var state = state_with_two_shards()
+  for _ in 0..5 { _ = state.send("APPEND iowa {"b".repeat(65_536)}") }
+  worker = state.start_worker("a")
+  for line in ["READ map 3", "READ map 2 6"] { _ = state.send_as(worker, line) }
+  expect state.send_as(worker, "READ map 2 0").starts_with("OK 6 6 more")
+  expect state.send_as(worker, "CHECKPOINT map 2 6") == "OK"
+  _ = state.start_worker("b")
+  expect state.send("WORKERS map") == "OK 2\na shards=2,3 behind=2\nb shards= behind=0"
+}
+
+test "a read that gives nothing leaves a shard idle, and a takeover makes them all idle" {
+  var state = state_with_two_shards()
+  worker = state.start_worker("a")
+  is_replaced = each(false, true)
+  _ = state.send_as(worker, "READ map 2")
+  _ = state.send_as(worker, if is_replaced { "READ map 3" } else { "READ map 3 1" })
+  _ = state.start_worker("b")
+  if is_replaced { _ = state.start_worker("a", "second") }
+  expect state.send("WORKERS map") == "OK 2\na shards=2 behind=2\nb shards=3 behind=1"
 }
 
 // ## A model, written from the spec's words

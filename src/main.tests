@@ -624,3 +624,24 @@ test "a worker that hangs up during a wait is ended" {
     expect map_workers() == "OK 1\nb shards=2,3 behind=1"
   })
 }
+
+test "a worker isn't given an update until it's on disk" {
+  with_two_shards(() => {
+    start_workers(["a"])
+    set_disk_fault(:slow(3s))
+    (start_at, reply) = each((0, "OK 1 1 live\n0 iowa 2"), (1, "OK 0 1 live"))
+    expect write_bytes("producer", "APPEND iowa 2\n", 1s).bytes() == ""
+    expect write_bytes("a", "READ map 2 {start_at}\n", 1s).bytes() == ""
+    expect receive("a", 5s) == reply
+  })
+}
+
+test "a worker can start and read on a full disk, and ends when it can't checkpoint" {
+  with_two_shards(() => {
+    set_disk_fault(:full)
+    expect send("producer", "APPEND ohio 3") == "ERR down"
+    expect send("a", "WORKER map a\nREAD map 3") == "OK\nOK 1 1 live\n0 ohio 2"
+    expect send("a", "CHECKPOINT map 3 1") == "ERR down"
+    expect map_workers() == "OK 0"
+  })
+}

@@ -15,14 +15,10 @@ pub type Request =
   | append(Update)
   | query(Query)
   | command(Command)
+  | read(name: Name, shard: ShardId, start: Size?)
   | wait(name: Name, limit: Duration)
 
-pub type Query =
-  | shards
-  | shard(ShardId)
-  | workers(Name)
-  | ready(Name)
-  | read(name: Name, shard: ShardId, start: Size?)
+pub type Query = shards | shard(ShardId) | workers(Name) | ready(Name)
 
 pub type Command =
   | join(Name)
@@ -49,9 +45,8 @@ pub fn parse(line: [u8]) -> Request {
     ["SHARDS"] => :query(:shards)
     ["SHARD", id] => :query(:shard(parse_shard(id)))
     ["READY", name] => :query(:ready(parse_name(name)))
-    ["READ", name, id] => :query(:read(parse_name(name), parse_shard(id), none))
-    ["READ", name, id, start] =>
-      :query(:read(parse_name(name), parse_shard(id), parse_number(start)))
+    ["READ", name, id] => :read(parse_name(name), parse_shard(id), none)
+    ["READ", name, id, start] => :read(parse_name(name), parse_shard(id), parse_number(start))
     ["JOIN", name] => :command(:join(parse_name(name)))
     ["LEAVE", name] => :command(:leave(parse_name(name)))
     ["CHECKPOINT", name, id, position] =>

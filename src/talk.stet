@@ -7,6 +7,7 @@ import server/rules
 import server/store
 import ./commands
 import ./consumers { Name }
+import ./layout { ShardId }
 import ./producers { Turn }
 import ./protocol
 import ./rejection { Rejection }
@@ -94,6 +95,7 @@ fn respond(
       store.read_state(database.state(), state => commands.answer(state, caller, query))
     :command(command) =>
       database.change(rules.no_caller(), (state, _) => commands.run(edit state, caller, command))
+    :read(name, id, start) => read_updates(caller, name, id, start)
     :wait(name, limit) => wait_for_news(edit connection, edit session, name, limit)
   }
 }
@@ -134,6 +136,20 @@ fn append(turn: Turn?, updates: [Update]) -> Text {
     database.change(rules.no_caller(), (state, _) => commands.append(edit state, turn, updates))
   for update in updates { Meter.record(update.key) }
   places.map(place => commands.appended(place)).join("")
+}
+
+fn read_updates(caller: Worker?, name: Name, id: ShardId, start: Size?) -> Text {
+  worker = workers.worker_for(caller, name) else return store.read_state(
+    database.state(),
+    state => commands.page_listing(commands.read_page(state, name, id, start)),
+  )
+
+  page = database.change(rules.no_caller(), (state, tx) => {
+    tx.allow_when_full()  // Any other read works when memory is short, too.
+    commands.give_page(edit state, worker, id, start)
+  })
+
+  commands.page_listing(page)
 }
 
 fn wait_for_news(

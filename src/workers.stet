@@ -4,11 +4,13 @@ import server/store
 import ./consumers { Consumers, Cursor, Name }
 import ./layout { ShardId }
 import ./rejection { Rejection }
+import ./shards { Page }
 
 // One connection's time as a worker. No two workers have the same id.
 pub data Worker { consumer: Name, name: Name, id: Text }
 
-data Hold { holder: Name }
+// `given` is the position after the last update that the holder has been given, or else 0.
+data Hold { holder: Name, given: Size = 0 }
 
 data HoldIndexes { holder: store.Index<(Name, Name)> }
 
@@ -91,10 +93,14 @@ pub fn Workers.ready(
 
 // ## Starting and ending
 
-// This ends any earlier worker with the same names, and takes over its shards.
+// This ends any earlier worker with the same names, and takes over its shards, all idle.
 pub fn Workers.begin(edit self, consumers: Consumers, worker: Worker) {
   consumers.check_joined(worker.consumer)
   @ids.put((worker.consumer, worker.name), worker.id)
+  for id in @held_by(worker.consumer, worker.name) {
+    @holds.put((worker.consumer, id), Hold { holder: worker.name })
+  }
+
   @share(consumers, worker.consumer)
 }
 
@@ -113,6 +119,21 @@ pub fn Workers.end_all(edit self, consumer: Name) {
 
 // ## Sharing
 
+// Keeps a shard with its holder until this page of it is behind the checkpoint.
+pub fn Workers.record_given(edit self, consumer: Name, id: ShardId, page: Page) {
+  if page.updates.is_empty() { return }
+  hold = @holds.get((consumer, id)) else return
+  @holds.put((consumer, id), Hold {
+    ..hold,
+    given: max(hold.given, page.start + page.updates.size),
+  })
+}
+
+fn Workers.is_idle(self, consumers: Consumers, consumer: Name, id: ShardId) -> Bool {
+  hold = @holds.get((consumer, id)) else return true
+  hold.given <= consumers.cursor_at(consumer, id).checkpoint
+}
+
 // Lets go of a shard that has been finished, and shares out its successors.
 pub fn Workers.release(edit self, consumers: Consumers, consumer: Name, id: ShardId) {
   if not @holds.has((consumer, id)) { return }
@@ -127,7 +148,7 @@ fn Workers.share(edit self, consumers: Consumers, consumer: Name) {
     @holds.put((consumer, id), Hold { holder: taker.name })
   }
 
-  @even_out(consumer)
+  @even_out(consumers, consumer)
 }
 
 // How many shards a worker holds.
@@ -141,16 +162,24 @@ fn Workers.loads(self, consumer: Name) -> List<Load> {
 
 fn fewest(loads: [Load]) -> Load? { loads.min_by(load => load.count) }
 
-fn Workers.even_out(edit self, consumer: Name) {
-  while @next_move(consumer) is some((id, taker)) {
+// Passes idle shards from the workers with the most to those with the fewest.
+pub fn Workers.even_out(edit self, consumers: Consumers, consumer: Name) {
+  while @next_move(consumers, consumer) is some((id, taker)) {
     @holds.put((consumer, id), Hold { holder: taker })
   }
 }
 
 // Returns a shard that should change hands, and who should take it.
-fn Workers.next_move(self, consumer: Name) -> (ShardId, Name)? {
+fn Workers.next_move(self, consumers: Consumers, consumer: Name) -> (ShardId, Name)? {
   loads = @loads(consumer)
   taker = try fewest(loads)
-  giver = try loads.filter(load => load.count - taker.count >= 2).min_by(load => -load.count)
-  (try @held_by(consumer, giver.name).last(), taker.name)
+  givers = loads.filter(load => load.count - taker.count >= 2).sorted_by(load => -load.count)
+  for giver in givers {
+    held = @held_by(consumer, giver.name)
+    if held.last_where(id => @is_idle(consumers, consumer, id)) is some(id) {
+      return (id, taker.name)
+    }
+  }
+
+  none
 }
