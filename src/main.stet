@@ -19,13 +19,14 @@ type WindowCount = Int where 1 <= it <= 1_000_000
 type ShardCount = Int where 1 <= it <= 4_096
 
 data Options is cli.Cli {
-  listen: net.Address,            // where clients connect
-  data: cli.File?,                // the folder that holds the log (data by default)
-  window: Duration = 10s,         // how long traffic is measured before each decision
-  busy_above: Limit = 1_000,      // split above this many a window, without the busiest key
-  quiet_up_to: Limit = 100,       // a shard is quiet with at most this many updates a window
-  calm_windows: WindowCount = 6,  // merge neighbors that have been quiet for this many windows
-  max_shards: ShardCount = 256,   // the most shards that may be open
+  listen: net.Address,             // where clients connect
+  data: cli.File?,                 // the folder that holds the log (data by default)
+  window: Duration = 10s,          // how long traffic is measured before each decision
+  busy_above: Limit = 1_000,       // split above this many a window, without the busiest key
+  quiet_up_to: Limit = 100,        // a shard is quiet with at most this many updates a window
+  calm_windows: WindowCount = 6,   // merge neighbors that have been quiet for this many windows
+  max_shards: ShardCount = 256,    // the most shards that may be open
+  worker_timeout: Duration = 30s,  // a worker that sends no request for this long is ended
 }
 
 fn Options.policy(self) -> Policy {
@@ -45,13 +46,19 @@ fn Options.policy(self) -> Policy {
   }
 }
 
-fn serve(address: net.Address, window: Duration, policy: Policy) {
+fn Options.check_worker_timeout(self) {
+  if not (100ms <= @worker_timeout <= 5m) {
+    fail cli.invalid("shards", "--worker-timeout has to be from 100ms to 5m")
+  }
+}
+
+fn serve(address: net.Address, window: Duration, worker_timeout: Duration, policy: Policy) {
   has_listened = listener.serve(
     address.host,
     address.port,
     talk.options,
     port => Console.line("listening on {address.line_with_port(port)}"),
-    connection => talk.handle_connection(edit connection),
+    connection => talk.handle_connection(edit connection, worker_timeout),
     talk.send_goodbye,
     background: () => resharding.run(window, policy),
   )
@@ -64,9 +71,11 @@ fn main() {
   system.private_file_modes()  // so that this machine's other users can't read what it saves
   options = cli.read<Options>("shards")
   policy = options.policy()
+  options.check_worker_timeout()
   folder: Path = options.data?.path() else "data"
   with saved_state.Store = saved_state_disk.open_in(database, folder), Meter = Traffic {} {
     database.change(rules.no_caller(), (state, _) => state.shards.ensure_first_shard())
-    database.upkeep().run(() => serve(options.listen, options.window, policy))
+    database.upkeep()
+      .run(() => serve(options.listen, options.window, options.worker_timeout, policy))
   }
 }

@@ -645,3 +645,127 @@ test "a worker can start and read on a full disk, and ends when it can't checkpo
     expect map_workers() == "OK 0"
   })
 }
+
+test "a worker ends 30 seconds after its last reply, and part of a line doesn't put that off" {
+  with_two_shards(() => {
+    start_workers(["a"])
+    for request in ["SHARDS", "READ map", "APPEND iowa 2", "READY map"] {
+      wait(29s)
+      expect send("a", request) != "ERR ended"
+    }
+
+    expect write_bytes("a", "", 20s).bytes() == "" and write_bytes("a", "SHARD", 9s).bytes() == ""
+    expect map_workers() == "OK 1\na shards=2,3 behind=2"
+    wait(1s)
+    expect map_workers() == "OK 0"
+    expect send("a", " 9\nWORKER map a") == "ERR no_shard\nERR named"
+    expect gets_ended("a", "READY map\nLEAVE map\n")
+    expect map_workers() == "OK 0"
+  })
+}
+
+test "time in a wait, or waiting for the disk, doesn't count toward a worker's timeout" {
+  with_flags("--worker-timeout 1s", () => {
+    expect send("a", "JOIN map\nWORKER map a\nWAIT map 10") == "OK\nOK"
+    expect receive("a", 11s) == "OK 0"
+    set_disk_fault(:slow(3s))
+    expect send("a", "APPEND ohio 1") == "OK 1 0"
+    expect map_workers() == "OK 1\na shards=1 behind=1"
+    wait(1s)
+    expect map_workers() == "OK 0"
+  })
+}
+
+test "a worker that stops reading partway through a reply times out too" {
+  with_flags("--worker-timeout 1s", () => {
+    for _ in 0..4 { _ = send("producer", "APPEND ohio {"b".repeat(65_536)}") }
+    expect send("a", "JOIN map\nWORKER map a") == "OK\nOK"
+    expect write_bytes("a", "JOIN bars\nCHECKPOINT bars 1 4\nWAIT bars 2\nREAD map 1\n", 1s).bytes()
+      == "OK\nOK\n"
+    wait(2s)
+    expect map_workers() == "OK 1\na shards=1 behind=4"
+    wait(1s)
+    expect map_workers() == "OK 0"
+  })
+}
+
+test "--worker-timeout is from 100ms to 5m" {
+  scenarios.run(main, autostart: false, () => {
+    (timeout, is_valid) = each(("99ms", false), ("100ms", true), ("5m", true), ("301s", false))
+    since = checkpoint()
+    start(["--listen", "127.0.0.1:8090", "--worker-timeout", timeout])
+    expect if is_valid { open_count() == 1 } else { since.exit_codes() == [2] }
+  })
+}
+
+// ## The cases that came with the request for workers, which go on from one another
+
+const only_shard_3 = "OK 1\n3 open size=1 checkpoint=0"
+
+fn two_workers_share_a_split() {
+  start_workers(["a", "b"])
+  expect map_workers() == "OK 2\na shards=1 behind=4\nb shards= behind=0"
+  for connection in ["b", "plain"] {
+    expect send(connection, "READY map\nREAD map 1\nCHECKPOINT map 1 9\nREAD map 3")
+      == "OK 0\nERR not_held\nERR not_held\nERR not_ready"
+  }
+
+  expect send("a", "WORKER bars x") == "ERR named"
+  expect send("plain", "WORKER bars x") == "ERR no_consumer"
+
+  expect send("b", "WAIT map 20") == ""
+  expect send("a", "READ map 1").starts_with("OK 4 4 end")
+  expect send("a", "FINISH map 1 4") == "OK 1\n2 open size=0 checkpoint=0"
+  expect receive("b", 10ms) == only_shard_3
+  expect send("plain", "FINISH map 1 4") == "OK 0"
+}
+
+fn workers_hang_up_arrive_and_are_replaced() {
+  expect send("b", "READ map 3") == "OK 1 1 live\n0 ohio 40% counted"
+  scenarios.close("b")
+  wait(1s)
+  expect map_workers() == "OK 1\na shards=2,3 behind=1"
+  expect send("a", "READ map 3") == "OK 1 1 live\n0 ohio 40% counted"
+
+  expect send("plain", "APPEND iowa 30% counted") == "OK 2 0"
+  expect send("a", "READ map 2") == "OK 1 1 live\n0 iowa 30% counted"
+  start_workers(["c"])
+  expect map_workers() == "OK 2\na shards=2,3 behind=2\nc shards= behind=0"
+  expect send("a", "CHECKPOINT map 2 1") == "OK"
+  expect map_workers() == "OK 2\na shards=3 behind=1\nc shards=2 behind=0"
+  expect send("a", "READ map 2") == "ERR not_held"
+
+  expect send("d", "WORKER map a") == "OK"
+  expect gets_ended("a", "CHECKPOINT map 3 1\n")
+  expect send("d", "READY map") == only_shard_3
+}
+
+fn a_silent_worker_ends_and_a_waiting_one_stays() {
+  start_workers(["e", "f"])
+  expect write_bytes("e", "WAIT map 20\n", 850ms).bytes() == ""
+  expect receive("e", 200ms) == only_shard_3
+  expect gets_ended("f", "READY map\n")
+
+  expect send("e", "CHECKPOINT map 3 1\nWAIT map 20") == "OK"
+  wait(4s)
+  expect send("later", "WORKERS map") == "OK 1\ne shards=2,3 behind=0"
+  expect send("later", "LEAVE map") == "OK"
+  expect gets_ended("e", "")
+  expect send("later", "JOIN map\nWORKERS map") == "OK\nOK 0"
+}
+
+test "workers share a split, come and go, and are forgotten at a restart" {
+  with_calm_windows(1_000_000, () => {
+    _ = send("plain", flood)
+    wait(10s)
+    expect send("plain", "APPEND ohio 40% counted\nJOIN map") == "OK 3 0\nOK"
+    two_workers_share_a_split()
+    workers_hang_up_arrive_and_are_replaced()
+
+    scenarios.kill()
+    start(["--listen", "127.0.0.1:8090", "--calm-windows", "1000000", "--worker-timeout", "1s"])
+    expect send("later", "WORKERS map\nREADY map")
+      == "OK 0\nOK 2\n2 open size=1 checkpoint=1\n3 open size=1 checkpoint=0"
+    a_silent_worker_ends_and_a_waiting_one_stays()
+  })
+}

@@ -1,4 +1,4 @@
-// Ties a worker to its connection, so that its shards are passed on however that ends.
+// Ties a worker to its connection, so that its shards are passed on if that closes or falls silent.
 import codec
 import tasks
 import server/listener
@@ -10,15 +10,27 @@ import ./workers { Worker }
 const retry_delay = 200ms
 
 // The worker ends when this is dropped, even by a panic or a limit.
-pub unique type Shift { pub readonly worker: Worker } cleanup end(worker)
+pub unique type Shift { pub readonly worker: Worker, timeout: Duration } cleanup end(worker)
 
-pub fn begin(consumer: Name, name: Name) -> Shift {
+pub fn begin(consumer: Name, name: Name, timeout: Duration) -> Shift {
   worker = Worker { consumer, name, id: codec.hex(Random.bytes(16)) }
 
   // This comes first, since a change that fails or is stopped may still have taken effect.
-  shift = Shift { worker }
+  shift = Shift { worker, timeout }
   database.change(rules.no_caller(), (state, _) => state.workers.begin(state.consumers, worker))
   shift
+}
+
+// Runs a wait for the client, and ends its worker if that outlasts the timeout. The wait goes on,
+// so that the client can be told at its next request.
+pub fn time_client<R: Any>(shift: Shift?, wait: fn() -> R fails listener.EndReason) -> R {
+  timed = shift else return wait()
+  tasks.cancel_when(wait, () => {
+    if tasks.sleep(timed.timeout) is :woke {
+      as_cleanup(() => end(timed.worker))  // A request that arrives now is too late to stop this.
+      _ = tasks.sleep(forever)
+    }
+  })
 }
 
 // Nobody can read the worker's shards until this succeeds, so it keeps trying. A shutdown ends

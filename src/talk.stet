@@ -28,12 +28,17 @@ pub const options: listener.Options = listener.Options {
 }
 
 // What the server remembers about one connection.
-data Session { turn: Turn? = none, shift: Shift? = none, has_hung_up: Bool = false }
+data Session {
+  worker_timeout: Duration,
+  turn: Turn? = none,
+  shift: Shift? = none,
+  has_hung_up: Bool = false,
+}
 
 fn Session.caller(self) -> Worker? { @shift?.worker }
 
-pub fn handle_connection(edit connection: listener.Connection) {
-  var session = Session {}
+pub fn handle_connection(edit connection: listener.Connection, worker_timeout: Duration) {
+  var session = Session { worker_timeout }
   answer_requests(edit connection, edit session) catch reason {
     end_turn(session)
     fail reason
@@ -45,32 +50,34 @@ pub fn handle_connection(edit connection: listener.Connection) {
 fn answer_requests(edit connection: listener.Connection, edit session: Session) {
   loop {
     connection.mark_idle()  // A shutdown doesn't wait for a connection that is between requests.
-    line = connection.read_line(protocol.max_line_size)
+    line = shifts.time_client(session.shift, () => connection.read_line(protocol.max_line_size))
     reply = respond(edit connection, edit session, protocol.parse(line)) catch e {
       match e {
         // The client may be speaking another protocol, so its later lines mustn't run as commands.
-        Rejection(:unknown) => return send_now(edit connection, "ERR unknown\n")
-        Rejection(:replaced) => return send_now(edit connection, "ERR replaced\n")
-        Rejection(:ended) => return send_now(edit connection, "ERR ended\n")
+        Rejection(:unknown) => return send_now(edit connection, session, "ERR unknown\n")
+        Rejection(:replaced) => return send_now(edit connection, session, "ERR replaced\n")
+        Rejection(:ended) => return send_now(edit connection, session, "ERR ended\n")
         Rejection(reason) => "ERR {reason.name}\n"
         listener.EndReason(reason) => fail reason
 
         // Updates that were sent after a failed one mustn't overtake it, so this closes too.
         error.Error(failure) => {
           Log.line("the store failed: {failure}")
-          return send_now(edit connection, "ERR down\n")
+          return send_now(edit connection, session, "ERR down\n")
         }
       }
     }
 
-    send_now(edit connection, reply)
+    send_now(edit connection, session, reply)
   }
 }
 
 // `send` alone holds a reply back while more requests have arrived, and each may wait for the disk.
-fn send_now(edit connection: listener.Connection, reply: Str) {
-  connection.send(reply)
-  connection.flush()
+fn send_now(edit connection: listener.Connection, session: Session, reply: Str) {
+  shifts.time_client(session.shift, () => {
+    connection.send(reply)
+    connection.flush()
+  })
 }
 
 fn respond(
@@ -87,7 +94,7 @@ fn respond(
     }
     :worker(consumer, name) => {
       if session.shift is not none { fail Rejection.named }
-      session.shift = shifts.begin(consumer, name)
+      session.shift = shifts.begin(consumer, name, session.worker_timeout)
       "OK\n"
     }
     :append(update) => append(session.turn, [update] + take_arrived_updates(edit connection))
