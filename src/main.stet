@@ -1,6 +1,7 @@
 // A log server that splits busy ranges of keys and merges quiet ones. README.md has the protocol.
 import cli
 import net
+import semaphore
 import system
 import tasks
 import server/listener
@@ -10,7 +11,7 @@ import server/saved_state_disk
 import ./balancing { Policy }
 import ./resharding
 import ./state { database }
-import ./talk
+import ./talk { WorkerQueue }
 import ./traffic { Meter, Traffic }
 
 // A limit has to stay under the number of keys that a window counts, or it might never be reached.
@@ -73,7 +74,9 @@ fn main() {
   policy = options.policy()
   options.check_worker_timeout()
   folder: Path = options.data?.path() else "data"
-  with saved_state.Store = saved_state_disk.open_in(database, folder), Meter = Traffic {} {
+  with saved_state.Store = saved_state_disk.open_in(database, folder),
+      Meter = Traffic {},
+      WorkerQueue = semaphore.Semaphore.new(talk.max_workers_at_store) {
     database.change(rules.no_caller(), (state, _) => state.shards.ensure_first_shard())
     database.upkeep()
       .run(() => serve(options.listen, options.window, options.worker_timeout, policy))

@@ -2,6 +2,8 @@
 // only what's on disk.
 import error
 import net
+import semaphore
+import tasks
 import server/listener
 import server/rules
 import server/store
@@ -18,6 +20,12 @@ import ./traffic { Meter }
 import ./workers { Worker }
 
 const max_batch_size = 1_000
+
+// The store makes one change at a time. Only this many workers may wait for it at once, or every
+// append would wait behind all of them.
+pub const max_workers_at_store = 16
+
+pub shared port WorkerQueue = semaphore.Semaphore
 
 pub const options: listener.Options = listener.Options {
   idle_timeout: 5m,
@@ -100,10 +108,22 @@ fn respond(
     :append(update) => append(session.turn, [update] + take_arrived_updates(edit connection))
     :query(query) =>
       store.read_state(database.state(), state => commands.answer(state, caller, query))
-    :command(command) =>
-      database.change(rules.no_caller(), (state, _) => commands.run(edit state, caller, command))
-    :read(name, id, start) => read_updates(caller, name, id, start)
+    :command(command) => queue_if_worker(
+      caller,
+      () => database.change(
+        rules.no_caller(),
+        (state, _) => commands.run(edit state, caller, command),
+      ),
+    )
+    :read(name, id, start) => queue_if_worker(caller, () => read_updates(caller, name, id, start))
     :wait(name, limit) => wait_for_news(edit connection, edit session, name, limit)
+  }
+}
+
+fn queue_if_worker<E>(caller: Worker?, answer: fn() -> Text fails E) -> Text {
+  if caller is none { return answer() }
+  semaphore.with_permit(WorkerQueue, () => answer()) catch tasks.CancelReason(_) {
+    fail listener.EndReason.aborted
   }
 }
 
