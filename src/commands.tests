@@ -464,3 +464,174 @@ test "the same holds over long histories" (seed: u64) {
     }
   }))
 }
+
+// ## A model of workers, written from the words of the request for them
+
+const worker_names: [Str] = ["b", "a", "B", "a1"]
+
+// `given` has the positions that each shard's present holder has been given.
+type Crew {
+  log: Model = Model {},
+  connections: List<Worker?> = [none],
+  live: Map<Text, Worker> = Map(),
+  holders: Map<Int, Text> = Map(),
+  given: Map<Int, List<Int>> = Map(),
+}
+
+fn Crew.held_by(self, name: Str) -> List<Int> {
+  @holders.keys().filter(id => @holders[id] == name).sorted()
+}
+
+fn Crew.is_idle(self, id: Int) -> Bool {
+  @given[id].all(position => position < @log.checkpoint(id))
+}
+
+fn Crew.fewest(self) -> Text {
+  @live.keys().sorted_by(name => (@held_by(name).size, copy name))[0]
+}
+
+fn Crew.give_to_fewest(edit self, id: Int) {
+  @holders[id] = @fewest()
+  @given[id] = []
+}
+
+fn Crew.share(edit self) {
+  @holders.retain((id, name) => @log.may_read(id) and @live.has(name))
+  if @live.is_empty() { return }
+  for id in @log.shards.keys() {
+    if @log.may_read(id) and not @holders.has(id) { @give_to_fewest(id) }
+  }
+
+  loop {
+    least = @held_by(@fewest()).size
+    movable =
+      @holders.keys().filter(id => @is_idle(id) and @held_by(@holders[id]).size >= least + 2)
+    first = movable.min_by(id => (-@held_by(@holders[id]).size, copy @holders[id], -id)) else return
+    @give_to_fewest(first)
+  }
+}
+
+fn Crew.listing(self) -> Text {
+  var reply = "OK {@live.size}"
+  for name in @live.keys().sorted() {
+    ids = @held_by(name)
+    behind = ids.sum(id => @log.shards[id].updates.size - @log.checkpoint(id))
+    reply.add("\n{name} shards={ids.map(id => "{id}").join(",")} behind={behind}")
+  }
+
+  reply
+}
+
+fn Crew.has_ended(self, caller: Worker?) -> Bool {
+  caller is some(worker) and @live.get(worker.name)?.id != worker.id
+}
+
+fn Crew.is_anothers(self, caller: Worker?, id: Int) -> Bool {
+  @holders.get(id) is some(holder) and (caller is not some(worker) or worker.name != holder)
+}
+
+// A request that isn't refused because of who sent it is answered as if there were no workers.
+fn Crew.request(edit self, edit state: State, caller: Worker?, command: Str, id: Int, at: Int) {
+  line = "{command} map {id} {at}"
+  var without_workers = copy state
+  without_workers.workers = workers.Workers.new()
+  plain_reply = without_workers.send(line)
+  reply = state.send_as(caller, line)
+  if @has_ended(caller) {
+    expect reply == "ERR ended"
+  } else if @is_anothers(caller, id) {
+    expect reply == "ERR not_held"
+  } else if plain_reply.starts_with("ERR") {
+    expect reply == plain_reply
+  } else if command == "FINISH" {
+    @log.confirmed.add(id)
+    @share()
+    expect reply
+      == @log.listing(next => @log.shards[next].parents.has(id) and not @is_anothers(caller, next))
+  } else {
+    expect reply == plain_reply
+    if command == "CHECKPOINT" {
+      @log.checkpoints[id] = at
+    } else if @holders.has(id) {
+      for position in at..@log.shards[id].updates.size { @given[id].push(position) }
+    }
+  }
+}
+
+// Most requests are a holder's, at a likely position, or the consumer would seldom get anywhere.
+fn Crew.make_random_request(edit self, edit state: State, edit rng: random.Rng) {
+  is_wild = rng.below(4) == 0
+  ids = @log.shards.keys().filter(id => is_wild or @log.may_read(id))
+  id = ids[rng.below(ids.size)]
+  var caller = copy @connections[rng.below(@connections.size)]
+  if rng.below(5) > 0 and @holders.get(id) is some(name) { caller = @live[name] }
+
+  size = @log.shards[id].updates.size
+  (command, at) = match rng.below(5) {
+    0 | 1 => ("READ", @log.checkpoint(id))
+    2 => ("CHECKPOINT", min(@log.checkpoint(id) + 1, size))
+    else => ("FINISH", size)
+  }
+
+  @request(
+    edit state,
+    caller,
+    command,
+    id,
+    if rng.below(4) == 0 { rng.below(size + 2) } else { at },
+  )
+}
+
+// Four districts make too few shards to share unevenly, so this splits off some that have none.
+fn Crew.add_spare_shards(edit self, edit state: State) {
+  for boundary in ["z", "y", "x"] {
+    parent = @log.owner(:a)
+    state.shards.reshard(:split(boundary))
+    @log.add_successor([parent], District.all)
+    @log.add_successor([parent], [])
+    @request(edit state, none, "FINISH", parent, 0)
+  }
+}
+
+fn Crew.take_random_step(edit self, edit state: State, edit rng: random.Rng) {
+  district = District.all[rng.below(District.all.size)]
+  match rng.below(20) {
+    0 | 1 => @log.take_step(edit state, :toggle_boundary(district))
+    2..=6 => @log.take_step(edit state, :append(district))
+    7 => {
+      worker = state.start_worker(worker_names[rng.below(worker_names.size)], "{@connections.size}")
+      @live[worker.name] = worker
+      @connections.push(worker)
+      for id in @held_by(worker.name) { @given[id] = [] }
+    }
+    8 | 9 => if @connections[rng.below(@connections.size)] is some(worker) {
+      state.workers.end(state.consumers, worker)
+      @live.retain((_, each) => each != worker)
+    }
+    else => @make_random_request(edit state, edit rng)
+  }
+
+  @share()
+}
+
+test "whatever workers do, shards are shared and requests are answered as the model says" (
+  seed: u64,
+) {
+  set_time_limit(120s)
+  var rng = random.new(seed), state = state_after(["JOIN map"]), crew = Crew {}
+  crew.add_spare_shards(edit state)
+  for _ in 0..250 {
+    crew.take_random_step(edit state, edit rng)
+    expect state.send("WORKERS map") == crew.listing()
+
+    caller = crew.connections[rng.below(crew.connections.size)]
+    (ready, news) = (state.send_as(caller, "READY map"), state.send_as(caller, "WAIT map 0"))
+    if crew.has_ended(caller) {
+      expect ready == "ERR ended" and news == "ERR ended"
+    } else {
+      expect ready == crew.log.listing(id => not crew.is_anothers(caller, id))
+      expect news
+        == crew.log.listing(id => not crew.is_anothers(caller, id) and crew.log.has_work(id))
+    }
+  }
+}
