@@ -60,6 +60,10 @@ None. The owner settled the earlier ones as the program behaves, and they're und
   in each closed shard stays in memory until it leaves: 3,000 consumers of 500 shards take about 35 MB.
 - **On a full disk, `CHECKPOINT` and `FINISH` get `ERR down`,** as `APPEND` does, so a consumer can't
   reach updates that are already saved in a successor.
+- **Workers wait for the disk.** Starting, ending and reading write nothing, but take their turn
+  after the writes before them. So a stalled disk delays them, even past the two seconds in which an
+  ending is due. While syncs fail, `WORKER` and a worker's `READ` get `ERR down`, and a worker that
+  has gone keeps its shards until the disk works again.
 - **A window counts at most 250,000 keys.** If a backfill of that many comes first, a flood later in
   the same window goes unseen until the next. With the longest keys, this many get a producer cut
   off under a memory limit of 56 MB.

@@ -769,3 +769,78 @@ test "workers share a split, come and go, and are forgotten at a restart" {
     a_silent_worker_ends_and_a_waiting_one_stays()
   })
 }
+
+// ## Workers in races and faults
+
+test "a read that races a new worker either keeps its shard or gets nothing" {
+  with_two_shards(() => {
+    start_workers(["a"])
+    (page, _) =
+      simulate(only: [], () => tasks.all(() => send("a", "READ map 3"), () => start_workers(["b"])))
+    expect [page, send("b", "READ map 3")].sorted() == ["ERR not_held", "OK 1 1 live\n0 ohio 2"]
+  })
+}
+
+test "a checkpoint that races a takeover is either refused or seen by the new worker" {
+  with_two_shards(() => {
+    expect send("old", "WORKER map a\nREAD map 3") == "OK\nOK 1 1 live\n0 ohio 2"
+    (checkpointed, page) = simulate(
+      only: [],
+      () => tasks.all(
+        () => send("old", "CHECKPOINT map 3 1"),
+        () => {
+          start_workers(["a"])
+          send("a", "READ map 3")
+        },
+      ),
+    )
+
+    expect (checkpointed == "OK" and page == "OK 0 1 live")
+      or (checkpointed == "ERR ended" and page == "OK 1 1 live\n0 ohio 2")
+  })
+}
+
+test "a request that comes after the timeout is too late, even if the disk has held up the ending" {
+  with_flags("--worker-timeout 1s", () => {
+    expect send("a", "JOIN map\nWORKER map a") == "OK\nOK"
+    set_disk_fault(:slow(3s))
+    expect write_bytes("producer", "APPEND ohio 1\n", 2s).bytes() == ""
+    expect send("a", "READY map") == "ERR ended"
+  })
+}
+
+test "whatever fails as a worker hangs up, its shard is passed on, from a confirmed checkpoint" {
+  with_two_shards(() => {
+    expect send("a", "WORKER map a\nREAD map 3") == "OK\nOK 1 1 live\n0 ohio 2"
+    checkpointed = simulate(() => {
+      reply = send("a", "CHECKPOINT map 3 1")
+      _ = tasks.all(() => send("producer", "APPEND iowa 2"), () => scenarios.close("a"))
+      reply
+    })
+
+    wait(2s)
+    expect map_workers() == "OK 0"
+    start_workers(["b"])
+    page = send("b", "READ map 3")
+    expect page == "OK 0 1 live" or (checkpointed != "OK" and page == "OK 1 1 live\n0 ohio 2")
+  })
+}
+
+test "an ending that a failed sync rolls back is made again once the disk works" {
+  with_two_shards(() => {
+    start_workers(["a", "b"])
+    set_disk_fault(:slow(1s))
+    for connection in ["first", "second"] {
+      expect write_bytes(connection, "APPEND iowa 2\n", 100ms).bytes() == ""
+    }
+
+    scenarios.close("a")
+    wait(100ms)
+    set_disk_fault(:error)
+    expect receive("second", 2s) == "ERR down"
+    wait(20s)  // This is too short for "b" to time out.
+    set_disk_fault(:ok)
+    wait(2s)
+    expect map_workers().starts_with("OK 1\nb shards=2,3 ")
+  })
+}
