@@ -32,11 +32,17 @@ pub fn append(edit state: State, turn: Turn?, updates: [Update]) -> List<Place> 
 }
 
 pub fn run(edit state: State, caller: Worker?, command: Command) -> Text {
+  claim if (old state).is_valid() and succeeds { state.workers.is_valid(state.consumers) }
+
   match command {
-    :join(name) => state.consumers.join(name)
+    :join(name) => {
+      state.consumers.join(name)
+      prove if (old state).is_valid() { state.workers.is_valid(state.consumers) }
+    }
     :leave(name) => {
       state.consumers.leave(name)
       state.workers.end_all(name)
+      prove if (old state).is_valid() { state.workers.is_valid(state.consumers) }
     }
     :checkpoint(name, id, position) => checkpoint(edit state, caller, name, id, position)
     :finish(name, id, position) => {
@@ -48,8 +54,29 @@ pub fn run(edit state: State, caller: Worker?, command: Command) -> Text {
   "OK\n"
 }
 
+// Whether a shard is ready, and is the caller's to use.
+spec fn may_read(state: State, caller: Worker?, name: Name, id: ShardId) -> Bool {
+  state.consumers.is_ready(state.shards, name, id) and state.workers.admits(caller, name, id)
+}
+
+// Whether this is the page from `start`, or else from the checkpoint.
+spec fn is_page(state: State, name: Name, id: ShardId, start: Size?, page: Page) -> Bool {
+  state.consumers.cursors.row((name, id)) is some(cursor)
+    and state.shards.has_page(id, start else cursor.checkpoint, page)
+}
+
+spec fn is_within(state: State, id: ShardId, position: Size?) -> Bool {
+  state.shards.by_id.row(id) is some(shard) and (position else 0) <= shard.size
+}
+
 // For a connection that never became one of this consumer's workers.
 pub fn read_page(state: State, name: Name, id: ShardId, start: Size?) -> Page {
+  claim if state.is_valid() {
+    succeeds == (may_read(state, none, name, id) and is_within(state, id, start))
+  }
+
+  claim if state.is_valid() and succeeds { is_page(state, name, id, start, result) }
+
   state.workers.check_may_use(none, name, id)
   state.consumers.read(state.shards, name, id, start)
 }
@@ -57,6 +84,17 @@ pub fn read_page(state: State, name: Name, id: ShardId, start: Size?) -> Page {
 // A worker's read is a change, so that its shard can't be passed on between reading the page and
 // recording that it was given.
 pub fn give_page(edit state: State, worker: Worker, id: ShardId, start: Size?) -> Page {
+  claim if (old state).is_valid() {
+    succeeds
+      == (may_read(old state, worker, worker.consumer, id) and is_within(old state, id, start))
+  }
+
+  claim if (old state).is_valid() and succeeds {
+    is_page(state, worker.consumer, id, start, result)
+      and (result.updates.is_empty()
+        or state.workers.has_given(worker, id, result.start + result.updates.size))
+  }
+
   state.workers.check_may_use(worker, worker.consumer, id)
   page = state.consumers.read(state.shards, worker.consumer, id, start)
   state.workers.record_given(worker.consumer, id, page)
@@ -64,6 +102,16 @@ pub fn give_page(edit state: State, worker: Worker, id: ShardId, start: Size?) -
 }
 
 fn checkpoint(edit state: State, caller: Worker?, name: Name, id: ShardId, position: Size) {
+  claim if (old state).is_valid() {
+    succeeds
+      == (may_read(old state, caller, name, id)
+        and is_within(old state, id, position)
+        and (old state).consumers.cursors.row((name, id)) is some(was)
+        and was.checkpoint <= position)
+  }
+
+  claim if (old state).is_valid() { state.is_valid() }
+
   state.workers.check_may_use(caller, name, id)
   state.consumers.checkpoint(state.shards, name, id, position)
   state.workers.even_out(state.consumers, name)
@@ -77,6 +125,26 @@ fn finish(
   id: ShardId,
   position: Size,
 ) -> List<(ShardId, Cursor)> {
+  // Anyone but an ended worker may repeat a confirmation.
+  claim if (old state).is_valid() {
+    is_repeat = (old state).consumers.has_confirmed(name, id)
+      and not (old state).workers.is_ended(caller, name)
+    succeeds
+      == ((may_read(old state, caller, name, id) or is_repeat)
+        and state.shards.by_id.row(id) is some(shard)
+        and not shard.is_open()
+        and position == shard.size)
+  }
+
+  claim if (old state).is_valid() and succeeds {
+    state.is_valid()
+      and state.consumers.lists(
+        name,
+        result,
+        next => state.shards.has_parent(next, id) and may_read(state, caller, name, next),
+      )
+  }
+
   state.workers.check_may_use(caller, name, id)
   state.consumers.finish(state.shards, name, id, position)
   state.workers.release(state.consumers, name, id)
@@ -84,19 +152,29 @@ fn finish(
   successors.filter(((successor, _)) => state.workers.may_use(caller, name, successor))
 }
 
+spec fn is_news(state: State, caller: Worker?, name: Name, id: ShardId) -> Bool {
+  state.consumers.is_pending(state.shards, name, id) and state.workers.admits(caller, name, id)
+}
+
 fn pending(state: State, caller: Worker?, name: Name) -> List<(ShardId, Cursor)> {
-  claim if state.workers.names(name).is_empty() and caller is none {
-    succeeds == state.consumers.has_joined(name)
-      and if state.consumers.is_valid(state.shards) and succeeds {
-        state.consumers.lists(
-          name,
-          result,
-          id => state.consumers.is_pending(state.shards, name, id),
-        )
-      }
+  claim if state.is_valid() {
+    succeeds == (state.consumers.has_joined(name) and not state.workers.is_ended(caller, name))
   }
 
-  state.workers.ready(state.consumers, caller, name).filter(((id, cursor)) => {
+  claim if state.is_valid() and succeeds {
+    state.consumers.lists(name, result, id => is_news(state, caller, name, id))
+  }
+
+  ready = state.workers.ready(state.consumers, caller, name)
+
+  // Each shard that has news is there for the filter to keep.
+  prove every id: ShardId {
+    if state.is_valid() and is_news(state, caller, name, id) {
+      state.consumers.cursors.row((name, id)) is some(cursor) and ready.has((id, cursor))
+    }
+  }
+
+  ready.filter(((id, cursor)) => {
     shard = state.shards.at(id)
     cursor.checkpoint < shard.size or not shard.is_open()
   })
@@ -105,12 +183,11 @@ fn pending(state: State, caller: Worker?, name: Name) -> List<(ShardId, Cursor)>
 // A wait is over when there's something to tell the caller, even that it has ended or that its
 // consumer no longer exists.
 pub fn has_news(state: State, caller: Worker?, name: Name) -> Bool {
-  claim if state.consumers.is_valid(state.shards)
-      and state.workers.names(name).is_empty()
-      and caller is none {
+  claim if state.is_valid() {
     result
       == (not state.consumers.has_joined(name)
-        or any id: ShardId { state.consumers.is_pending(state.shards, name, id) })
+        or state.workers.is_ended(caller, name)
+        or any id: ShardId { is_news(state, caller, name, id) })
   }
 
   listed = pending(state, caller, name) catch _ { return true }

@@ -34,7 +34,7 @@ pub Consumers is store.Tables
 
 pub fn Consumers.new() -> Consumers { Consumers {} }
 
-spec fn Consumers.has_confirmed(self, name: Name, id: ShardId) -> Bool {
+pub spec fn Consumers.has_confirmed(self, name: Name, id: ShardId) -> Bool {
   @cursors.row((name, id)) is some(cursor) and cursor.is_finished
 }
 
@@ -49,8 +49,13 @@ spec fn Consumers.has_reached(self, shards: Shards, name: Name, id: ShardId) -> 
 }
 
 // Whether a consumer may read a shard now.
-spec fn Consumers.is_ready(self, shards: Shards, name: Name, id: ShardId) -> Bool {
+pub spec fn Consumers.is_ready(self, shards: Shards, name: Name, id: ShardId) -> Bool {
   @has_reached(shards, name, id) and not @has_confirmed(name, id)
+}
+
+// The same, going by the cursors alone.
+pub spec fn Consumers.is_unfinished(self, name: Name, id: ShardId) -> Bool {
+  @cursors.row((name, id)) is some(cursor) and not cursor.is_finished
 }
 
 // Whether a shard is ready, and has updates past the checkpoint or an end to confirm.
@@ -197,6 +202,10 @@ pub proof fn stays_valid(consumers: Consumers, before: Shards, after: Shards) {
 pub fn Consumers.join(edit self, name: Name) {
   claim succeeds == ((old self).has_joined(name) or (old @names).size() < max_consumers)
   claim if succeeds { @has_joined(name) }
+  claim every who: Name {
+    who == name or @has_joined(who) == (old self).has_joined(who)
+  }
+
   claim every who: Name, id: ShardId {
     is_new = succeeds and who == name and id == first_shard and not (old self).has_joined(name)
     @cursors.row((who, id)) == if is_new { some(Cursor {}) } else { (old @cursors).row((who, id)) }
@@ -225,6 +234,10 @@ pub fn Consumers.leave(edit self, name: Name) {
   claim succeeds == (old self).has_joined(name) and not @has_joined(name)
 
   // No other consumer loses its place.
+  claim every who: Name {
+    who == name or @has_joined(who) == (old self).has_joined(who)
+  }
+
   claim every who: Name, id: ShardId {
     @cursors.row((who, id))
       == if succeeds and who == name { none } else { (old @cursors).row((who, id)) }
@@ -276,6 +289,8 @@ pub fn Consumers.ready(self, name: Name) -> List<(ShardId, Cursor)> {
 
 // The same without the cursors, and none for a consumer that hasn't joined.
 pub fn Consumers.ready_ids(self, name: Name) -> List<ShardId> {
+  claim every id: ShardId { result.has(id) == @is_unfinished(name, id) }
+
   @cursors.all_with_key(it => it.unfinished, name).keys().map(key => key.1)
 }
 
@@ -349,6 +364,17 @@ pub fn Consumers.checkpoint(edit self, shards: Shards, name: Name, id: ShardId, 
   @cursors.put((name, id), Cursor { checkpoint: position })
 }
 
+// The shard is confirmed, and no other has stopped being ready. Any that have become ready are this
+// consumer's, and none have if it was confirmed already.
+pub spec fn Consumers.only_finished(self, before: Consumers, name: Name, id: ShardId) -> Bool {
+  @has_confirmed(name, id) and identical(@names, before.names) and every who: Name, other: ShardId {
+    @is_unfinished(who, other) == before.is_unfinished(who, other)
+      or (who == name
+        and before.is_unfinished(name, id)
+        and (other == id or @is_unfinished(who, other)))
+  }
+}
+
 // Confirms that a consumer has dealt with all of a closed shard, and makes ready each successor
 // that isn't waiting for another parent. It's safe to repeat.
 pub fn Consumers.finish(edit self, shards: Shards, name: Name, id: ShardId, position: Size) {
@@ -376,6 +402,7 @@ pub fn Consumers.finish(edit self, shards: Shards, name: Name, id: ShardId, posi
   }
 
   claim if shards.is_valid() and (old self).is_valid(shards) { @is_valid(shards) }
+  claim if succeeds { @only_finished(old self, name, id) }
 
   cursor = @cursor(shards, name, id)
   shard = shards.at(id)
@@ -389,7 +416,8 @@ pub fn Consumers.finish(edit self, shards: Shards, name: Name, id: ShardId, posi
   for done, successor in shard.successors {
     invariant every who: Name, other: ShardId {
       @cursors.row((who, other)) == confirmed.cursors.row((who, other))
-        or (confirmed.cursors.row((who, other)) is none
+        or (who == name
+          and confirmed.cursors.row((who, other)) is none
           and @cursors.row((who, other)) == some(Cursor {})
           and confirmed.has_reached(shards, who, other))
     }
@@ -400,6 +428,17 @@ pub fn Consumers.finish(edit self, shards: Shards, name: Name, id: ShardId, posi
 
     if @has_finished_all(name, shards.at(successor).parents) {
       @cursors.insert((name, successor), Cursor {})
+    }
+  }
+
+  // The new cursors confirm nothing, and only this shard's successors can have been reached.
+  prove every who: Name, other: ShardId {
+    @has_reached(shards, who, other) == confirmed.has_reached(shards, who, other)
+  }
+
+  prove every who: Name, other: ShardId {
+    if shards.is_valid() and confirmed.has_reached(shards, who, other) {
+      (old self).has_reached(shards, who, other) or (who == name and shard.successors.has(other))
     }
   }
 }

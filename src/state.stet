@@ -30,11 +30,16 @@ pub State is saved_state.Stored {
       // **Nothing is undone.** No change takes back an update, a checkpoint or a confirmation.
       proved require if before.is_valid() { after.shards.follows(before.shards) }
       proved require if before.is_valid() { after.consumers.follows(before.consumers) }
+
+      // Nor does one take a shard from a worker that's busy with it.
+      proved require if before.is_valid() { after.workers.follows(before.workers, after.consumers) }
     }
   }
 }
 
 // A new store is valid, and `rules` proves that every change keeps it so.
-spec fn State.is_valid(self) -> Bool { @shards.is_valid() and @consumers.is_valid(@shards) }
+pub spec fn State.is_valid(self) -> Bool {
+  @shards.is_valid() and @consumers.is_valid(@shards) and @workers.is_valid(@consumers)
+}
 
 pub proof fn new_state_is_valid() { claim State {}.is_valid() }

@@ -4,7 +4,7 @@ import server/store
 import ./consumers { Consumers, Cursor, Name }
 import ./layout { ShardId }
 import ./rejection { Rejection }
-import ./shards { Page }
+import ./shards { Page, Shards }
 
 // One connection's time as a worker. No two workers have the same id.
 pub data Worker { consumer: Name, name: Name, id: Text }
@@ -28,8 +28,75 @@ pub Workers is store.Tables
 
 pub fn Workers.new() -> Workers { Workers {} }
 
+pub spec fn Workers.has_any(self, consumer: Name) -> Bool {
+  any name: Name { @ids.row((consumer, name)) is not none }
+}
+
+pub spec fn Workers.is_live(self, worker: Worker) -> Bool {
+  @ids.row((worker.consumer, worker.name)) == some(worker.id)
+}
+
+spec fn Workers.is_holder(self, worker: Worker, id: ShardId) -> Bool {
+  @is_live(worker)
+    and @holds.row((worker.consumer, id)) is some(hold)
+    and hold.holder == worker.name
+}
+
+// Whether a worker holds a shard, and is on record as having been given it up to this position.
+pub spec fn Workers.has_given(self, worker: Worker, id: ShardId, position: Int) -> Bool {
+  @is_holder(worker, id)
+    and @holds.row((worker.consumer, id)) is some(hold)
+    and position <= hold.given
+}
+
+// Workers belong to consumers that have joined, and hold only shards that those may read.
+spec fn Workers.has_no_leftovers(self, consumers: Consumers) -> Bool {
+  (every consumer: Name, name: Name {
+    @ids.row((consumer, name)) is none or consumers.has_joined(consumer)
+  })
+    and every consumer: Name, id: ShardId {
+      if @holds.row((consumer, id)) is some(hold) {
+        consumers.is_unfinished(consumer, id) and @ids.row((consumer, hold.holder)) is not none
+      }
+    }
+}
+
+// If one of these consumers has a worker, each shard that it may read is held.
+spec fn Workers.is_shared(self, consumers: Consumers, is_included: fn(Name) -> Bool) -> Bool {
+  every consumer: Name, name: Name, id: ShardId {
+    if is_included(consumer)
+        and @ids.row((consumer, name)) is not none
+        and consumers.is_unfinished(consumer, id) {
+      @holds.row((consumer, id)) is not none
+    }
+  }
+}
+
+// What holds after every change, as state.stet proves.
+pub spec fn Workers.is_valid(self, consumers: Consumers) -> Bool {
+  @has_no_leftovers(consumers) and @is_shared(consumers, _ => true)
+}
+
+// **Busy shards stay.** Unless it has ended, a worker still holds each unfinished shard whose
+// checkpoint is short of what it was given.
+pub spec fn Workers.follows(self, before: Workers, consumers: Consumers) -> Bool {
+  every consumer: Name, id: ShardId {
+    if before.holds.row((consumer, id)) is some(was)
+        and @ids.row((consumer, was.holder)) == before.ids.row((consumer, was.holder))
+        and consumers.cursors.row((consumer, id)) is some(cursor)
+        and not cursor.is_finished
+        and cursor.checkpoint < was.given {
+      @holds.row((consumer, id)) is some(now)
+        and now.holder == was.holder
+        and now.given >= was.given
+    }
+  }
+}
+
 // Returns the names of a consumer's workers, in order.
 pub fn Workers.names(self, consumer: Name) -> List<Name> {
+  claim every name: Name { result.has(name) == (@ids.row((consumer, name)) is not none) }
+
   @ids.all().under(consumer).keys().map(key => key.1)
 }
 
@@ -39,6 +106,12 @@ fn Workers.has_ended(self, worker: Worker) -> Bool {
 
 // Returns a worker's shards, oldest first.
 fn Workers.held_by(self, consumer: Name, name: Name) -> List<ShardId> {
+  claim every id: ShardId {
+    result.has(id) == (@holds.row((consumer, id))?.holder == name)
+  }
+
+  claim every i in 0..result.size, j in 0..i { result[j] < result[i] }
+
   @holds.all_with_key(it => it.holder, (consumer, name)).keys().map(key => key.1)
 }
 
@@ -58,6 +131,32 @@ pub fn Workers.cursors(
 // To every consumer but its own, a worker is an ordinary connection.
 pub fn worker_for(caller: Worker?, consumer: Name) -> Worker? {
   if caller?.consumer == consumer { caller } else { none }
+}
+
+pub spec fn Workers.is_ended(self, caller: Worker?, consumer: Name) -> Bool {
+  caller is some(worker) and worker.consumer == consumer and not @is_live(worker)
+}
+
+// Whether a ready shard is the caller's to use.
+pub spec fn Workers.admits(self, caller: Worker?, consumer: Name, id: ShardId) -> Bool {
+  if caller is some(worker) and worker.consumer == consumer {
+    @is_holder(worker, id)
+  } else {
+    not @has_any(consumer)
+  }
+}
+
+// **One holder.** While a consumer has workers, each shard that it may read admits one of them,
+// and no other caller.
+pub proof fn one_worker_holds(workers: Workers, consumers: Consumers, consumer: Name, id: ShardId) {
+  require workers.is_valid(consumers) and workers.has_any(consumer)
+  require consumers.is_unfinished(consumer, id)
+  claim workers.holds.row((consumer, id)) is some(hold)
+    and workers.ids.row((consumer, hold.holder)) is some(holder_id)
+    and every caller: Worker? {
+      workers.admits(caller, consumer, id)
+        == (caller == Worker { consumer, name: hold.holder, id: holder_id })
+    }
 }
 
 fn Workers.check_not_ended(self, caller: Worker?, consumer: Name) {
@@ -83,6 +182,20 @@ pub fn Workers.ready(
   caller: Worker?,
   consumer: Name,
 ) -> List<(ShardId, Cursor)> {
+  claim if @is_valid(consumers) {
+    succeeds == (consumers.has_joined(consumer) and not @is_ended(caller, consumer))
+  }
+
+  claim every shards: Shards {
+    if @is_valid(consumers) and consumers.is_valid(shards) and succeeds {
+      consumers.lists(
+        consumer,
+        result,
+        id => consumers.is_ready(shards, consumer, id) and @admits(caller, consumer, id),
+      )
+    }
+  }
+
   @check_not_ended(caller, consumer)
   if worker_for(caller, consumer) is some(worker) {
     return @cursors(consumers, consumer, worker.name)
@@ -95,7 +208,16 @@ pub fn Workers.ready(
 
 // This ends any earlier worker with the same names, and takes over its shards, all idle.
 pub fn Workers.begin(edit self, consumers: Consumers, worker: Worker) {
+  claim succeeds == consumers.has_joined(worker.consumer)
+  claim every other: Worker {
+    is_namesake = succeeds and other.consumer == worker.consumer and other.name == worker.name
+    @is_live(other) == if is_namesake { other.id == worker.id } else { (old self).is_live(other) }
+  }
+
+  claim if (old self).is_valid(consumers) { @is_valid(consumers) and @follows(old self, consumers) }
+
   consumers.check_joined(worker.consumer)
+  if not @has_ended(worker) { panic("a worker begins only once") }
   @ids.put((worker.consumer, worker.name), worker.id)
   for id in @held_by(worker.consumer, worker.name) {
     @holds.put((worker.consumer, id), Hold { holder: worker.name })
@@ -106,6 +228,12 @@ pub fn Workers.begin(edit self, consumers: Consumers, worker: Worker) {
 
 // It's safe to repeat.
 pub fn Workers.end(edit self, consumers: Consumers, worker: Worker) {
+  claim every other: Worker {
+    @is_live(other) == ((old self).is_live(other) and other != worker)
+  }
+
+  claim if (old self).is_valid(consumers) { @is_valid(consumers) and @follows(old self, consumers) }
+
   if @has_ended(worker) { return }
   @ids.remove((worker.consumer, worker.name))
   for id in @held_by(worker.consumer, worker.name) { @holds.remove((worker.consumer, id)) }
@@ -113,6 +241,14 @@ pub fn Workers.end(edit self, consumers: Consumers, worker: Worker) {
 }
 
 pub fn Workers.end_all(edit self, consumer: Name) {
+  claim every who: Name, name: Name {
+    @ids.row((who, name)) == if who == consumer { none } else { (old @ids).row((who, name)) }
+  }
+
+  claim every who: Name, id: ShardId {
+    @holds.row((who, id)) == if who == consumer { none } else { (old @holds).row((who, id)) }
+  }
+
   _ = @ids.remove_range(:under(consumer))
   _ = @holds.remove_range(:under(consumer))
 }
@@ -136,13 +272,44 @@ fn Workers.is_idle(self, consumers: Consumers, consumer: Name, id: ShardId) -> B
 
 // Lets go of a shard that has been finished, and shares out its successors.
 pub fn Workers.release(edit self, consumers: Consumers, consumer: Name, id: ShardId) {
+  claim every before: Consumers {
+    if (old self).is_valid(before) and consumers.only_finished(before, consumer, id) {
+      @is_valid(consumers) and @follows(old self, consumers)
+    }
+  }
+
   if not @holds.has((consumer, id)) { return }
   @holds.remove((consumer, id))
   @share(consumers, consumer)
 }
 
+// All that has changed is that workers were given shards that were idle, or that nobody held.
+spec fn Workers.only_shared(self, before: Workers, consumers: Consumers) -> Bool {
+  identical(@ids, before.ids) and every consumer: Name, id: ShardId {
+    @holds.row((consumer, id)) == before.holds.row((consumer, id))
+      or (@holds.row((consumer, id)) is some(hold)
+        and @ids.row((consumer, hold.holder)) is not none
+        and consumers.cursors.row((consumer, id)) is some(cursor)
+        and if before.holds.row((consumer, id)) is some(was) {
+          was.given <= cursor.checkpoint
+        } else {
+          not cursor.is_finished
+        })
+  }
+}
+
 fn Workers.share(edit self, consumers: Consumers, consumer: Name) {
-  for id in consumers.ready_ids(consumer) {
+  claim @only_shared(old self, consumers)
+  claim if (old self).has_no_leftovers(consumers)
+      and (old self).is_shared(consumers, each => each != consumer) {
+    @is_valid(consumers)
+  }
+
+  ids = consumers.ready_ids(consumer)
+  for done, id in ids {
+    invariant @only_shared(old self, consumers)
+    invariant every earlier in ids[..done] { @holds.row((consumer, earlier)) is not none }
+
     if @holds.has((consumer, id)) { continue }
     taker = fewest(@loads(consumer)) else return
     @holds.put((consumer, id), Hold { holder: taker.name })
@@ -164,13 +331,25 @@ fn fewest(loads: [Load]) -> Load? { loads.min_by(load => load.count) }
 
 // Passes idle shards from the workers with the most to those with the fewest.
 pub fn Workers.even_out(edit self, consumers: Consumers, consumer: Name) {
+  claim @only_shared(old self, consumers)
+  claim if (old self).is_valid(consumers) { @is_valid(consumers) }
+
   while @next_move(consumers, consumer) is some((id, taker)) {
+    invariant @only_shared(old self, consumers)
+
     @holds.put((consumer, id), Hold { holder: taker })
   }
 }
 
 // Returns a shard that should change hands, and who should take it.
 fn Workers.next_move(self, consumers: Consumers, consumer: Name) -> (ShardId, Name)? {
+  claim if result is some((id, name)) {
+    @ids.row((consumer, name)) is not none
+      and @holds.row((consumer, id)) is some(hold)
+      and consumers.cursors.row((consumer, id)) is some(cursor)
+      and hold.given <= cursor.checkpoint
+  }
+
   loads = @loads(consumer)
   taker = try fewest(loads)
   givers = loads.filter(load => load.count - taker.count >= 2).sorted_by(load => -load.count)
