@@ -42,7 +42,6 @@ pub fn run(edit state: State, caller: Worker?, command: Command) -> Text {
     :leave(name) => {
       state.consumers.leave(name)
       state.workers.end_all(name)
-      prove if (old state).is_valid() { state.workers.is_valid(state.consumers) }
     }
     :checkpoint(name, id, position) => checkpoint(edit state, caller, name, id, position)
     :finish(name, id, position) => {

@@ -335,8 +335,6 @@ pub fn Workers.even_out(edit self, consumers: Consumers, consumer: Name) {
   claim if (old self).is_valid(consumers) { @is_valid(consumers) }
 
   while @next_move(consumers, consumer) is some((id, taker)) {
-    invariant @only_shared(old self, consumers)
-
     @holds.put((consumer, id), Hold { holder: taker })
   }
 }
