@@ -37,6 +37,8 @@ None. The owner settled the earlier ones as the program behaves, and they're und
   Nothing then stops two of them from reading the same shard.
 - A `WORKER` that's refused doesn't use up the connection's one chance. To every consumer but its
   own, a worker is an ordinary connection, even after it has ended.
+- At most 16 workers' requests wait for the store at once, so that appends don't wait behind them all.
+  The others wait their turn, and none is refused.
 - A `READ` that returns no updates leaves a shard idle, wherever it starts.
 - Any whole request restarts a worker's timeout, even one that's refused, but part of a line doesn't.
   The time that the server takes over a request doesn't count. A worker also ends if a reply can't

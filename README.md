@@ -18,6 +18,7 @@ gets every key's updates in order.
 | `--quiet-up-to` | 100 | A shard is quiet if it takes at most this many. It can be up to half of `--busy-above` |
 | `--calm-windows` | 6 | Two neighbors are merged once both have been quiet for this many windows in a row |
 | `--max-shards` | 256 | The most shards that may be open |
+| `--worker-timeout` | `30s` | A worker ends if it sends no request for this long after its last reply. From `100ms` to `5m` |
 
 There's no sign-in or encryption, so listen only where every client is trusted. Updates and closed
 shards are kept forever: updates on disk, and shards and consumers' places in memory too.
@@ -75,6 +76,8 @@ lines follow.
 | `SHARD shard` | `OK` and, on the same line, that shard, open or closed |
 | `JOIN name` | `OK`. A new consumer starts at shard 1, and an old one keeps its place |
 | `LEAVE name` | `OK`. The consumer's place is forgotten |
+| `WORKER consumer name` | `OK`. This connection is now one of that consumer's workers. It can do this once |
+| `WORKERS consumer` | `OK n`, and its workers in name order, as `a shards=2,3 behind=120`. `behind` totals those shards' updates that aren't behind the checkpoints |
 | `READY name` | `OK n`, and the shards that it may read now, oldest first |
 | `WAIT name seconds` | The same, but only those with updates past the checkpoint or an end to confirm. It waits for one, for up to 300 seconds or until the client closes its sending side |
 | `READ name shard [position]` | `OK n next rest`, and the updates from that position or the checkpoint, as `position key body` |
@@ -91,15 +94,52 @@ updates, and send `FINISH` with `next` if the read said `end`, or else `CHECKPOI
 listed only after both its parents are finished. After a crash it gets the updates since its last
 checkpoint again. `JOIN`, `CHECKPOINT` and `FINISH` are safe to repeat.
 
-**Five errors close the connection:** `unknown` (not a command), `too_long`, `busy` (too many
-connections), `replaced` (by the same producer's next connection) and `down` (the disk failed, or it
-or memory is full). After `down` or a lost connection, the unanswered writes may or may not have been
-saved.
+**Six errors close the connection:** `unknown` (not a command), `too_long`, `busy` (too many
+connections), `replaced` (by the same producer's next connection), `ended` (as a worker) and `down`
+(the disk failed, or it or memory is full). After `down` or a lost connection, the unanswered writes
+may or may not have been saved.
 
 **A producer** begins each connection with `PRODUCER` and a name that it alone uses, and waits for the
 `OK`. Then it sends its unanswered updates again, in order, so a body is best written as a total and
 not as a difference. A connection may append without a name. But then nothing stops what's left on
 it from being saved after the next connection's updates, which leaves a key at an old total.
+
+## Workers
+Several processes can share one consumer's reading. Each is a *worker*, with a name that it alone uses:
+
+1. Connect, and send `JOIN map` and `WORKER map name`.
+2. Send `WAIT map 60`.
+3. For each shard that's listed, `READ` it and use the updates. Then send `FINISH` with `next` if the
+   read said `end`, or else `CHECKPOINT` if it gave any updates.
+4. Go back to 2.
+
+| On | Do this |
+|-|-|
+| `ERR not_held` | The shard has gone to another worker, and nothing was changed. Skip it and go on |
+| `ERR finished` | The same. The other worker has already finished it |
+| `ERR ended` | Stop using the updates in hand, since the next holder gets them again. Go back to 1, unless the chart was retired with `LEAVE` or another process has taken over the name |
+| `ERR down`, or a lost connection | The same |
+| `ERR named` | This connection has already been a worker, so use a new one |
+| `ERR no_consumer` | The consumer hasn't joined, or has left |
+
+If using a page may take longer than `--worker-timeout`, send a request meanwhile, such as a
+`CHECKPOINT` of the part that's done. The server can't stop an ended worker from using what it has.
+
+**Sharing.** Each shard that the consumer may read is *held* by one worker. It's *idle* unless that
+worker has been given updates from it that aren't yet behind the checkpoint. After each change:
+1. Each shard that nobody holds, oldest first, goes to the worker with the fewest.
+2. While any worker with an idle shard holds at least two more than the fewest, the one of those with
+   the most gives its newest idle shard to the worker with the fewest.
+
+Ties go to the name that's first, byte by byte. While a consumer has workers, `READY`, `WAIT` and
+`FINISH` list only this connection's shards, and one that isn't a worker has none. `READ`,
+`CHECKPOINT` and `FINISH` on another's shard get `ERR not_held`, whatever their position.
+
+**A worker ends** when its connection closes, another gives the same two names and so takes over its
+shards, it's silent for `--worker-timeout` outside a `WAIT`, its consumer leaves or the server stops.
+The next holders go on from the checkpoints. Its `WAIT` under way, or its next `READY`, `WAIT`, `READ`,
+`CHECKPOINT` or `FINISH` for that consumer, gets `ERR ended`. A close or a timeout is noticed within
+two seconds, unless the disk has stalled or failed.
 
 ## What's proved
 The proofs assume that the store's tables work as documented. They're about calls that return, so
@@ -114,7 +154,7 @@ they don't rule out a panic.
 **Producers:** `PRODUCER` replaces just the earlier connections with that name, and a connection that
 has been replaced adds no update. That each connection is told apart from the others is only tested.
 
-**Consumers,** in those states:
+**Consumers,** in those states. If one has workers, what's accepted and listed is narrowed as below:
 - A read of a shard succeeds only if the consumer has confirmed the end of all its parents. By then it
   has confirmed every older shard that covered any of the same keys, and its checkpoints are past all
   their updates.
@@ -134,6 +174,20 @@ has been replaced adds no update. That each connection is told apart from the ot
   oldest first, and has the saved checkpoints.
 - A consumer that has joined always has a shard that it may read. `WAIT` has one to list for as long
   as any update, in any shard, isn't behind the consumer's checkpoint.
+
+**Workers,** after every change:
+- While a consumer has workers, each shard that it may read is held by exactly one of them. A `READ`,
+  `CHECKPOINT` or `FINISH` of it is refused to everyone else, and accepted from its holder by the
+  rules above. Anyone but an ended worker may repeat a `FINISH`.
+- `READY`, `WAIT` and `FINISH` then list just the caller's share of what they would have listed. An
+  ended worker is refused all five requests.
+- Each page that a worker is given is recorded, and the shard stays with that worker until the page
+  is behind the checkpoint, the shard is finished or the worker ends.
+- `WORKER` ends just the earlier worker with the same two names, and one worker's ending ends no other.
+
+Which worker gets which shard, that the shares are even, which error a refused request gets, the
+reply to `WORKERS`, and that a close or a timeout ends a worker are only tested. So is that workers
+who follow the loop get each update exactly once, which test/many_workers.py tries with 100 of them.
 
 **Splits and merges,** given a window's counts and the limits:
 - A shard is split only if its own keys would be over the limit without any one of them. So unless
