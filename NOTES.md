@@ -66,6 +66,9 @@ None. The owner settled the earlier ones as the program behaves, and they're und
   after the writes before them. So a stalled disk delays them, even past the two seconds in which an
   ending is due. While syncs fail, `WORKER` and a worker's `READ` get `ERR down`, and a worker that
   has gone keeps its shards until the disk works again.
+- **Workers share the server's one core with producers.** With 100 of them over 256 shards, a flood
+  goes at about half of its rate with no readers. With 1,000, a new connection may wait for seconds.
+  Ending 900 at once over 4,096 shards takes about three seconds.
 - **A window counts at most 250,000 keys.** If a backfill of that many comes first, a flood later in
   the same window goes unseen until the next. With the longest keys, this many get a producer cut
   off under a memory limit of 56 MB.

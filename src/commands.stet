@@ -146,8 +146,8 @@ fn finish(
 
   state.workers.check_may_use(caller, name, id)
   state.consumers.finish(state.shards, name, id, position)
-  state.workers.release(state.consumers, name, id)
   successors = state.consumers.ready_after(state.shards, name, id)
+  state.workers.release(state.consumers, name, id, successors.map(each => each.0))
   successors.filter(((successor, _)) => state.workers.may_use(caller, name, successor))
 }
 

@@ -61,10 +61,14 @@ spec fn Workers.has_no_leftovers(self, consumers: Consumers) -> Bool {
     }
 }
 
-// If one of these consumers has a worker, each shard that it may read is held.
-spec fn Workers.is_shared(self, consumers: Consumers, is_included: fn(Name) -> Bool) -> Bool {
+// If a consumer has a worker, each included shard that it may read is held.
+spec fn Workers.is_shared(
+  self,
+  consumers: Consumers,
+  is_included: fn(Name, ShardId) -> Bool,
+) -> Bool {
   every consumer: Name, name: Name, id: ShardId {
-    if is_included(consumer)
+    if is_included(consumer, id)
         and @ids.row((consumer, name)) is not none
         and consumers.is_unfinished(consumer, id) {
       @holds.row((consumer, id)) is not none
@@ -74,7 +78,7 @@ spec fn Workers.is_shared(self, consumers: Consumers, is_included: fn(Name) -> B
 
 // What holds after every change, as state.stet proves.
 pub spec fn Workers.is_valid(self, consumers: Consumers) -> Bool {
-  @has_no_leftovers(consumers) and @is_shared(consumers, _ => true)
+  @has_no_leftovers(consumers) and @is_shared(consumers, (_, _) => true)
 }
 
 // **Busy shards stay.** Unless it has ended, a worker still holds each unfinished shard whose
@@ -223,7 +227,7 @@ pub fn Workers.begin(edit self, consumers: Consumers, worker: Worker) {
     @holds.put((worker.consumer, id), Hold { holder: worker.name })
   }
 
-  @share(consumers, worker.consumer)
+  @share(consumers, worker.consumer, consumers.ready_ids(worker.consumer))
 }
 
 // It's safe to repeat.
@@ -236,8 +240,17 @@ pub fn Workers.end(edit self, consumers: Consumers, worker: Worker) {
 
   if @has_ended(worker) { return }
   @ids.remove((worker.consumer, worker.name))
-  for id in @held_by(worker.consumer, worker.name) { @holds.remove((worker.consumer, id)) }
-  @share(consumers, worker.consumer)
+  held = @held_by(worker.consumer, worker.name)
+  for id in held { @holds.remove((worker.consumer, id)) }
+
+  // Its shards are ready, and are the only ones that now lack a holder.
+  prove if (old self).is_valid(consumers) {
+    (every id in held { consumers.is_unfinished(worker.consumer, id) })
+      and @has_no_leftovers(consumers)
+      and @is_shared(consumers, (who, id) => who != worker.consumer or not held.has(id))
+  }
+
+  @share(consumers, worker.consumer, held)
 }
 
 pub fn Workers.end_all(edit self, consumer: Name) {
@@ -265,22 +278,30 @@ pub fn Workers.record_given(edit self, consumer: Name, id: ShardId, page: Page) 
   })
 }
 
-fn Workers.is_idle(self, consumers: Consumers, consumer: Name, id: ShardId) -> Bool {
-  hold = @holds.get((consumer, id)) else return true
-  hold.given <= consumers.cursor_at(consumer, id).checkpoint
-}
-
-// Lets go of a shard that has been finished, and shares out its successors.
-pub fn Workers.release(edit self, consumers: Consumers, consumer: Name, id: ShardId) {
+// Lets go of a shard that has been finished, and shares out its successors that are ready.
+pub fn Workers.release(
+  edit self,
+  consumers: Consumers,
+  consumer: Name,
+  id: ShardId,
+  successors: [ShardId],
+) {
   claim every before: Consumers {
-    if (old self).is_valid(before) and consumers.only_finished(before, consumer, id) {
+    if (old self).is_valid(before)
+        and consumers.only_finished(before, consumer, id)
+        and (every next in successors { consumers.is_unfinished(consumer, next) })
+        and (every next: ShardId {
+          successors.has(next)
+            or before.is_unfinished(consumer, next)
+            or not consumers.is_unfinished(consumer, next)
+        }) {
       @is_valid(consumers) and @follows(old self, consumers)
     }
   }
 
   if not @holds.has((consumer, id)) { return }
   @holds.remove((consumer, id))
-  @share(consumers, consumer)
+  @share(consumers, consumer, successors)
 }
 
 // All that has changed is that workers were given shards that were idle, or that nobody held.
@@ -298,64 +319,87 @@ spec fn Workers.only_shared(self, before: Workers, consumers: Consumers) -> Bool
   }
 }
 
-fn Workers.share(edit self, consumers: Consumers, consumer: Name) {
-  claim @only_shared(old self, consumers)
-  claim if (old self).has_no_leftovers(consumers)
-      and (old self).is_shared(consumers, each => each != consumer) {
+// Hands out those of these shards that nobody holds, in their order, and then evens out the shares.
+fn Workers.share(edit self, consumers: Consumers, consumer: Name, ids: [ShardId]) {
+  spec are_ready = every id in ids { consumers.is_unfinished(consumer, id) }
+  claim identical(@ids, old @ids)
+  claim if are_ready { @only_shared(old self, consumers) }
+  claim if are_ready
+      and (old self).has_no_leftovers(consumers)
+      and (old self).is_shared(consumers, (who, id) => who != consumer or not ids.has(id)) {
     @is_valid(consumers)
   }
 
-  ids = consumers.ready_ids(consumer)
+  names = @names(consumer)
+  var counts = @counts(consumer, names)
   for done, id in ids {
-    invariant @only_shared(old self, consumers)
+    invariant counts.size == names.size and identical(@ids, old @ids)
+    invariant if are_ready { @only_shared(old self, consumers) }
     invariant every earlier in ids[..done] { @holds.row((consumer, earlier)) is not none }
 
     if @holds.has((consumer, id)) { continue }
-    taker = fewest(@loads(consumer)) else return
-    @holds.put((consumer, id), Hold { holder: taker.name })
+    taker = find_fewest(counts) else return
+    @holds.put((consumer, id), Hold { holder: names[taker] })
+    counts[taker] += 1
   }
 
   @even_out(consumers, consumer)
 }
 
-// How many shards a worker holds.
-data Load { name: Name, count: Int }
-
-// These are in the order of the names, which settles ties.
-fn Workers.loads(self, consumer: Name) -> List<Load> {
-  @names(consumer)
-    .map(name => Load { name, count: @holds.count_by(it => it.holder, (consumer, name)) })
+// Returns how many shards each of these workers holds.
+fn Workers.counts(self, consumer: Name, names: [Name]) -> List<Int> {
+  names.map(name => @holds.count_by(it => it.holder, (consumer, name)))
 }
 
-fn fewest(loads: [Load]) -> Load? { loads.min_by(load => load.count) }
+// Counts are in the order of the workers' names, so the first wins a tie.
+fn find_fewest(counts: [Int]) -> Size? { counts.find_min_by(count => count) }
 
 // Passes idle shards from the workers with the most to those with the fewest.
 pub fn Workers.even_out(edit self, consumers: Consumers, consumer: Name) {
   claim @only_shared(old self, consumers)
   claim if (old self).is_valid(consumers) { @is_valid(consumers) }
 
-  while @next_move(consumers, consumer) is some((id, taker)) {
-    @holds.put((consumer, id), Hold { holder: taker })
+  names = @names(consumer)
+  var counts = @counts(consumer, names)
+  while find_fewest(counts) is some(taker) {
+    (giver, id) = @next_to_give(consumers, consumer, names, counts, counts[taker]) else return
+    @holds.put((consumer, id), Hold { holder: names[taker] })
+    counts[giver] -= 1
+    counts[taker] += 1
   }
 }
 
-// Returns a shard that should change hands, and who should take it.
-fn Workers.next_move(self, consumers: Consumers, consumer: Name) -> (ShardId, Name)? {
-  claim if result is some((id, name)) {
-    @ids.row((consumer, name)) is not none
-      and @holds.row((consumer, id)) is some(hold)
-      and consumers.cursors.row((consumer, id)) is some(cursor)
-      and hold.given <= cursor.checkpoint
+// Returns the index of the worker that should give up a shard, and which shard.
+fn Workers.next_to_give(
+  self,
+  consumers: Consumers,
+  consumer: Name,
+  names: [Name],
+  counts: [Int],
+  fewest: Int,
+) -> (Int, ShardId)? {
+  claim if result is some((_, id)) { @is_idle(consumers, consumer, id) }
+
+  givers = List.filled_by(counts.size, i => i).filter(i => counts[i] - fewest >= 2)
+  for giver in givers.sorted_by(i => -counts[i]) {
+    if @newest_idle(consumers, consumer, names[giver]) is some(id) { return (giver, id) }
   }
 
-  loads = @loads(consumer)
-  taker = try fewest(loads)
-  givers = loads.filter(load => load.count - taker.count >= 2).sorted_by(load => -load.count)
-  for giver in givers {
-    held = @held_by(consumer, giver.name)
-    if held.last_where(id => @is_idle(consumers, consumer, id)) is some(id) {
-      return (id, taker.name)
-    }
+  none
+}
+
+spec fn Workers.is_idle(self, consumers: Consumers, consumer: Name, id: ShardId) -> Bool {
+  @holds.row((consumer, id)) is some(hold)
+    and consumers.cursors.row((consumer, id)) is some(cursor)
+    and hold.given <= cursor.checkpoint
+}
+
+fn Workers.newest_idle(self, consumers: Consumers, consumer: Name, name: Name) -> ShardId? {
+  claim if result is some(id) { @is_idle(consumers, consumer, id) }
+
+  for row in @holds.all_with_key(it => it.holder, (consumer, name)).reversed() {
+    id = row.key().1
+    if row.value().given <= consumers.cursor_at(consumer, id).checkpoint { return id }
   }
 
   none
