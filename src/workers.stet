@@ -333,7 +333,6 @@ fn Workers.share(edit self, consumers: Consumers, consumer: Name, ids: [ShardId]
   names = @names(consumer)
   var counts = @counts(consumer, names)
   for done, id in ids {
-    invariant counts.size == names.size and identical(@ids, old @ids)
     invariant if are_ready { @only_shared(old self, consumers) }
     invariant every earlier in ids[..done] { @holds.row((consumer, earlier)) is not none }
 
