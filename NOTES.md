@@ -1,7 +1,18 @@
 # Notes
 
 ## Open questions about the spec
-None. The owner settled the earlier ones as the program behaves, and they're under Limits below.
+The request for `PAUSE` says that a paused worker's shards go to the others before the reply, and that
+sharing then passes it over. In two cases that would break a rule below, so the rule is kept.
+
+- **Should `PAUSE` take a shard that isn't idle?** It doesn't, because of rule 9: the next holder would
+  get the same updates again, and the slow worker could then draw an old total over a newer one. The
+  shard goes as soon as what the worker was given is behind the checkpoint. Until then `WORKERS` shows
+  it on the paused line, and the worker may use it as before. In README.md's loop that's one page, but
+  a worker that always reads ahead of its checkpoint keeps the shard until it catches up or ends.
+- **Should pausing every worker stop the chart?** It doesn't, because of rules 3 and 8. While all of a
+  consumer's workers are paused, they keep their shards and may read them. A shard that nobody holds
+  goes to the one with the fewest, and the shares aren't evened out. The first worker to be resumed or
+  to start gets all the idle shards.
 
 ## Rules that must always hold
 1. Every key belongs to exactly one open shard.
@@ -19,6 +30,9 @@ None. The owner settled the earlier ones as the program behaves, and they're und
 9. A shard that isn't idle leaves its worker only by being finished, or by that worker's ending. So
    unless one ends, workers that follow the loop get each update exactly once between them, and each
    key's in order.
+10. Pausing and resuming end no worker, and move no checkpoint.
+11. While a consumer has a worker that isn't paused, no paused one holds an idle shard.
+12. A consumer with no paused worker is answered as if there were no pausing.
 
 ## Other rules
 - Shards are numbered from 1 in the order that they're made, and a split's left half comes first.
@@ -37,6 +51,8 @@ None. The owner settled the earlier ones as the program behaves, and they're und
   Nothing then stops two of them from reading the same shard.
 - A `WORKER` that's refused doesn't use up the connection's one chance. To every consumer but its
   own, a worker is an ordinary connection, even after it has ended.
+- A pause ends with its worker, so a takeover, a timeout, a `LEAVE` or a restart lifts it.
+- A worker that has ended may still send `PAUSE` and `RESUME`, as it may `WORKERS`.
 - At most 16 workers' requests wait for the store at once, so that appends don't wait behind them all.
   The others wait their turn, and none is refused.
 - A `READ` that returns no updates leaves a shard idle, wherever it starts.
@@ -62,10 +78,11 @@ None. The owner settled the earlier ones as the program behaves, and they're und
   in each closed shard stays in memory until it leaves: 3,000 consumers of 500 shards take about 35 MB.
 - **On a full disk, `CHECKPOINT` and `FINISH` get `ERR down`,** as `APPEND` does, so a consumer can't
   reach updates that are already saved in a successor.
-- **Workers wait for the disk.** Starting, ending and reading write nothing, but take their turn
-  after the writes before them. So a stalled disk delays them, even past the two seconds in which an
-  ending is due. While syncs fail, `WORKER` and a worker's `READ` get `ERR down`, and a worker that
-  has gone keeps its shards until the disk works again.
+- **Workers wait for the disk.** Starting, ending, reading, pausing and resuming write nothing, but
+  take their turn after the writes before them. So a stalled disk delays them, even past the two
+  seconds in which an ending is due. While syncs fail, `WORKER`, `PAUSE`, `RESUME` and a worker's `READ`
+  get `ERR down`, which closes the sender's connection, and a worker that has gone keeps its shards
+  until the disk works again.
 - **Workers share the server's one core with producers.** With 100 of them over 256 shards, a flood
   goes at about half of its rate with no readers. With 1,000, a new connection may wait for seconds.
   Ending 900 at once over 4,096 shards takes about three seconds.
