@@ -48,6 +48,8 @@ pub fn run(edit state: State, caller: Worker?, command: Command) -> Text {
       successors = finish(edit state, caller, name, id, position)
       return cursor_listing(state, successors)
     }
+    :set_paused(consumer, name, is_paused) =>
+      state.workers.set_paused(state.consumers, consumer, name, is_paused)
   }
 
   "OK\n"
@@ -216,7 +218,8 @@ fn shard_line(id: ShardId, shard: Shard) -> Text {
 fn worker_line(state: State, consumer: Name, name: Name) -> Text {
   cursors = state.workers.cursors(state.consumers, consumer, name)
   behind = cursors.sum(((id, cursor)) => state.shards.at(id).size - cursor.checkpoint)
-  "{name} shards={id_list(cursors.map(each => each.0))} behind={behind}"
+  mark = if state.workers.is_paused(consumer, name) { " paused" } else { "" }
+  "{name} shards={id_list(cursors.map(each => each.0))} behind={behind}{mark}"
 }
 
 fn cursor_listing(state: State, cursors: [(ShardId, Cursor)]) -> Text {

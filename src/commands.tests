@@ -193,6 +193,13 @@ test "a malformed request is rejected" {
     "WORKER map {"n".repeat(129)}",
     "WORKERS",
     "WORKERS map a",
+    "PAUSE",
+    "PAUSE map",
+    "PAUSE map a b",
+    "PAUSE map {"n".repeat(129)}",
+    "RESUME map",
+    "RESUME map a b",
+    "RESUME {"n".repeat(129)} a",
     "SHARDS 1",
     "SHARD",
     "SHARD -1",
@@ -300,6 +307,63 @@ test "a read that gives nothing leaves a shard idle, and a takeover makes them a
   _ = state.start_worker("b")
   if is_replaced { _ = state.start_worker("a", "second") }
   expect state.send("WORKERS map") == "OK 2\na shards=2 behind=2\nb shards=3 behind=1"
+}
+
+test "a paused worker keeps a shard that isn't idle, until it checkpoints all that it was given" {
+  var state = state_with_two_shards()
+  slow = state.start_worker("a")
+  _ = state.send_as(slow, "READ map 2")
+  other = state.start_worker("b")
+  expect state.send("PAUSE map a") == "OK"
+  expect state.send("APPEND iowa 3") == "OK 2 2"
+  expect state.send_as(slow, "CHECKPOINT map 2 1") == "OK"
+  expect state.send("WORKERS map") == "OK 2\na shards=2 behind=2 paused\nb shards=3 behind=1"
+  expect state.send_as(other, "READ map 2") == "ERR not_held"
+
+  expect state.send_as(slow, "CHECKPOINT map 2 2") == "OK"
+  expect state.send_as(slow, "READ map 2") == "ERR not_held"
+  expect state.send_as(other, "READ map 2") == "OK 1 3 live\n2 iowa 3"
+}
+
+test "a paused worker may finish the shard that it was reading, and gets none of its successors" {
+  var state = state_after(["APPEND ohio 1", "JOIN map"])
+  state.shards.reshard(:split("m"))
+  (slow, _) = (state.start_worker("a"), state.start_worker("b"))
+  _ = state.send_as(slow, "READ map 1")
+  expect state.send("PAUSE map a") == "OK"
+  expect state.send_as(slow, "FINISH map 1 1") == "OK 0"
+  expect state.send("WORKERS map") == "OK 2\na shards= behind=0 paused\nb shards=2,3 behind=0"
+}
+
+test "while every worker is paused they hold the shards, until one is resumed or starts" {
+  var state = state_with_two_shards()
+  (first, _, last) = (state.start_worker("a"), state.start_worker("b"), state.start_worker("c"))
+  for name in ["a", "b", "c"] { expect state.send("PAUSE map {name}") == "OK" }
+  expect state.send("WORKERS map").ends_with("\nc shards=2,3 behind=3 paused")
+
+  state.workers.end(state.consumers, last)
+  expect state.send("WORKERS map") == "OK 2\na shards=2 behind=2 paused\nb shards=3 behind=1 paused"
+  expect state.send_as(first, "WAIT map 0") == "OK 1\n2 open size=2 checkpoint=0"
+
+  if each(false, true) {
+    _ = state.send("RESUME map b")
+  } else {
+    _ = state.start_worker("b", "new")
+  }
+
+  expect state.send("WORKERS map") == "OK 2\na shards= behind=0 paused\nb shards=2,3 behind=3"
+}
+
+test "a pause doesn't touch another consumer's worker of the same name" {
+  var state = state_after(["JOIN map", "JOIN bars"])
+  for name in ["a", "b"] {
+    worker = state.start_worker(name)
+    state.workers.begin(state.consumers, Worker { ..worker, consumer: "bars" })
+  }
+
+  for line in ["PAUSE map a", "PAUSE bars b", "RESUME bars b"] { expect state.send(line) == "OK" }
+  expect state.send("WORKERS map") == "OK 2\na shards= behind=0 paused\nb shards=1 behind=0"
+  expect state.send("WORKERS bars") == "OK 2\na shards=1 behind=0\nb shards= behind=0"
 }
 
 // ## A model, written from the spec's words

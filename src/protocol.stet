@@ -25,6 +25,7 @@ pub type Command =
   | leave(Name)
   | checkpoint(name: Name, shard: ShardId, position: Size)
   | finish(name: Name, shard: ShardId, position: Size)
+  | set_paused(consumer: Name, name: Name, is_paused: Bool)
 
 pub fn parse(line: [u8]) -> Request {
   // An update is exactly what the producer sent.
@@ -42,6 +43,9 @@ pub fn parse(line: [u8]) -> Request {
     ["PRODUCER", name] => :producer(parse_name(name))
     ["WORKER", consumer, name] => :worker(parse_name(consumer), parse_name(name))
     ["WORKERS", name] => :query(:workers(parse_name(name)))
+    ["PAUSE", consumer, name] => :command(:set_paused(parse_name(consumer), parse_name(name), true))
+    ["RESUME", consumer, name] =>
+      :command(:set_paused(parse_name(consumer), parse_name(name), false))
     ["SHARDS"] => :query(:shards)
     ["SHARD", id] => :query(:shard(parse_shard(id)))
     ["READY", name] => :query(:ready(parse_name(name)))
@@ -60,7 +64,7 @@ pub fn parse(line: [u8]) -> Request {
 
 fn is_command(word: Str) -> Bool {
   word is "APPEND" | "SHARDS" | "SHARD" | "READY" | "READ" | "JOIN" | "LEAVE" | "CHECKPOINT"
-    | "FINISH" | "WAIT" | "PRODUCER" | "WORKER" | "WORKERS"
+    | "FINISH" | "WAIT" | "PRODUCER" | "WORKER" | "WORKERS" | "PAUSE" | "RESUME"
 }
 
 fn parse_update(arguments: [u8]) -> Update? {

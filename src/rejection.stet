@@ -4,6 +4,7 @@ pub type Rejection =
   | bad          // An argument is missing, extra, malformed or out of range.
   | no_shard     // No shard has that id.
   | no_consumer  // No consumer has joined under that name.
+  | no_worker    // The consumer has no worker of that name now.
   | too_many     // There's no room for another consumer.
   | not_ready    // The consumer hasn't confirmed the end of all the shard's parents.
   | ahead        // The position is past the shard's last update.

@@ -110,10 +110,10 @@ fn respond(
       store.read_state(database.state(), state => commands.answer(state, caller, query))
     :command(command) => queue_if_worker(
       caller,
-      () => database.change(
-        rules.no_caller(),
-        (state, _) => commands.run(edit state, caller, command),
-      ),
+      () => database.change(rules.no_caller(), (state, tx) => {
+        if command is :set_paused(_, _, _) { tx.allow_when_full() }  // It adds no data.
+        commands.run(edit state, caller, command)
+      }),
     )
     :read(name, id, start) => queue_if_worker(caller, () => read_updates(caller, name, id, start))
     :wait(name, limit) => wait_for_news(edit connection, edit session, name, limit)

@@ -9,6 +9,17 @@ import ./shards { Page, Shards }
 // One connection's time as a worker. No two workers have the same id.
 pub data Worker { consumer: Name, name: Name, id: Text }
 
+// The worker that has a name now. A pause is kept with its id, so that it ends with the worker.
+data Member { id: Text, is_paused: Bool = false }
+
+data MemberIndexes { paused: store.Index<Name>, unpaused: store.Index<Name> }
+
+MemberIndexes is store.Indexes<(Name, Name), Member> {
+  fn add_keys(edit self, key: (Name, Name), member: Member) {
+    if member.is_paused { @paused.add(key.0) } else { @unpaused.add(key.0) }
+  }
+}
+
 // `given` is the position after the last update that the holder has been given, or else 0.
 data Hold { holder: Name, given: Size = 0 }
 
@@ -20,7 +31,7 @@ HoldIndexes is store.Indexes<(Name, ShardId), Hold> {
 
 // Each key begins with a consumer's name. A restart ends every worker, so nothing here is saved.
 pub type Workers {
-  ids: store.Table<(Name, Name), Text, store.Unsaved> = store.Table(),
+  members: store.Table<(Name, Name), Member, store.Unsaved, MemberIndexes> = store.Table(),
   holds: store.Table<(Name, ShardId), Hold, store.Unsaved, HoldIndexes> = store.Table(),
 }
 
@@ -29,11 +40,11 @@ pub Workers is store.Tables
 pub fn Workers.new() -> Workers { Workers {} }
 
 pub spec fn Workers.has_any(self, consumer: Name) -> Bool {
-  any name: Name { @ids.row((consumer, name)) is not none }
+  any name: Name { @members.row((consumer, name)) is not none }
 }
 
 pub spec fn Workers.is_live(self, worker: Worker) -> Bool {
-  @ids.row((worker.consumer, worker.name)) == some(worker.id)
+  @members.row((worker.consumer, worker.name))?.id == worker.id
 }
 
 spec fn Workers.is_holder(self, worker: Worker, id: ShardId) -> Bool {
@@ -52,11 +63,11 @@ pub spec fn Workers.has_given(self, worker: Worker, id: ShardId, position: Int) 
 // Workers belong to consumers that have joined, and hold only shards that those may read.
 spec fn Workers.has_no_leftovers(self, consumers: Consumers) -> Bool {
   (every consumer: Name, name: Name {
-    @ids.row((consumer, name)) is none or consumers.has_joined(consumer)
+    @members.row((consumer, name)) is none or consumers.has_joined(consumer)
   })
     and every consumer: Name, id: ShardId {
       if @holds.row((consumer, id)) is some(hold) {
-        consumers.is_unfinished(consumer, id) and @ids.row((consumer, hold.holder)) is not none
+        consumers.is_unfinished(consumer, id) and @members.row((consumer, hold.holder)) is not none
       }
     }
 }
@@ -69,7 +80,7 @@ spec fn Workers.is_shared(
 ) -> Bool {
   every consumer: Name, name: Name, id: ShardId {
     if is_included(consumer, id)
-        and @ids.row((consumer, name)) is not none
+        and @members.row((consumer, name)) is not none
         and consumers.is_unfinished(consumer, id) {
       @holds.row((consumer, id)) is not none
     }
@@ -82,11 +93,12 @@ pub spec fn Workers.is_valid(self, consumers: Consumers) -> Bool {
 }
 
 // **Busy shards stay.** Unless it has ended, a worker still holds each unfinished shard whose
-// checkpoint is short of what it was given.
+// checkpoint is short of what it was given, even if it has been paused.
 pub spec fn Workers.follows(self, before: Workers, consumers: Consumers) -> Bool {
   every consumer: Name, id: ShardId {
     if before.holds.row((consumer, id)) is some(was)
-        and @ids.row((consumer, was.holder)) == before.ids.row((consumer, was.holder))
+        and @members.row((consumer, was.holder))?.id
+          == before.members.row((consumer, was.holder))?.id
         and consumers.cursors.row((consumer, id)) is some(cursor)
         and not cursor.is_finished
         and cursor.checkpoint < was.given {
@@ -99,13 +111,28 @@ pub spec fn Workers.follows(self, before: Workers, consumers: Consumers) -> Bool
 
 // Returns the names of a consumer's workers, in order.
 pub fn Workers.names(self, consumer: Name) -> List<Name> {
-  claim every name: Name { result.has(name) == (@ids.row((consumer, name)) is not none) }
+  claim every name: Name {
+    result.has(name) == (@members.row((consumer, name)) is not none)
+  }
 
-  @ids.all().under(consumer).keys().map(key => key.1)
+  @members.all().under(consumer).keys().map(key => key.1)
+}
+
+// The same, for just those that aren't paused.
+fn Workers.unpaused_names(self, consumer: Name) -> List<Name> {
+  claim every name: Name {
+    result.has(name) == (@members.row((consumer, name))?.is_paused == false)
+  }
+
+  @members.all_with_key(it => it.unpaused, consumer).keys().map(key => key.1)
+}
+
+pub fn Workers.is_paused(self, consumer: Name, name: Name) -> Bool {
+  @members.get((consumer, name))?.is_paused == true
 }
 
 fn Workers.has_ended(self, worker: Worker) -> Bool {
-  @ids.get((worker.consumer, worker.name)) != worker.id
+  @members.get((worker.consumer, worker.name))?.id != worker.id
 }
 
 // Returns a worker's shards, oldest first.
@@ -156,10 +183,10 @@ pub proof fn one_worker_holds(workers: Workers, consumers: Consumers, consumer: 
   require workers.is_valid(consumers) and workers.has_any(consumer)
   require consumers.is_unfinished(consumer, id)
   claim workers.holds.row((consumer, id)) is some(hold)
-    and workers.ids.row((consumer, hold.holder)) is some(holder_id)
+    and workers.members.row((consumer, hold.holder)) is some(member)
     and every caller: Worker? {
       workers.admits(caller, consumer, id)
-        == (caller == Worker { consumer, name: hold.holder, id: holder_id })
+        == (caller == Worker { consumer, name: hold.holder, id: member.id })
     }
 }
 
@@ -205,7 +232,7 @@ pub fn Workers.ready(
     return @cursors(consumers, consumer, worker.name)
   }
 
-  if @ids.count_under(consumer) > 0 { [] } else { consumers.ready(consumer) }
+  if @members.count_under(consumer) > 0 { [] } else { consumers.ready(consumer) }
 }
 
 // ## Starting and ending
@@ -222,7 +249,7 @@ pub fn Workers.begin(edit self, consumers: Consumers, worker: Worker) {
 
   consumers.check_joined(worker.consumer)
   if not @has_ended(worker) { panic("a worker begins only once") }
-  @ids.put((worker.consumer, worker.name), worker.id)
+  @members.put((worker.consumer, worker.name), Member { id: worker.id })
   for id in @held_by(worker.consumer, worker.name) {
     @holds.put((worker.consumer, id), Hold { holder: worker.name })
   }
@@ -239,7 +266,7 @@ pub fn Workers.end(edit self, consumers: Consumers, worker: Worker) {
   claim if (old self).is_valid(consumers) { @is_valid(consumers) and @follows(old self, consumers) }
 
   if @has_ended(worker) { return }
-  @ids.remove((worker.consumer, worker.name))
+  @members.remove((worker.consumer, worker.name))
   held = @held_by(worker.consumer, worker.name)
   for id in held { @holds.remove((worker.consumer, id)) }
 
@@ -255,15 +282,44 @@ pub fn Workers.end(edit self, consumers: Consumers, worker: Worker) {
 
 pub fn Workers.end_all(edit self, consumer: Name) {
   claim every who: Name, name: Name {
-    @ids.row((who, name)) == if who == consumer { none } else { (old @ids).row((who, name)) }
+    @members.row((who, name))
+      == if who == consumer { none } else { (old @members).row((who, name)) }
   }
 
   claim every who: Name, id: ShardId {
     @holds.row((who, id)) == if who == consumer { none } else { (old @holds).row((who, id)) }
   }
 
-  _ = @ids.remove_range(:under(consumer))
+  _ = @members.remove_range(:under(consumer))
   _ = @holds.remove_range(:under(consumer))
+}
+
+// ## Pausing
+
+pub fn Workers.set_paused(
+  edit self,
+  consumers: Consumers,
+  consumer: Name,
+  name: Name,
+  is_paused: Bool,
+) {
+  consumers.check_joined(consumer)
+  member = @members.get((consumer, name)) else fail Rejection.no_worker
+  if member.is_paused == is_paused { return }
+  @members.put((consumer, name), Member { ..member, is_paused })
+  @even_out(consumers, consumer)
+}
+
+// Returns the idle shards that paused workers hold, oldest first.
+fn Workers.idle_of_paused(self, consumers: Consumers, consumer: Name) -> List<ShardId> {
+  paused = @members.all_with_key(it => it.paused, consumer).keys()
+  held = paused.flat_map(key => @held_by(consumer, key.1))
+  held
+    .filter(id => {
+      @holds.get((consumer, id)) is some(hold)
+        and hold.given <= consumers.cursor_at(consumer, id).checkpoint
+    })
+    .sorted()
 }
 
 // ## Sharing
@@ -306,10 +362,10 @@ pub fn Workers.release(
 
 // All that has changed is that workers were given shards that were idle, or that nobody held.
 spec fn Workers.only_shared(self, before: Workers, consumers: Consumers) -> Bool {
-  identical(@ids, before.ids) and every consumer: Name, id: ShardId {
+  identical(@members, before.members) and every consumer: Name, id: ShardId {
     @holds.row((consumer, id)) == before.holds.row((consumer, id))
       or (@holds.row((consumer, id)) is some(hold)
-        and @ids.row((consumer, hold.holder)) is not none
+        and @members.row((consumer, hold.holder)) is not none
         and consumers.cursors.row((consumer, id)) is some(cursor)
         and if before.holds.row((consumer, id)) is some(was) {
           was.given <= cursor.checkpoint
@@ -322,7 +378,7 @@ spec fn Workers.only_shared(self, before: Workers, consumers: Consumers) -> Bool
 // Hands out those of these shards that nobody holds, in their order, and then evens out the shares.
 fn Workers.share(edit self, consumers: Consumers, consumer: Name, ids: [ShardId]) {
   spec are_ready = every id in ids { consumers.is_unfinished(consumer, id) }
-  claim identical(@ids, old @ids)
+  claim identical(@members, old @members)
   claim if are_ready { @only_shared(old self, consumers) }
   claim if are_ready
       and (old self).has_no_leftovers(consumers)
@@ -330,7 +386,9 @@ fn Workers.share(edit self, consumers: Consumers, consumer: Name, ids: [ShardId]
     @is_valid(consumers)
   }
 
-  names = @names(consumer)
+  // Each shard needs a holder, even if every worker is paused.
+  unpaused = @unpaused_names(consumer)
+  names = if unpaused.is_empty() { @names(consumer) } else { unpaused }
   var counts = @counts(consumer, names)
   for done, id in ids {
     invariant if are_ready { @only_shared(old self, consumers) }
@@ -353,13 +411,21 @@ fn Workers.counts(self, consumer: Name, names: [Name]) -> List<Int> {
 // Counts are in the order of the workers' names, so the first wins a tie.
 fn find_fewest(counts: [Int]) -> Size? { counts.find_min_by(count => count) }
 
-// Passes idle shards from the workers with the most to those with the fewest.
+// Passes idle shards to the unpaused workers with the fewest, first from the paused workers, and
+// then from those with the most.
 pub fn Workers.even_out(edit self, consumers: Consumers, consumer: Name) {
   claim @only_shared(old self, consumers)
   claim if (old self).is_valid(consumers) { @is_valid(consumers) }
 
-  names = @names(consumer)
+  names = @unpaused_names(consumer)
+  if names.is_empty() { return }
   var counts = @counts(consumer, names)
+  for id in @idle_of_paused(consumers, consumer) {
+    taker = find_fewest(counts) else panic("some worker isn't paused")
+    @holds.put((consumer, id), Hold { holder: names[taker] })
+    counts[taker] += 1
+  }
+
   while find_fewest(counts) is some(taker) {
     (giver, id) = @next_to_give(consumers, consumer, names, counts, counts[taker]) else return
     @holds.put((consumer, id), Hold { holder: names[taker] })
