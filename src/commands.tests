@@ -529,7 +529,7 @@ test "the same holds over long histories" (seed: u64) {
   }))
 }
 
-// ## A model of workers, written from the words of the request for them
+// ## A model of workers, written from the words of the requests for them and for pausing
 
 const worker_names: [Str] = ["b", "a", "B", "a1"]
 
@@ -538,6 +538,7 @@ type Crew {
   log: Model = Model {},
   connections: List<Worker?> = [none],
   live: Map<Text, Worker> = Map(),
+  paused: Set<Text> = Set(),  // These are workers' ids, and not their names.
   holders: Map<Int, Text> = Map(),
   given: Map<Int, List<Int>> = Map(),
 }
@@ -550,8 +551,11 @@ fn Crew.is_idle(self, id: Int) -> Bool {
   @given[id].all(position => position < @log.checkpoint(id))
 }
 
+fn Crew.is_paused(self, name: Str) -> Bool { @paused.has(@live[name].id) }
+
+// This is a paused worker only if they all are.
 fn Crew.fewest(self) -> Text {
-  @live.keys().sorted_by(name => (@held_by(name).size, copy name))[0]
+  @live.keys().sorted_by(name => (@is_paused(name), @held_by(name).size, copy name))[0]
 }
 
 fn Crew.give_to_fewest(edit self, id: Int) {
@@ -564,6 +568,11 @@ fn Crew.share(edit self) {
   if @live.is_empty() { return }
   for id in @log.shards.keys() {
     if @log.may_read(id) and not @holders.has(id) { @give_to_fewest(id) }
+  }
+
+  if @live.keys().all(name => @is_paused(name)) { return }
+  for id in @holders.keys().sorted() {
+    if @is_paused(@holders[id]) and @is_idle(id) { @give_to_fewest(id) }
   }
 
   loop {
@@ -581,6 +590,7 @@ fn Crew.listing(self) -> Text {
     ids = @held_by(name)
     behind = ids.sum(id => @log.shards[id].updates.size - @log.checkpoint(id))
     reply.add("\n{name} shards={ids.map(id => "{id}").join(",")} behind={behind}")
+    if @is_paused(name) { reply.add(" paused") }
   }
 
   reply
@@ -657,6 +667,15 @@ fn Crew.add_spare_shards(edit self, edit state: State) {
   }
 }
 
+fn Crew.pause_or_resume(edit self, edit state: State, edit rng: random.Rng) {
+  (name, is_pause) = (worker_names[rng.below(worker_names.size)], rng.below(2) == 0)
+  reply = state.send(if is_pause { "PAUSE map {name}" } else { "RESUME map {name}" })
+  expect reply == if @live.has(name) { "OK" } else { "ERR no_worker" }
+  worker = @live.get(name) else return
+  if is_pause { @paused.add(worker.id) } else { @paused.swap_remove(worker.id) }
+  @share()
+}
+
 fn Crew.take_random_step(edit self, edit state: State, edit rng: random.Rng) {
   district = District.all[rng.below(District.all.size)]
   match rng.below(20) {
@@ -678,14 +697,16 @@ fn Crew.take_random_step(edit self, edit state: State, edit rng: random.Rng) {
   @share()
 }
 
-test "whatever workers do, shards are shared and requests are answered as the model says" (
-  seed: u64,
-) {
-  set_time_limit(120s)
+fn check_crew(seed: u64, has_pauses: Bool) {
   var rng = random.new(seed), state = state_after(["JOIN map"]), crew = Crew {}
   crew.add_spare_shards(edit state)
   for _ in 0..250 {
-    crew.take_random_step(edit state, edit rng)
+    if has_pauses and rng.below(6) == 0 {
+      crew.pause_or_resume(edit state, edit rng)
+    } else {
+      crew.take_random_step(edit state, edit rng)
+    }
+
     expect state.send("WORKERS map") == crew.listing()
 
     caller = crew.connections[rng.below(crew.connections.size)]
@@ -698,4 +719,16 @@ test "whatever workers do, shards are shared and requests are answered as the mo
         == crew.log.listing(id => not crew.is_anothers(caller, id) and crew.log.has_work(id))
     }
   }
+}
+
+test "whatever workers do, shards are shared and requests are answered as the model says" (
+  seed: u64,
+) {
+  set_time_limit(120s)
+  check_crew(seed, has_pauses: false)
+}
+
+test "the same holds while they're paused and resumed" (seed: u64) {
+  set_time_limit(120s)
+  check_crew(seed, has_pauses: true)
 }

@@ -844,3 +844,61 @@ test "an ending that a failed sync rolls back is made again once the disk works"
     expect map_workers().starts_with("OK 1\nb shards=2,3 ")
   })
 }
+
+// ## The cases that came with the request for pausing, which go on from one another
+
+fn two_of_three_workers_are_paused() {
+  start_workers(["a", "b", "c"])
+  expect send("c", "WAIT map 20") == ""
+  expect send("plain", "PAUSE map a") == "OK"
+  expect receive("c", 10ms) == "OK 1\n2 open size=1 checkpoint=0"
+  shares = "OK 3\na shards= behind=0 paused\nb shards=3 behind=1\nc shards=2 behind=1"
+  expect map_workers() == shares
+
+  expect send("a", "READY map\nREAD map 2") == "OK 0\nERR not_held"
+  expect write_bytes("a", "WAIT map 1\n", 900ms).bytes() == ""
+  expect receive("a", 200ms) == "OK 0"
+  expect send("plain", "PAUSE map a\nRESUME map b") == "OK\nOK"
+  expect map_workers() == shares
+
+  expect send("b", "READ map 3") == "OK 1 1 live\n0 ohio 40% counted"
+  expect send("b", "CHECKPOINT map 3 1\nPAUSE map b") == "OK\nOK"
+  expect map_workers()
+    == "OK 3\na shards= behind=0 paused\nb shards= behind=0 paused\nc shards=2,3 behind=1"
+}
+
+fn one_is_resumed_and_the_other_replaced() {
+  expect send("a", "WAIT map 20") == ""
+  expect send("plain", "APPEND utah 50% counted") == "OK 3 1"
+  expect receive("a", 1s) == ""
+  expect send("plain", "RESUME map a") == "OK"
+  expect receive("a", 10ms) == "OK 1\n3 open size=2 checkpoint=1"
+
+  scenarios.close("c")
+  wait(1s)
+  expect map_workers() == "OK 2\na shards=2,3 behind=2\nb shards= behind=0 paused"
+
+  expect send("d", "WORKER map b") == "OK"
+  shares = "OK 2\na shards=2 behind=1\nb shards=3 behind=1"
+  expect map_workers() == shares
+  expect gets_ended("b", "READY map\n")
+
+  expect send("plain", "PAUSE bars a\nPAUSE map c\nRESUME map c\nPAUSE map\nRESUME bars a b")
+    == "ERR no_consumer\nERR no_worker\nERR no_worker\nERR bad\nERR bad"
+  expect send("plain", "WORKERS map") == shares
+}
+
+test "paused workers are passed over until they're resumed or replaced" {
+  with_calm_windows(1_000_000, () => {
+    _ = send("producer", flood)
+    wait(10s)
+    expect send("producer", "APPEND iowa 30% counted\nAPPEND ohio 40% counted\nJOIN map")
+      == "OK 2 0\nOK 3 0\nOK"
+
+    scenarios.kill()
+    start(["--listen", "127.0.0.1:8090", "--calm-windows", "1000000"])
+    expect send("plain", "FINISH map 1 4").starts_with("OK 2")
+    two_of_three_workers_are_paused()
+    one_is_resumed_and_the_other_replaced()
+  })
+}
