@@ -902,3 +902,109 @@ test "paused workers are passed over until they're resumed or replaced" {
     one_is_resumed_and_the_other_replaced()
   })
 }
+
+// ## Pauses with timeouts, races and faults
+
+test "a paused worker times out like any other, and its pause ends with it" {
+  with_flags("--worker-timeout 1s", () => {
+    expect send("a", "JOIN map\nWORKER map a\nPAUSE map a\nWAIT map 10") == "OK\nOK\nOK"
+    expect receive("a", 11s) == "OK 0"
+    expect map_workers() == "OK 1\na shards=1 behind=0 paused"
+    wait(1s)
+    expect send("a", "RESUME map a") == "ERR no_worker"
+    expect send("new", "WORKER map a\nWORKERS map") == "OK\nOK 1\na shards=1 behind=0"
+  })
+}
+
+test "a pause ends when its worker hangs up, its consumer leaves or the server restarts" {
+  with_two_shards(() => {
+    expect send("a", "WORKER map a\nPAUSE map a") == "OK\nOK"
+    match each("hang up", "leave", "restart") {
+      "hang up" => scenarios.close("a")
+      "leave" => _ = send("desk", "LEAVE map\nJOIN map\nFINISH map 1 4")
+      else => {
+        scenarios.kill()
+        start(["--listen", "127.0.0.1:8090"])
+      }
+    }
+
+    wait(1s)
+    expect send("new", "PAUSE map a\nWORKER map a\nWORKERS map")
+      == "ERR no_worker\nOK\nOK 1\na shards=2,3 behind=1"
+  })
+}
+
+test "a read that races a pause either keeps its shard or gets nothing" {
+  with_two_shards(() => {
+    start_workers(["a", "b"])
+    (page, paused) = simulate(
+      only: [],
+      () => tasks.all(() => send("b", "READ map 3"), () => send("desk", "PAUSE map b")),
+    )
+
+    expect paused == "OK"
+    expect [page, send("a", "READ map 3")].sorted() == ["ERR not_held", "OK 1 1 live\n0 ohio 2"]
+  })
+}
+
+test "two workers that pause each other at once leave every shard with one of them" {
+  with_two_shards(() => {
+    start_workers(["a", "b"])
+    replies = simulate(
+      only: [],
+      () => tasks.all(() => send("a", "PAUSE map b"), () => send("b", "PAUSE map a")),
+    )
+
+    expect replies == ("OK", "OK")
+    expect [send("a", "WAIT map 0"), send("b", "WAIT map 0")].sorted() == ["OK 0", only_shard_3]
+    expect map_workers().contains(" shards=2,3 behind=1 paused")
+  })
+}
+
+test "a worker can be paused and resumed on a full disk" {
+  with_two_shards(() => {
+    start_workers(["a", "b"])
+    set_disk_fault(:full)
+    expect send("producer", "APPEND ohio 3") == "ERR down"
+    expect send("a", "PAUSE map a") == "OK"
+    expect map_workers() == "OK 2\na shards= behind=0 paused\nb shards=2,3 behind=1"
+    expect send("a", "RESUME map a\nREADY map") == "OK\n{only_shard_3}"
+  })
+}
+
+test "whatever fails, a pause that got OK lasts as long as its worker" {
+  with_two_shards(() => {
+    start_workers(["a", "b"])
+    (_, paused, _) = simulate(
+      () => tasks.all(
+        () => send("first", "APPEND iowa 2"),
+        () => send("desk", "PAUSE map a"),
+        () => send("second", "APPEND iowa 3"),
+      )
+    )
+
+    wait(2s)
+    shares = send("later", "WORKERS map")
+    expect shares.starts_with("OK")
+    if paused == "OK" and shares.lines().first_where(line => line.starts_with("a ")) is some(line) {
+      expect line.ends_with(" paused")
+    }
+  })
+}
+
+test "a pause that a failed sync rolls back gets ERR down, and leaves the workers as they were" {
+  with_two_shards(() => {
+    start_workers(["a", "b"])
+    set_disk_fault(:slow(1s))
+    for connection in ["first", "second"] {
+      expect write_bytes(connection, "APPEND ohio 3\n", 100ms).bytes() == ""
+    }
+
+    expect write_bytes("desk", "PAUSE map a\n", 100ms).bytes() == ""
+    set_disk_fault(:error)
+    expect receive("desk", 2s) == "ERR down"
+    set_disk_fault(:ok)
+    wait(2s)
+    expect map_workers().starts_with("OK 2\na shards=2 behind=0\nb shards=3 ")
+  })
+}

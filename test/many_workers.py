@@ -1,10 +1,11 @@
 #!/usr/bin/env python3
-"""Has 100 workers share 256 shards of the built server in a flood, and then loses most of them.
+"""Has 100 workers share 256 shards of the built server in a flood, and pauses and then loses most.
 
 The test runner sets PROGRAM and PORT. Set ROUNDS for a longer flood.
 """
 import contextlib
 import os
+import random
 import socket
 import subprocess
 import threading
@@ -85,12 +86,13 @@ class Producer(Client):
 
 
 def wait_until_drawn(producer, workers, worker_count):
-    """Also checks that the open shards end up shared evenly, with one holder each."""
+    """Also checks that the open shards end up shared evenly, each with one unpaused holder."""
     open_ids = sorted(shard[0] for shard in producer.listing("SHARDS")[1])
     deadline = time.monotonic() + 60
     while True:
         _, lines = producer.listing("WORKERS map")
-        shares = [line[1].removeprefix("shards=").split(",") for line in lines]
+        shares = [line[1].removeprefix("shards=").split(",")
+                  for line in lines if line[-1] != "paused"]
         if (len(lines) == worker_count and sorted(sum(shares, [])) == open_ids
                 and all(line[2] == "behind=0" for line in lines)):
             break
@@ -102,6 +104,25 @@ def wait_until_drawn(producer, workers, worker_count):
 
     assert max(map(len, shares)) - min(map(len, shares)) <= 1, lines
     assert set(drawn.values()) == {producer.rounds}
+
+
+def pause_and_resume(producer, workers):
+    """A pause may find its worker with a page in hand, and `draw` notices if that's used twice."""
+    def tell(command, indexes):
+        for index in indexes:
+            assert producer.ask(f"{command} map worker-{index}") == ["OK"]
+
+    choices = random.Random(1)
+    for _ in range(ROUNDS):
+        producer.send_round()
+        for command in "PAUSE", "RESUME":
+            tell(command, choices.sample(range(WORKERS), 5))
+    wait_until_drawn(producer, workers, WORKERS)
+
+    tell("PAUSE", range(WORKERS))
+    producer.send_round()
+    tell("RESUME", range(WORKERS))
+    wait_until_drawn(producer, workers, WORKERS)
 
 
 def flood(pool):
@@ -120,6 +141,8 @@ def flood(pool):
     for _ in range(ROUNDS):
         producer.send_round()
     wait_until_drawn(producer, workers, WORKERS)
+
+    pause_and_resume(producer, workers)
 
     workers_are_dying.set()
     for _ in range(ROUNDS):
