@@ -34,6 +34,13 @@ pub fn append(edit state: State, turn: Turn?, updates: [Update]) -> List<Place> 
 pub fn run(edit state: State, caller: Worker?, command: Command) -> Text {
   claim if (old state).is_valid() and succeeds { state.workers.is_valid(state.consumers) }
 
+  // **A pause does no harm.** Pausing and resuming end no worker, and move no checkpoint.
+  claim if command is :set_paused(_, _, _) {
+    identical(state.consumers, (old state).consumers) and every worker: Worker {
+      state.workers.is_live(worker) == (old state).workers.is_live(worker)
+    }
+  }
+
   match command {
     :join(name) => {
       state.consumers.join(name)

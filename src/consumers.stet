@@ -365,10 +365,10 @@ pub fn Consumers.checkpoint(edit self, shards: Shards, name: Name, id: ShardId, 
 }
 
 // The shard is confirmed, and no other has stopped being ready. Any that have become ready are this
-// consumer's, and none have if it was confirmed already.
+// consumer's. No other consumer's cursor has changed, and none has if it was confirmed already.
 pub spec fn Consumers.only_finished(self, before: Consumers, name: Name, id: ShardId) -> Bool {
   @has_confirmed(name, id) and identical(@names, before.names) and every who: Name, other: ShardId {
-    @is_unfinished(who, other) == before.is_unfinished(who, other)
+    @cursors.row((who, other)) == before.cursors.row((who, other))
       or (who == name
         and before.is_unfinished(name, id)
         and (other == id or @is_unfinished(who, other)))

@@ -87,9 +87,28 @@ spec fn Workers.is_shared(
   }
 }
 
+// Whether a worker is paused while another of its consumer's isn't.
+spec fn Workers.is_set_aside(self, consumer: Name, name: Name) -> Bool {
+  @members.row((consumer, name))?.is_paused == true
+    and any other: Name { @members.row((consumer, other))?.is_paused == false }
+}
+
+// **Pauses take effect.** No included consumer has an idle shard with a worker that's set aside.
+spec fn Workers.respects_pauses(self, consumers: Consumers, is_included: fn(Name) -> Bool) -> Bool {
+  every consumer: Name, id: ShardId {
+    if is_included(consumer)
+        and @holds.row((consumer, id)) is some(hold)
+        and @is_set_aside(consumer, hold.holder) {
+      not @is_idle(consumers, consumer, id)
+    }
+  }
+}
+
 // What holds after every change, as state.stet proves.
 pub spec fn Workers.is_valid(self, consumers: Consumers) -> Bool {
-  @has_no_leftovers(consumers) and @is_shared(consumers, (_, _) => true)
+  @has_no_leftovers(consumers)
+    and @is_shared(consumers, (_, _) => true)
+    and @respects_pauses(consumers, _ => true)
 }
 
 // **Busy shards stay.** Unless it has ended, a worker still holds each unfinished shard whose
@@ -247,11 +266,28 @@ pub fn Workers.begin(edit self, consumers: Consumers, worker: Worker) {
 
   claim if (old self).is_valid(consumers) { @is_valid(consumers) and @follows(old self, consumers) }
 
+  // A new worker isn't paused, even if the one that it replaces was.
+  claim if succeeds { not @is_paused(worker.consumer, worker.name) }
+
   consumers.check_joined(worker.consumer)
   if not @has_ended(worker) { panic("a worker begins only once") }
   @members.put((worker.consumer, worker.name), Member { id: worker.id })
   for id in @held_by(worker.consumer, worker.name) {
+    invariant every who: Name, other: ShardId {
+      @holds.row((who, other)) == (old @holds).row((who, other))
+        or (who == worker.consumer
+          and (old @holds).row((who, other))?.holder == worker.name
+          and @holds.row((who, other))?.holder == worker.name)
+    }
+
     @holds.put((worker.consumer, id), Hold { holder: worker.name })
+  }
+
+  // Only this consumer's shards now need sharing.
+  prove if (old self).is_valid(consumers) {
+    @has_no_leftovers(consumers)
+      and @is_shared(consumers, (who, _) => who != worker.consumer)
+      and @respects_pauses(consumers, who => who != worker.consumer)
   }
 
   @share(consumers, worker.consumer, consumers.ready_ids(worker.consumer))
@@ -303,6 +339,19 @@ pub fn Workers.set_paused(
   name: Name,
   is_paused: Bool,
 ) {
+  claim succeeds
+    == (consumers.has_joined(consumer) and (old @members).row((consumer, name)) is not none)
+
+  // It pauses or resumes that one worker and ends none, and a repeat changes nothing.
+  claim every who: Name, other: Name {
+    is_named = succeeds and who == consumer and other == name
+    @is_paused(who, other) == if is_named { is_paused } else { (old self).is_paused(who, other) }
+  }
+
+  claim every worker: Worker { @is_live(worker) == (old self).is_live(worker) }
+  claim if (old self).is_paused(consumer, name) == is_paused { identical(self, old self) }
+  claim if (old self).is_valid(consumers) { @is_valid(consumers) and @follows(old self, consumers) }
+
   consumers.check_joined(consumer)
   member = @members.get((consumer, name)) else fail Rejection.no_worker
   if member.is_paused == is_paused { return }
@@ -310,16 +359,42 @@ pub fn Workers.set_paused(
   @even_out(consumers, consumer)
 }
 
+fn Workers.held_by_paused(self, consumer: Name) -> List<ShardId> {
+  claim every id: ShardId {
+    result.has(id)
+      == (@holds.row((consumer, id)) is some(hold)
+        and @members.row((consumer, hold.holder))?.is_paused == true)
+  }
+
+  names = @members.all_with_key(it => it.paused, consumer).keys().map(key => key.1)
+  var held = List<ShardId>()
+  for done, name in names {
+    invariant every id: ShardId {
+      held.has(id) == (@holds.row((consumer, id)) is some(hold) and names[..done].has(hold.holder))
+    }
+
+    held += @held_by(consumer, name)
+  }
+
+  held
+}
+
 // Returns the idle shards that paused workers hold, oldest first.
 fn Workers.idle_of_paused(self, consumers: Consumers, consumer: Name) -> List<ShardId> {
-  paused = @members.all_with_key(it => it.paused, consumer).keys()
-  held = paused.flat_map(key => @held_by(consumer, key.1))
-  held
-    .filter(id => {
-      @holds.get((consumer, id)) is some(hold)
-        and hold.given <= consumers.cursor_at(consumer, id).checkpoint
-    })
-    .sorted()
+  claim every id: ShardId {
+    result.has(id)
+      == (@is_idle(consumers, consumer, id)
+        and @holds.row((consumer, id)) is some(hold)
+        and @members.row((consumer, hold.holder))?.is_paused == true)
+  }
+
+  var idle = @held_by_paused(consumer).filter(id => {
+    @holds.get((consumer, id)) is some(hold)
+      and hold.given <= consumers.cursor_at(consumer, id).checkpoint
+  })
+
+  idle.sort()
+  idle
 }
 
 // ## Sharing
@@ -360,12 +435,14 @@ pub fn Workers.release(
   @share(consumers, consumer, successors)
 }
 
-// All that has changed is that workers were given shards that were idle, or that nobody held.
+// All that has changed is that shards that were idle, or that nobody held, were given to workers
+// that aren't set aside.
 spec fn Workers.only_shared(self, before: Workers, consumers: Consumers) -> Bool {
   identical(@members, before.members) and every consumer: Name, id: ShardId {
     @holds.row((consumer, id)) == before.holds.row((consumer, id))
       or (@holds.row((consumer, id)) is some(hold)
         and @members.row((consumer, hold.holder)) is not none
+        and not @is_set_aside(consumer, hold.holder)
         and consumers.cursors.row((consumer, id)) is some(cursor)
         and if before.holds.row((consumer, id)) is some(was) {
           was.given <= cursor.checkpoint
@@ -382,7 +459,8 @@ fn Workers.share(edit self, consumers: Consumers, consumer: Name, ids: [ShardId]
   claim if are_ready { @only_shared(old self, consumers) }
   claim if are_ready
       and (old self).has_no_leftovers(consumers)
-      and (old self).is_shared(consumers, (who, id) => who != consumer or not ids.has(id)) {
+      and (old self).is_shared(consumers, (who, id) => who != consumer or not ids.has(id))
+      and (old self).respects_pauses(consumers, who => who != consumer) {
     @is_valid(consumers)
   }
 
@@ -415,18 +493,31 @@ fn find_fewest(counts: [Int]) -> Size? { counts.find_min_by(count => count) }
 // then from those with the most.
 pub fn Workers.even_out(edit self, consumers: Consumers, consumer: Name) {
   claim @only_shared(old self, consumers)
-  claim if (old self).is_valid(consumers) { @is_valid(consumers) }
+  claim if (old self).has_no_leftovers(consumers)
+      and (old self).is_shared(consumers, (_, _) => true)
+      and (old self).respects_pauses(consumers, who => who != consumer) {
+    @is_valid(consumers)
+  }
 
   names = @unpaused_names(consumer)
   if names.is_empty() { return }
   var counts = @counts(consumer, names)
-  for id in @idle_of_paused(consumers, consumer) {
+  given_up = @idle_of_paused(consumers, consumer)
+  for done, id in given_up {
+    invariant @only_shared(old self, consumers)
+    invariant every earlier in given_up[..done] {
+      @holds.row((consumer, earlier)) is some(hold) and names.has(hold.holder)
+    }
+
     taker = find_fewest(counts) else panic("some worker isn't paused")
     @holds.put((consumer, id), Hold { holder: names[taker] })
     counts[taker] += 1
   }
 
   while find_fewest(counts) is some(taker) {
+    invariant @only_shared(old self, consumers)
+    invariant @respects_pauses(consumers, who => who == consumer)
+
     (giver, id) = @next_to_give(consumers, consumer, names, counts, counts[taker]) else return
     @holds.put((consumer, id), Hold { holder: names[taker] })
     counts[giver] -= 1
