@@ -77,7 +77,9 @@ lines follow.
 | `JOIN name` | `OK`. A new consumer starts at shard 1, and an old one keeps its place |
 | `LEAVE name` | `OK`. The consumer's place is forgotten |
 | `WORKER consumer name` | `OK`. This connection is now one of that consumer's workers. It can do this once |
-| `WORKERS consumer` | `OK n`, and its workers in name order, as `a shards=2,3 behind=120`. `behind` totals those shards' updates that aren't behind the checkpoints |
+| `WORKERS consumer` | `OK n`, and its workers in name order, as `a shards=2,3 behind=120`. `behind` totals those shards' updates that aren't behind the checkpoints. A paused worker's line ends with ` paused` |
+| `PAUSE consumer name` | `OK`, once that worker is paused and its idle shards have gone to any that aren't |
+| `RESUME consumer name` | `OK`, once the pause is lifted and the shares are evened out |
 | `READY name` | `OK n`, and the shards that it may read now, oldest first |
 | `WAIT name seconds` | The same, but only those with updates past the checkpoint or an end to confirm. It waits for one, for up to 300 seconds or until the client closes its sending side |
 | `READ name shard [position]` | `OK n next rest`, and the updates from that position or the checkpoint, as `position key body` |
@@ -127,10 +129,12 @@ If using a page may take longer than `--worker-timeout`, send a request meanwhil
 
 **Sharing.** Each shard that the consumer may read is *held* by one worker. It's *idle* unless that
 worker has been given updates from it that aren't yet behind the checkpoint. After each change:
-1. Each shard that nobody holds, oldest first, goes to the worker with the fewest.
+1. Each shard that nobody holds, or that's idle with a paused worker, goes to the worker with the
+   fewest, oldest shard first.
 2. While any worker with an idle shard holds at least two more than the fewest, the one of those with
    the most gives its newest idle shard to the worker with the fewest.
 
+Only workers that aren't paused count as having the fewest or the most (see Pausing, if they all are).
 Ties go to the name that's first, byte by byte. While a consumer has workers, `READY`, `WAIT` and
 `FINISH` list only this connection's shards, and one that isn't a worker has none. `READ`,
 `CHECKPOINT` and `FINISH` on another's shard get `ERR not_held`, whatever their position.
@@ -140,6 +144,21 @@ shards, it's silent for `--worker-timeout` outside a `WAIT`, its consumer leaves
 The next holders go on from the checkpoints. Its `WAIT` under way, or its next `READY`, `WAIT`, `READ`,
 `CHECKPOINT` or `FINISH` for that consumer, gets `ERR ended`. A close or a timeout is noticed within
 two seconds, unless the disk has stalled or failed.
+
+**Pausing.** A slow worker holds back every key in its shards. `PAUSE map name`, on any connection, sets
+it aside, and `RESUME map name` brings it back. It stays connected and is still a worker, so its loop
+needs no change: its `WAIT` waits as usual, and it ends in the same ways. The pause ends with it, so a
+new connection that gives the same two names isn't paused.
+
+A paused worker still holds shards, and uses them as before, in two cases:
+- **A shard that isn't idle** stays until the worker checkpoints all that it was given, finishes the
+  shard or ends, so that no update is used twice. In the loop above, that's the page that it has in hand.
+- **If every worker is paused,** they keep their shards, so pausing never stops a chart. A shard that
+  nobody holds goes to the one with the fewest, and nothing is evened out until one is resumed or starts.
+
+Pausing a paused worker, or resuming one that isn't paused, answers `OK` and changes nothing. Both
+commands answer `ERR bad` for a missing, extra or malformed argument, then `ERR no_consumer`, and then
+`ERR no_worker` if the consumer has no worker of that name now. These leave the connection open.
 
 ## What's proved
 The proofs assume that the store's tables work as documented. They're about calls that return, so
@@ -182,12 +201,18 @@ has been replaced adds no update. That each connection is told apart from the ot
 - `READY`, `WAIT` and `FINISH` then list just the caller's share of what they would have listed. An
   ended worker is refused all five requests.
 - Each page that a worker is given is recorded, and the shard stays with that worker until the page
-  is behind the checkpoint, the shard is finished or the worker ends.
+  is behind the checkpoint, the shard is finished or the worker ends, even if it's paused.
 - `WORKER` ends just the earlier worker with the same two names, and one worker's ending ends no other.
+- `PAUSE` and `RESUME` are accepted exactly for a worker that the consumer has, and pause or resume just
+  that one. They end no worker and move no checkpoint, and a repeat changes nothing. A new worker
+  isn't paused.
+- While a consumer has a worker that isn't paused, no paused one holds an idle shard.
 
 Which worker gets which shard, that the shares are even, which error a refused request gets, the
 reply to `WORKERS`, and that a close or a timeout ends a worker are only tested. So is that workers
-who follow the loop get each update exactly once, which test/many_workers.py tries with 100 of them.
+who follow the loop get each update exactly once, which test/many_workers.py tries with 100 of them,
+pausing some as they read. That other requests leave a pause in place, and that a consumer with no
+paused worker is answered as if there were no pausing, are only tested too.
 
 **Splits and merges,** given a window's counts and the limits:
 - A shard is split only if its own keys would be over the limit without any one of them. So unless
