@@ -162,7 +162,8 @@ commands answer `ERR bad` for a missing, extra or malformed argument, then `ERR 
 
 ## What's proved
 The proofs assume that the store's tables work as documented. They're about calls that return, so
-they don't rule out a panic.
+they don't rule out a panic. And where a request is "accepted" or "isn't refused" below, the store
+may still fail it with `ERR down`.
 
 **Shards,** in every state that the server can save:
 - Exactly one open shard covers each key. An update is added at the end of that shard, which is newer
@@ -173,7 +174,8 @@ they don't rule out a panic.
 **Producers:** `PRODUCER` replaces just the earlier connections with that name, and a connection that
 has been replaced adds no update. That each connection is told apart from the others is only tested.
 
-**Consumers,** in those states. If one has workers, what's accepted and listed is narrowed as below:
+**Consumers,** in every state that the server can save. If one has workers, each of them gets only
+its own share of this (see the next list):
 - A read of a shard succeeds only if the consumer has confirmed the end of all its parents. By then it
   has confirmed every older shard that covered any of the same keys, and its checkpoints are past all
   their updates.
@@ -199,25 +201,30 @@ has been replaced adds no update. That each connection is told apart from the ot
   `CHECKPOINT` or `FINISH` of it is refused to everyone else, and accepted from its holder by the
   rules above. Anyone but an ended worker may repeat a `FINISH`.
 - `READY`, `WAIT` and `FINISH` then list just the caller's share of what they would have listed. An
-  ended worker is refused all five requests.
-- Each page that a worker is given is recorded, and the shard stays with that worker until the page
-  is behind the checkpoint, the shard is finished or the worker ends, even if it's paused.
+  ended worker is refused `READY`, `WAIT`, `READ`, `CHECKPOINT` and `FINISH` for its consumer.
+- Once a worker is given a page, it keeps that shard, paused or not, until the page is behind the
+  checkpoint, the shard is finished or the worker ends.
 - `WORKER` ends just the earlier worker with the same two names, and one worker's ending ends no other.
 - `PAUSE` and `RESUME` are accepted exactly for a worker that the consumer has, and pause or resume just
   that one. They end no worker and move no checkpoint, and a repeat changes nothing. A new worker
   isn't paused.
-- While a consumer has a worker that isn't paused, no paused one holds an idle shard.
+- While a consumer has a worker that isn't paused, no paused one holds a shard that the server counts
+  as idle.
 
-Which worker gets which shard, that the shares are even, which error a refused request gets, the
-reply to `WORKERS`, and that a close or a timeout ends a worker are only tested. So is that workers
-who follow the loop get each update exactly once, which test/many_workers.py tries with 100 of them,
-pausing some as they read. That other requests leave a pause in place, and that a consumer with no
-paused worker is answered as if there were no pausing, are only tested too.
+Only tested, for workers:
+- That a shard counts as idle as soon as all that its worker was given is behind the checkpoint. The
+  proof is just that it never does sooner.
+- That a close or a timeout ends a worker, and that other requests don't end one by mistake.
+- That a pause lasts until `RESUME` or its worker's end, and that a consumer with no paused worker is
+  answered as if there were no pausing.
+- Which worker gets which shard, that the shares are even, and the reply to `WORKERS`.
+- That workers who follow the loop get each update exactly once. test/many_workers.py tries that with
+  100 of them, pausing some as they read.
 
 **Splits and merges,** given a window's counts and the limits:
-- A shard is split only if its own keys would be over the limit without any one of them. So unless
-  the other keys together pass the limit, no traffic on one key splits anything.
-- No other boundary is more even, and each half has more than half of the limit.
+- A shard is split only if it's over `--busy-above` without its busiest key. So traffic on one key
+  splits nothing, unless the other keys together pass that limit.
+- No other boundary would divide its traffic more evenly, and each half gets more than half of that limit.
 - No split takes the open shards past `--max-shards`. A busy shard is left whole only if there's no
   room, and then no shard with less traffic is split.
 - Two neighbors are merged only if both have been quiet for `--calm-windows` windows in a row. Then
@@ -227,18 +234,20 @@ paused worker is answered as if there were no pausing, are only tested too.
 
 **Where the proofs stop.** They cover the pages and lists that replies are made from, and not the
 replies' text. Of the parser, they show only that an update's key and body are the bytes of its line.
-The meter is proved to add one to the key that it's given, until the window is full, but not to be
-given each update.
+Counting an update is proved to add one to its own key, until the window has seen 250,000 keys. That
+every update gets counted is only tested.
 
 **Checked as it runs.** A window's steps are saved only if the layout is still the one that they were
 planned for. Every change is also checked against the rules in src/shards.stet and src/consumers.stet,
 and isn't saved if it breaks one.
 
-**Only tested:** that each request reaches the right function, that a connection's updates are all
-saved and in the order that it sent them, the rest of parsing, the text of replies and when they're
-sent, the size of a page, when a `WAIT` wakes, that flags take effect, that each update is counted
-in its window, that each window's plan is made and carried out, which of two equal splits is chosen,
-and that steady traffic settles. So is that nothing is shown before it's on disk, and that confirmed
-writes survive crashes, power failures and disk faults. So that a consumer gets each key's updates
-in order, from end to end, is tested: against a model, in simulated races and faults, and on the
-built server by test/election_night.py.
+**Only tested:**
+- That a consumer gets each key's updates in order, from end to end. That's tried against a model, in
+  simulated races and faults, and on the built server by test/election_night.py.
+- That a connection's updates are all saved, in the order that it sent them.
+- That nothing is shown before it's on disk, and that confirmed writes survive crashes, power
+  failures and disk faults.
+- The rest of parsing, that each request reaches the right function, and which error a refused one gets.
+- The text of replies and when they're sent, the size of a page, and when a `WAIT` wakes.
+- That flags take effect, that each window's splits and merges are planned and carried out, which of
+  two equal splits is chosen, and that steady traffic settles.
