@@ -64,3 +64,66 @@ Not tried: a real power cut, or a stalled disk.
 In a scratch copy, `stet prove` still passed with each page recorded as one update longer than it
 was, and with `JOIN` ending all of its consumer's workers. The first would keep an idle shard with a
 paused worker, and the second would take a busy one from its holder. The committed code does neither.
+
+## 2027-01-08, of c536173
+A second review of the same code, looking where the first didn't. Two more bugs, one on an overloaded
+server and one on a failing disk. Neither loses a confirmed update or checkpoint.
+
+### Bugs
+**1. A worker that's never silent is timed out when the server itself is slow.**
+- *Input:* With 256 open shards and `map` caught up, restart with `--window 1h --worker-timeout 500ms`.
+  Three workers of `bars` each send `READY bars` 0.1 s after every reply. Then 2,000 other connections,
+  already open, send `WAIT map 60` together.
+- *Right answer:* The workers are answered late, and stay. They were never silent for over 0.11 s, and
+  NOTES.md says that the time that the server takes over a request doesn't count.
+- *What it did:* All three got `ERR ended`, in both runs. With 3,000 waits, so did a worker that was
+  checkpointing its page every 0.1 s as README.md advises. Another worker was then given the rest of
+  that page, so it was handed out twice.
+- *How likely:* It also happened at `100ms` with 500 waits, and at `1s` with 3,000. At the default `30s`,
+  freezing the server for 32 seconds (`SIGSTOP`, `SIGCONT`) ended 36 of 100 workers, though each had
+  sent a request a second after its last reply. A plain flood ended none of 100, even at `100ms`.
+
+**2. While syncs fail, `WORKER` gets no reply, and its retries can shut out readers.**
+- *Input:* `JOIN map`. Make the server's syncs fail, with
+  `strace -f -p PID -e inject=fsync,fdatasync:error=EIO`, and send an `APPEND`, which gets `ERR down`.
+  On a new connection, send `WORKER map a`.
+- *Right answer:* `ERR down` and a close, as NOTES.md says of this very case. `PRODUCER`, `RESUME` and
+  `JOIN` each got that in 0.1 s.
+- *What it did:* Nothing in 80 seconds. `ERR down` comes only once the disk works again. A worker's
+  `READ` got its `ERR down`, but that connection wasn't closed until then either.
+- *The harm:* A try keeps its place even after the client has closed. Under `ulimit -n 256`, which has
+  room for 160 connections, 200 such tries left a new reader with `ERR busy`. Without them, `READ` works
+  while syncs fail. The places were freed when the disk recovered.
+
+### For the owner to decide
+Each of these was seen, and neither README.md nor NOTES.md warns of it.
+- **Starting a chart afresh can skip updates without warning.** A builder that isn't a worker reads
+  five updates. The desk sends `LEAVE map` and `JOIN map`, to redraw from the start. The builder's
+  `CHECKPOINT map 1 5` then gets `OK`, and the new chart's `READ map 1` gives none of the five.
+- **Waiting is costly even with no traffic.** Over 256 shards, 1,000 `WAIT`s by connections that aren't
+  workers took a fifth to a half of the server's core. 3,000 took all of it, and each other request then
+  took 0.4 to 1.7 seconds. Over 4,096 shards, 300 took nine tenths.
+- **A growing log runs out of open files,** and `APPEND` then gets `ERR down` with disk and memory to
+  spare. With a hard limit of 1,024 files and every connection in use, that came at 12 GB. With 256, it
+  came at 1 to 1.5 GB, or at 8 to 11 GB with one client. It passed after a rest or a restart, and came
+  back as the flood went on. The log's message is "the system reported an error".
+- **One damaged bit in a large log stops a chart there.** The server started as usual. After 97,798 of
+  200,000 updates, `READ` got `ERR down`, which README.md's loop answers by trying again. The log says to
+  copy the file from a backup, and README.md doesn't say how to make one.
+- **A stalled disk counts as calm.** In a steady flood with `--window 500ms`, a stall of 7 seconds
+  merged 64 shards into 32. They were split again a window later.
+
+### Also tried, with nothing wrong
+All of this was on the built server.
+- 1,200 windows against a new model of splits and merges, with ties, Unicode keys and no room to split.
+  All 886 splits and 857 merges matched.
+- Syncs stalled for over a minute, and writes failing as on a full disk. Readers went on and saw nothing
+  unsaved, and the server recovered by itself.
+- One folder passed through three older builds to this one, and back, after kills and after clean stops.
+- The folder or its log files removed, moved or replaced while in use, and one store inside another.
+- A 200 MB store with a file missing, cut short or swapped, each of which was refused with exit code 4.
+- A restart and then `LEAVE` after memory filled, and 300 workers' last checkpoints at a shutdown.
+- 50,000 connections that each named a producer and a worker and left mid-`WAIT`, which leaked nothing.
+- A client that floods the server with reads, lists or bad requests, which didn't hold up appends.
+
+Not tried: a real power cut, or a real network's lost packets.
