@@ -1008,3 +1008,52 @@ test "a pause that a failed sync rolls back gets ERR down, and leaves the worker
     expect map_workers().starts_with("OK 2\na shards=2 behind=0\nb shards=3 ")
   })
 }
+
+// ## The cases that came with the report of five faults, which go on from one another
+
+// Shard 1 is closed with four updates. "map" may read shard 2, and the second update of shard 3.
+fn with_reported_data(scenario: fn()) {
+  with_calm_windows(1_000_000, () => {
+    _ = send("producer", flood)
+    wait(10s)
+    _ = send(
+      "producer",
+      "APPEND iowa 30% counted\nAPPEND ohio 40% counted\nAPPEND utah 50% counted",
+    )
+    expect send("producer", "JOIN map\nFINISH map 1 4\nCHECKPOINT map 3 1").ends_with("\nOK")
+    scenarios.kill()
+    start(["--listen", "127.0.0.1:8090", "--window", "1h"])
+    scenario()
+  })
+}
+
+const all_of_shard_1 = "OK 4 4 end\n0 iowa 1\n1 maine 1\n2 ohio 1\n3 utah 1"
+
+fn a_chart_is_started_afresh_under_its_readers() {
+  expect send("P", "JOIN bars") == "OK"
+  for reader in ["A", "B", "C", "D"] { expect send(reader, "READ bars 1") == all_of_shard_1 }
+  expect send("P", "LEAVE bars") == "OK"
+  expect send("A", "CHECKPOINT bars 1 4") == "ERR no_consumer"
+
+  expect send("P", "JOIN bars") == "OK"
+  expect gets_ended("A", "CHECKPOINT bars 1 4\n")
+  expect gets_ended("B", "FINISH bars 1 4\n")
+  expect gets_ended("C", "READ bars 1 4\n")
+  expect send("P", "READY bars") == "OK 1\n1 closed size=4 checkpoint=0"
+}
+
+fn a_reader_joins_the_new_chart() {
+  expect send("D", "READY bars") == "OK 1\n1 closed size=4 checkpoint=0"
+  expect send("D", "READ map 2") == "OK 1 1 live\n0 iowa 30% counted"
+  expect send("D", "JOIN bars\nREAD bars 1\nCHECKPOINT bars 1 2") == "OK\n{all_of_shard_1}\nOK"
+  expect send("P", "JOIN bars") == "OK"
+  expect send("D", "CHECKPOINT bars 1 3") == "OK"
+  expect send("E", "CHECKPOINT bars 1 4") == "OK"
+}
+
+test "the reported cases are answered as they ask" {
+  with_reported_data(() => {
+    a_chart_is_started_afresh_under_its_readers()
+    a_reader_joins_the_new_chart()
+  })
+}
