@@ -33,6 +33,8 @@ sharing then passes it over. In two cases that would break a rule below, so the 
 10. Pausing and resuming end no worker, and move no checkpoint.
 11. While a consumer has a worker that isn't paused, no paused one holds an idle shard.
 12. A consumer with no paused worker is answered as if there were no pausing.
+13. A connection that read for a chart that has left can't move the new chart's place, until it joins
+    that one itself.
 
 ## Other rules
 - Shards are numbered from 1 in the order that they're made, and a split's left half comes first.
@@ -51,6 +53,8 @@ sharing then passes it over. In two cases that would break a rule below, so the 
   Nothing then stops two of them from reading the same shard.
 - A `WORKER` that's refused doesn't use up the connection's one chance. To every consumer but its
   own, a worker is an ordinary connection, even after it has ended.
+- A `READ` that returns no updates counts as having read for a chart. A connection's `JOIN` is for the
+  chart that has the name then, so if that one leaves too, the connection has to join the next.
 - A pause ends with its worker, so a takeover, a timeout, a `LEAVE` or a restart lifts it.
 - A worker that has ended may still send `PAUSE` and `RESUME`, as it may `WORKERS`.
 - At most 16 workers' requests wait for the store at once, so that appends don't wait behind them all.

@@ -96,10 +96,18 @@ updates, and send `FINISH` with `next` if the read said `end`, or else `CHECKPOI
 listed only after both its parents are finished. After a crash it gets the updates since its last
 checkpoint again. `JOIN`, `CHECKPOINT` and `FINISH` are safe to repeat.
 
+**Starting a chart afresh** takes `LEAVE` and then `JOIN`. A connection that had read for the old chart
+then gets `ERR ended` for its `READ`, `CHECKPOINT` or `FINISH` of that name, which changes nothing. Only
+`ERR bad` and `ERR no_consumer` come first. Its own `JOIN` or `WORKER` for the name lifts this, though
+an ended worker stays ended. But a connection that hasn't read is taken at its word. So a builder should:
+- On `ERR ended`, drop the updates in hand and what it has drawn, connect again, and go on from `WAIT`.
+- Send only positions that it got from a `READ` on the same connection, since its last `JOIN`. After a
+  lost connection, it reads again from the checkpoint.
+
 **Six errors close the connection:** `unknown` (not a command), `too_long`, `busy` (too many
-connections), `replaced` (by the same producer's next connection), `ended` (as a worker) and `down`
-(the disk failed, or it or memory is full). After `down` or a lost connection, the unanswered writes
-may or may not have been saved.
+connections), `replaced` (by the same producer's next connection), `ended` (as a worker, or as a reader of
+a chart that has left) and `down` (the disk failed, or it or memory is full). After `down` or a lost
+connection, the unanswered writes may or may not have been saved.
 
 **A producer** begins each connection with `PRODUCER` and a name that it alone uses, and waits for the
 `OK`. Then it sends its unanswered updates again, in order, so a body is best written as a total and
@@ -175,7 +183,7 @@ may still fail it with `ERR down`.
 has been replaced adds no update. That each connection is told apart from the others is only tested.
 
 **Consumers,** in every state that the server can save. If one has workers, each of them gets only
-its own share of this (see the next list):
+its own share of this, and a connection that's on an old chart is refused (see below for both):
 - A read of a shard succeeds only if the consumer has confirmed the end of all its parents. By then it
   has confirmed every older shard that covered any of the same keys, and its checkpoints are past all
   their updates.
@@ -196,10 +204,15 @@ its own share of this (see the next list):
 - A consumer that has joined always has a shard that it may read. `WAIT` has one to list for as long
   as any update, in any shard, isn't behind the consumer's checkpoint.
 
+**Charts that are started afresh:** a new chart is never taken for an earlier one with the same name.
+A connection that's on record as reading an earlier one is refused `READ`, `CHECKPOINT` and `FINISH`,
+and moves none of the new chart's checkpoints. That each connection's reads and joins are recorded is
+only tested.
+
 **Workers,** after every change:
 - While a consumer has workers, each shard that it may read is held by exactly one of them. A `READ`,
   `CHECKPOINT` or `FINISH` of it is refused to everyone else, and accepted from its holder by the
-  rules above. Anyone but an ended worker may repeat a `FINISH`.
+  rules above. Anyone but an ended worker, or a reader of an old chart, may repeat a `FINISH`.
 - `READY`, `WAIT` and `FINISH` then list just the caller's share of what they would have listed. An
   ended worker is refused `READY`, `WAIT`, `READ`, `CHECKPOINT` and `FINISH` for its consumer.
 - Once a worker is given a page, it keeps that shard, paused or not, until the page is behind the

@@ -1,5 +1,6 @@
 // Carries out requests on the State, and words their replies. Nothing here waits.
 import ./consumers { Cursor, Name }
+import ./editions { Edition, Reader }
 import ./layout { ShardId }
 import ./producers { Turn }
 import ./protocol { Command, Query }
@@ -31,8 +32,26 @@ pub fn append(edit state: State, turn: Turn?, updates: [Update]) -> List<Place> 
   updates.map(update => state.shards.append(update))
 }
 
-pub fn run(edit state: State, caller: Worker?, command: Command) -> Text {
+pub fn join(edit state: State, name: Name) -> Edition {
   claim if (old state).is_valid() and succeeds { state.workers.is_valid(state.consumers) }
+  claim if succeeds { result == state.editions.current(name) }
+
+  is_new = not state.consumers.has(name)
+  state.consumers.join(name)
+  if is_new { state.editions.begin(name) }
+  state.editions.current(name)
+}
+
+pub fn run(edit state: State, caller: Worker?, reader: Reader, command: Command) -> Text {
+  claim if (old state).is_valid() and succeeds { state.workers.is_valid(state.consumers) }
+
+  // **No skipped updates.** A connection that read for a chart that has left moves none of the new
+  // chart's checkpoints, and confirms none of its shards.
+  claim every name: Name, id: ShardId {
+    if is_outdated(old state, reader, name) and state.consumers.has_joined(name) {
+      state.consumers.cursors.row((name, id)) == (old state).consumers.cursors.row((name, id))
+    }
+  }
 
   // **A pause does no harm.** Pausing and resuming end no worker, and move no checkpoint.
   claim if command is :set_paused(_, _, _) {
@@ -42,17 +61,14 @@ pub fn run(edit state: State, caller: Worker?, command: Command) -> Text {
   }
 
   match command {
-    :join(name) => {
-      state.consumers.join(name)
-      prove if (old state).is_valid() { state.workers.is_valid(state.consumers) }
-    }
     :leave(name) => {
       state.consumers.leave(name)
+      state.editions.end(name)
       state.workers.end_all(name)
     }
-    :checkpoint(name, id, position) => checkpoint(edit state, caller, name, id, position)
+    :checkpoint(name, id, position) => checkpoint(edit state, caller, reader, name, id, position)
     :finish(name, id, position) => {
-      successors = finish(edit state, caller, name, id, position)
+      successors = finish(edit state, caller, reader, name, id, position)
       return cursor_listing(state, successors)
     }
     :set_paused(consumer, name, is_paused) =>
@@ -62,9 +78,20 @@ pub fn run(edit state: State, caller: Worker?, command: Command) -> Text {
   "OK\n"
 }
 
+spec fn is_outdated(state: State, reader: Reader, name: Name) -> Bool {
+  reader.is_outdated(state.editions, state.consumers, name)
+}
+
 // Whether a shard is ready, and is the caller's to use.
-spec fn may_read(state: State, caller: Worker?, name: Name, id: ShardId) -> Bool {
-  state.consumers.is_ready(state.shards, name, id) and state.workers.admits(caller, name, id)
+spec fn may_read(state: State, caller: Worker?, reader: Reader, name: Name, id: ShardId) -> Bool {
+  state.consumers.is_ready(state.shards, name, id)
+    and state.workers.admits(caller, name, id)
+    and not is_outdated(state, reader, name)
+}
+
+fn check_may_use(state: State, caller: Worker?, reader: Reader, name: Name, id: ShardId) {
+  reader.check_current(state.editions, state.consumers, name)
+  state.workers.check_may_use(caller, name, id)
 }
 
 // Whether this is the page from `start`, or else from the checkpoint.
@@ -78,23 +105,30 @@ spec fn is_within(state: State, id: ShardId, position: Size?) -> Bool {
 }
 
 // For a connection that never became one of this consumer's workers.
-pub fn read_page(state: State, name: Name, id: ShardId, start: Size?) -> Page {
+pub fn read_page(state: State, reader: Reader, name: Name, id: ShardId, start: Size?) -> Page {
   claim if state.is_valid() {
-    succeeds == (may_read(state, none, name, id) and is_within(state, id, start))
+    succeeds == (may_read(state, none, reader, name, id) and is_within(state, id, start))
   }
 
   claim if state.is_valid() and succeeds { is_page(state, name, id, start, result) }
 
-  state.workers.check_may_use(none, name, id)
+  check_may_use(state, none, reader, name, id)
   state.consumers.read(state.shards, name, id, start)
 }
 
 // A worker's read is a change, so that its shard can't be passed on between reading the page and
 // recording that it was given.
-pub fn give_page(edit state: State, worker: Worker, id: ShardId, start: Size?) -> Page {
+pub fn give_page(
+  edit state: State,
+  worker: Worker,
+  reader: Reader,
+  id: ShardId,
+  start: Size?,
+) -> Page {
   claim if (old state).is_valid() {
     succeeds
-      == (may_read(old state, worker, worker.consumer, id) and is_within(old state, id, start))
+      == (may_read(old state, worker, reader, worker.consumer, id)
+        and is_within(old state, id, start))
   }
 
   claim if (old state).is_valid() and succeeds {
@@ -103,16 +137,23 @@ pub fn give_page(edit state: State, worker: Worker, id: ShardId, start: Size?) -
         or state.workers.has_given(worker, id, result.start + result.updates.size))
   }
 
-  state.workers.check_may_use(worker, worker.consumer, id)
+  check_may_use(state, worker, reader, worker.consumer, id)
   page = state.consumers.read(state.shards, worker.consumer, id, start)
   state.workers.record_given(worker.consumer, id, page)
   page
 }
 
-fn checkpoint(edit state: State, caller: Worker?, name: Name, id: ShardId, position: Size) {
+fn checkpoint(
+  edit state: State,
+  caller: Worker?,
+  reader: Reader,
+  name: Name,
+  id: ShardId,
+  position: Size,
+) {
   claim if (old state).is_valid() {
     succeeds
-      == (may_read(old state, caller, name, id)
+      == (may_read(old state, caller, reader, name, id)
         and is_within(old state, id, position)
         and (old state).consumers.cursors.row((name, id)) is some(was)
         and was.checkpoint <= position)
@@ -120,7 +161,7 @@ fn checkpoint(edit state: State, caller: Worker?, name: Name, id: ShardId, posit
 
   claim if (old state).is_valid() { state.is_valid() }
 
-  state.workers.check_may_use(caller, name, id)
+  check_may_use(state, caller, reader, name, id)
   state.consumers.checkpoint(state.shards, name, id, position)
   state.workers.even_out(state.consumers, name)
 }
@@ -129,16 +170,18 @@ fn checkpoint(edit state: State, caller: Worker?, name: Name, id: ShardId, posit
 fn finish(
   edit state: State,
   caller: Worker?,
+  reader: Reader,
   name: Name,
   id: ShardId,
   position: Size,
 ) -> List<(ShardId, Cursor)> {
-  // Anyone but an ended worker may repeat a confirmation.
+  // Anyone but an ended worker or an outdated reader may repeat a confirmation.
   claim if (old state).is_valid() {
     is_repeat = (old state).consumers.has_confirmed(name, id)
       and not (old state).workers.is_ended(caller, name)
+      and not is_outdated(old state, reader, name)
     succeeds
-      == ((may_read(old state, caller, name, id) or is_repeat)
+      == ((may_read(old state, caller, reader, name, id) or is_repeat)
         and state.shards.by_id.row(id) is some(shard)
         and not shard.is_open()
         and position == shard.size)
@@ -149,11 +192,11 @@ fn finish(
       and state.consumers.lists(
         name,
         result,
-        next => state.shards.has_parent(next, id) and may_read(state, caller, name, next),
+        next => state.shards.has_parent(next, id) and may_read(state, caller, reader, name, next),
       )
   }
 
-  state.workers.check_may_use(caller, name, id)
+  check_may_use(state, caller, reader, name, id)
   state.consumers.finish(state.shards, name, id, position)
   successors = state.consumers.ready_after(state.shards, name, id)
   state.workers.release(state.consumers, name, id, successors.map(each => each.0))

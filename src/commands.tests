@@ -15,14 +15,19 @@ fn State.send(edit self, line: Str) -> Text { @send_as(none, line) }
 // Returns the reply to a line. As in the store, a rejected request's edits are discarded.
 fn State.send_as(edit self, caller: Worker?, line: Str) -> Text {
   var draft = copy self
+  reader = Reader.new()
   reply = match protocol.parse(line) {
     :producer(_) | :worker(_, _) => panic("only a connection can name itself")
+    :join(name) => {
+      _ = join(edit draft, name)
+      "OK"
+    }
     :append(update) => appended(append(edit draft, none, [update])[0])
     :query(query) => answer(draft, caller, query)
-    :command(command) => run(edit draft, caller, command)
+    :command(command) => run(edit draft, caller, reader, command)
     :read(name, id, start) => page_listing(match workers.worker_for(caller, name) {
-      some(worker) => give_page(edit draft, worker, id, start)
-      none => read_page(draft, name, id, start)
+      some(worker) => give_page(edit draft, worker, reader, id, start)
+      none => read_page(draft, reader, name, id, start)
     })
     :wait(name, _) => news(draft, caller, name)
   } catch Rejection(reason) {
@@ -76,7 +81,8 @@ test "a consumer reads from its own checkpoint, or from where it says" {
 fn check_round_trip(key: Key, body: Body) {
   var state = state_after(["JOIN map"])
   expect state.send("APPEND {key} {body}") == "OK 1 0"
-  expect page_listing(read_page(state, "map", ShardId(1), none)) == "OK 1 1 live\n0 {key} {body}\n"
+  expect page_listing(read_page(state, Reader.new(), "map", ShardId(1), none))
+    == "OK 1 1 live\n0 {key} {body}\n"
 }
 
 test "an update is read back byte for byte" (key: Key, body: Body) { check_round_trip(key, body) }

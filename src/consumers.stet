@@ -252,8 +252,10 @@ pub fn Consumers.leave(edit self, name: Name) {
   _ = @cursors.remove_range(:under(name))
 }
 
+pub fn Consumers.has(self, name: Name) -> Bool { @names.has(name) }
+
 pub fn Consumers.check_joined(self, name: Name) {
-  if not @names.has(name) { fail Rejection.no_consumer }
+  if not @has(name) { fail Rejection.no_consumer }
 }
 
 // Whether a list has just the wanted shards, oldest first, each with the consumer's cursor on it.

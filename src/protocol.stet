@@ -12,6 +12,7 @@ const max_wait_seconds = 300
 pub type Request =
   | producer(Name)
   | worker(consumer: Name, name: Name)
+  | join(Name)
   | append(Update)
   | query(Query)
   | command(Command)
@@ -21,7 +22,6 @@ pub type Request =
 pub type Query = shards | shard(ShardId) | workers(Name) | ready(Name)
 
 pub type Command =
-  | join(Name)
   | leave(Name)
   | checkpoint(name: Name, shard: ShardId, position: Size)
   | finish(name: Name, shard: ShardId, position: Size)
@@ -51,7 +51,7 @@ pub fn parse(line: [u8]) -> Request {
     ["READY", name] => :query(:ready(parse_name(name)))
     ["READ", name, id] => :read(parse_name(name), parse_shard(id), none)
     ["READ", name, id, start] => :read(parse_name(name), parse_shard(id), parse_number(start))
-    ["JOIN", name] => :command(:join(parse_name(name)))
+    ["JOIN", name] => :join(parse_name(name))
     ["LEAVE", name] => :command(:leave(parse_name(name)))
     ["CHECKPOINT", name, id, position] =>
       :command(:checkpoint(parse_name(name), parse_shard(id), parse_number(position)))

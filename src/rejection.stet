@@ -15,4 +15,4 @@ pub type Rejection =
   | named        // The connection has already named its producer, or its worker.
   | replaced     // Another connection has named the same producer since.
   | not_held     // The consumer has workers, and another connection holds the shard.
-  | ended        // The connection was one of the consumer's workers, and no longer is.
+  | ended        // The connection's worker has ended, or the chart that it read for has left.

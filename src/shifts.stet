@@ -4,6 +4,7 @@ import tasks
 import server/listener
 import server/rules
 import ./consumers { Name }
+import ./editions { Edition }
 import ./state { database }
 import ./workers { Worker }
 
@@ -12,13 +13,18 @@ const retry_delay = 200ms
 // The worker ends when this is dropped, even by a panic or a limit.
 pub unique type Shift { pub readonly worker: Worker, timeout: Duration } cleanup end(worker)
 
-pub fn begin(consumer: Name, name: Name, timeout: Duration) -> Shift {
+// Also returns the edition that the worker is for.
+pub fn begin(consumer: Name, name: Name, timeout: Duration) -> (Shift, Edition) {
   worker = Worker { consumer, name, id: codec.hex(Random.bytes(16)) }
 
   // This comes first, since a change that fails or is stopped may still have taken effect.
   shift = Shift { worker, timeout }
-  database.change(rules.no_caller(), (state, _) => state.workers.begin(state.consumers, worker))
-  shift
+  edition = database.change(rules.no_caller(), (state, _) => {
+    state.workers.begin(state.consumers, worker)
+    state.editions.current(consumer)
+  })
+
+  (shift, edition)
 }
 
 // Runs a wait for the client, and ends its worker if that outlasts the timeout. The wait goes on,

@@ -2,6 +2,7 @@
 import server/saved_state
 import server/store
 import ./consumers { Consumers }
+import ./editions { Editions }
 import ./producers { Producers }
 import ./shards { Shards }
 import ./workers { Workers }
@@ -9,6 +10,7 @@ import ./workers { Workers }
 pub type State {
   pub shards: Shards = Shards.new(),
   pub consumers: Consumers = Consumers.new(),
+  pub editions: Editions = Editions.new(),
   pub producers: Producers = Producers.new(),
   pub workers: Workers = Workers.new(),
 }
@@ -33,13 +35,21 @@ pub State is saved_state.Stored {
 
       // Nor does one take a shard from a worker that's busy with it.
       proved require if before.is_valid() { after.workers.follows(before.workers, after.consumers) }
+
+      // Nor can one pass a new chart off as an earlier one with the same name.
+      proved require if before.is_valid() {
+        after.editions.follows(before.editions, before.consumers, after.consumers)
+      }
     }
   }
 }
 
 // A new store is valid, and `rules` proves that every change keeps it so.
 pub spec fn State.is_valid(self) -> Bool {
-  @shards.is_valid() and @consumers.is_valid(@shards) and @workers.is_valid(@consumers)
+  @shards.is_valid()
+    and @consumers.is_valid(@shards)
+    and @editions.is_valid()
+    and @workers.is_valid(@consumers)
 }
 
 pub proof fn new_state_is_valid() { claim State {}.is_valid() }

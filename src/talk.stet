@@ -9,6 +9,7 @@ import server/rules
 import server/store
 import ./commands
 import ./consumers { Name }
+import ./editions { Reader }
 import ./layout { ShardId }
 import ./producers { Turn }
 import ./protocol
@@ -40,6 +41,7 @@ data Session {
   worker_timeout: Duration,
   turn: Turn? = none,
   shift: Shift? = none,
+  reader: Reader = Reader.new(),
   has_hung_up: Bool = false,
 }
 
@@ -102,7 +104,18 @@ fn respond(
     }
     :worker(consumer, name) => {
       if session.shift is not none { fail Rejection.named }
-      session.shift = shifts.begin(consumer, name, session.worker_timeout)
+      (shift, edition) = shifts.begin(consumer, name, session.worker_timeout)
+      session.shift = shift
+      session.reader.record_join(consumer, edition)
+      "OK\n"
+    }
+    :join(name) => {
+      edition = queue_if_worker(
+        caller,
+        () => database.change(rules.no_caller(), (state, _) => commands.join(edit state, name)),
+      )
+
+      session.reader.record_join(name, edition)
       "OK\n"
     }
     :append(update) => append(session.turn, [update] + take_arrived_updates(edit connection))
@@ -112,15 +125,16 @@ fn respond(
       caller,
       () => database.change(rules.no_caller(), (state, tx) => {
         if command is :set_paused(_, _, _) { tx.allow_when_full() }  // It adds no data.
-        commands.run(edit state, caller, command)
+        commands.run(edit state, caller, session.reader, command)
       }),
     )
-    :read(name, id, start) => queue_if_worker(caller, () => read_updates(caller, name, id, start))
+    :read(name, id, start) =>
+      queue_if_worker(caller, () => read_updates(caller, edit session.reader, name, id, start))
     :wait(name, limit) => wait_for_news(edit connection, edit session, name, limit)
   }
 }
 
-fn queue_if_worker<E>(caller: Worker?, answer: fn() -> Text fails E) -> Text {
+fn queue_if_worker<R, E>(caller: Worker?, answer: fn() -> R fails E) -> R {
   if caller is none { return answer() }
   semaphore.with_permit(WorkerQueue, () => answer()) catch tasks.CancelReason(_) {
     fail listener.EndReason.aborted
@@ -165,17 +179,26 @@ fn append(turn: Turn?, updates: [Update]) -> Text {
   places.map(place => commands.appended(place)).join("")
 }
 
-fn read_updates(caller: Worker?, name: Name, id: ShardId, start: Size?) -> Text {
-  worker = workers.worker_for(caller, name) else return store.read_state(
-    database.state(),
-    state => commands.page_listing(commands.read_page(state, name, id, start)),
-  )
+// The page and its edition come from one state, since the chart may be started afresh at any time.
+fn read_updates(
+  caller: Worker?,
+  edit reader: Reader,
+  name: Name,
+  id: ShardId,
+  start: Size?,
+) -> Text {
+  (page, edition) = if workers.worker_for(caller, name) is some(worker) {
+    database.change(rules.no_caller(), (state, tx) => {
+      tx.allow_when_full()  // Any other read works when memory is short, too.
+      (commands.give_page(edit state, worker, reader, id, start), state.editions.current(name))
+    })
+  } else {
+    store.read_state(database.state(), state => {
+      (commands.read_page(state, reader, name, id, start), state.editions.current(name))
+    })
+  }
 
-  page = database.change(rules.no_caller(), (state, tx) => {
-    tx.allow_when_full()  // Any other read works when memory is short, too.
-    commands.give_page(edit state, worker, id, start)
-  })
-
+  reader.record_read(name, edition)
   commands.page_listing(page)
 }
 
