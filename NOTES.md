@@ -35,6 +35,7 @@ sharing then passes it over. In two cases that would break a rule below, so the 
 12. A consumer with no paused worker is answered as if there were no pausing.
 13. A connection that read for a chart that has left can't move the new chart's place, until it joins
     that one itself.
+14. A worker ends only in the ways that README.md lists.
 
 ## Other rules
 - Shards are numbered from 1 in the order that they're made, and a split's left half comes first.

@@ -218,6 +218,8 @@ only tested.
 - Once a worker is given a page, it keeps that shard, paused or not, until the page is behind the
   checkpoint, the shard is finished or the worker ends.
 - `WORKER` ends just the earlier worker with the same two names, and one worker's ending ends no other.
+  `LEAVE` ends just its own consumer's workers. `JOIN`, `APPEND`, `READ`, `CHECKPOINT` and `FINISH`, once
+  they're carried out, have ended none.
 - `PAUSE` and `RESUME` are accepted exactly for a worker that the consumer has, and pause or resume just
   that one. They end no worker and move no checkpoint, and a repeat changes nothing. A new worker
   isn't paused.
@@ -227,7 +229,7 @@ only tested.
 Only tested, for workers:
 - That a shard counts as idle as soon as all that its worker was given is behind the checkpoint. The
   proof is just that it never does sooner.
-- That a close or a timeout ends a worker, and that other requests don't end one by mistake.
+- That a close or a timeout ends a worker, and that neither is seen where there was none.
 - That a pause lasts until `RESUME` or its worker's end, and that a consumer with no paused worker is
   answered as if there were no pausing.
 - Which worker gets which shard, that the shares are even, and the reply to `WORKERS`.

@@ -27,6 +27,7 @@ pub fn append(edit state: State, turn: Turn?, updates: [Update]) -> List<Place> 
   // **No late updates.** A connection that has been replaced adds nothing, and no other is refused.
   claim succeeds == (turn is not some(held) or (old state).producers.is_current(held))
   claim succeeds or identical(state, old state)
+  claim identical(state.workers, (old state).workers)
 
   if turn is some(held) { state.producers.check_current(held) }
   updates.map(update => state.shards.append(update))
@@ -35,6 +36,7 @@ pub fn append(edit state: State, turn: Turn?, updates: [Update]) -> List<Place> 
 pub fn join(edit state: State, name: Name) -> Edition {
   claim if (old state).is_valid() and succeeds { state.workers.is_valid(state.consumers) }
   claim if succeeds { result == state.editions.current(name) }
+  claim identical(state.workers, (old state).workers)
 
   is_new = not state.consumers.has(name)
   state.consumers.join(name)
@@ -53,12 +55,14 @@ pub fn run(edit state: State, caller: Worker?, reader: Reader, command: Command)
     }
   }
 
-  // **A pause does no harm.** Pausing and resuming end no worker, and move no checkpoint.
-  claim if command is :set_paused(_, _, _) {
-    identical(state.consumers, (old state).consumers) and every worker: Worker {
-      state.workers.is_live(worker) == (old state).workers.is_live(worker)
-    }
+  // **Workers stay.** No command ends a worker, except its own consumer's leaving.
+  claim every worker: Worker {
+    has_left = succeeds and command == :leave(worker.consumer)
+    state.workers.is_live(worker) == ((old state).workers.is_live(worker) and not has_left)
   }
+
+  // **A pause does no harm.** Pausing and resuming move no checkpoint either.
+  claim if command is :set_paused(_, _, _) { identical(state.consumers, (old state).consumers) }
 
   match command {
     :leave(name) => {
@@ -135,6 +139,10 @@ pub fn give_page(
     is_page(state, worker.consumer, id, start, result)
       and (result.updates.is_empty()
         or state.workers.has_given(worker, id, result.start + result.updates.size))
+  }
+
+  claim every other: Worker {
+    state.workers.is_live(other) == (old state).workers.is_live(other)
   }
 
   check_may_use(state, worker, reader, worker.consumer, id)

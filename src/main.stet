@@ -9,10 +9,18 @@ import server/rules
 import server/saved_state
 import server/saved_state_disk
 import ./balancing { Policy }
+import ./commands
 import ./resharding
+import ./shifts
 import ./state { database }
 import ./talk { WorkerQueue }
 import ./traffic { Meter, Traffic }
+import ./workers
+
+// **A worker ends only as README.md says:** with its shift, by a takeover or by a LEAVE.
+claim never uses workers.Workers.end except [shifts.end]
+claim never uses workers.Workers.begin except [shifts.begin]
+claim never uses workers.Workers.end_all except [commands.run]
 
 // A limit has to stay under the number of keys that a window counts, or it might never be reached.
 type Limit = Int where 0 <= it <= 100_000

@@ -583,6 +583,33 @@ test "a worker that has been replaced doesn't end its replacement by closing" {
   })
 }
 
+test "no other request ends a worker, whoever sends it, and nor does a split" {
+  with_two_shards(() => {
+    start_workers(["a", "b"])
+    sender = each("a", "other")
+    for line in [
+      "JOIN map",
+      "JOIN maps",
+      "WORKER maps a",
+      "WORKER maps b",
+      "LEAVE maps",
+      "LEAVE ma",
+      "PRODUCER a",
+      "APPEND a 1\nAPPEND b 1\nAPPEND c 1\nAPPEND d 1",
+      "PAUSE map b\nRESUME map b",
+      "SHARDS\nSHARD 2\nREADY map\nWAIT map 0\nREAD map",
+      "READ map 2\nCHECKPOINT map 2 4\nCHECKPOINT map 3 1\nFINISH map 1 4",
+    ] {
+      expect not send(sender, line).contains("ERR ended")
+      expect map_workers().starts_with("OK 2\n")
+    }
+
+    wait(10s)
+    expect open_count() == 3
+    for name in ["a", "b"] { expect send(name, "READY map").starts_with("OK 1\n") }
+  })
+}
+
 fn gets_ended(connection: Str, requests: Str) -> Bool {
   reply = write_bytes(connection, requests, 10ms)
   reply.bytes() == "ERR ended\n" and reply.is_closed()
@@ -1051,10 +1078,18 @@ fn a_reader_joins_the_new_chart() {
   expect send("E", "CHECKPOINT bars 1 4") == "OK"
 }
 
+fn joining_again_ends_no_worker() {
+  expect send("F", "WORKER map f\nREAD map 2") == "OK\nOK 1 1 live\n0 iowa 30% counted"
+  expect send("G", "JOIN map\nWORKER map g") == "OK\nOK"
+  expect map_workers() == "OK 2\nf shards=2 behind=1\ng shards=3 behind=1"
+  expect send("F", "CHECKPOINT map 2 1") == "OK"
+}
+
 test "the reported cases are answered as they ask" {
   with_reported_data(() => {
     a_chart_is_started_afresh_under_its_readers()
     a_reader_joins_the_new_chart()
+    joining_again_ends_no_worker()
   })
 }
 
