@@ -1085,11 +1085,32 @@ fn joining_again_ends_no_worker() {
   expect send("F", "CHECKPOINT map 2 1") == "OK"
 }
 
+fn a_freeze_ends_only_the_silent_worker() {
+  scenarios.kill()
+  start(["--listen", "127.0.0.1:8090", "--window", "1h", "--worker-timeout", "1s"])
+  (_, listed) = tasks.all(
+    () => tasks.each_index(100, number => {
+      expect send("w{number}", "WORKER bars w{number}") == "OK"
+      for _ in 0..30 { expect send("w{number}", "READY bars").starts_with("OK") }
+    }),
+    () => {
+      wait(200ms)
+      expect send("mute", "WORKER bars mute") == "OK"
+      scenarios.main_host().pause(2s)
+      wait(4s)
+      send("later", "WORKERS bars")
+    },
+  )
+
+  expect listed.starts_with("OK 100\n") and not listed.contains("mute")
+}
+
 test "the reported cases are answered as they ask" {
   with_reported_data(() => {
     a_chart_is_started_afresh_under_its_readers()
     a_reader_joins_the_new_chart()
     joining_again_ends_no_worker()
+    a_freeze_ends_only_the_silent_worker()
   })
 }
 
