@@ -716,6 +716,57 @@ test "a worker that stops reading partway through a reply times out too" {
   })
 }
 
+fn random_time(edit rng: random.Rng, below: Duration) -> Duration {
+  Duration.from_ms(rng.below(below.ms()))
+}
+
+// Takes well under a second over each request, and over each page. A page is more than the network
+// holds, so the server has to wait for it to be read.
+fn work_promptly(seed: u64) {
+  var rng = random.new(seed)
+  for _ in 0..4 {
+    line = if rng.below(2) == 0 { "READY map\n" } else { "READ map 1\n" }
+    cut = rng.below(line.size)
+    for part in [line[..cut], line[cut..]] {
+      wait(random_time(edit rng, 300ms))
+      _ = write_bytes("prompt", part, 0s)
+    }
+
+    wait(random_time(edit rng, 300ms))
+    last_line = if line == "READY map\n" { "checkpoint=0\n" } else { "!\n" }
+    reply = scenarios.write_bytes_until("prompt", "", 10m, got => got.bytes().ends_with(last_line))
+    expect reply.bytes().ends_with(last_line)
+  }
+
+  expect write_bytes("prompt", "READY map\n", 10m).bytes().starts_with("OK 1")
+}
+
+test "whenever the server is held up, a prompt worker stays and a silent one ends" (seed: u64) {
+  set_time_limit(120s)
+  with_flags("--window 1h --worker-timeout 1s", () => {
+    for end in ["b", "b", "b", "!"] {
+      _ = send("producer", "APPEND ohio {"b".repeat(65_535)}{end}")
+    }
+
+    expect send("producer", "JOIN map\nJOIN bars") == "OK\nOK"
+
+    var rng = random.new(seed)
+    expect send("silent", "WORKER bars silent") == "OK"
+    expect send("prompt", "WORKER map prompt") == "OK"
+    _ = write_bytes("silent", ["", "READY ba", "READ bars 1\n"][rng.below(3)], 0s)
+    (delay, freeze) = (random_time(edit rng, 2s), [500ms, 2s, 40s, 6m][rng.below(4)])
+    _ = tasks.all(
+      () => {
+        wait(delay)
+        scenarios.main_host().pause(freeze)
+        wait(freeze + 2s)
+        expect send("later", "WORKERS bars") == "OK 0"
+      },
+      () => work_promptly(seed),
+    )
+  })
+}
+
 test "--worker-timeout is from 100ms to 5m" {
   scenarios.run(main, autostart: false, () => {
     (timeout, is_valid) = each(("99ms", false), ("100ms", true), ("5m", true), ("301s", false))
