@@ -62,8 +62,10 @@ sharing then passes it over. In two cases that would break a rule below, so the 
   The others wait their turn, and none is refused.
 - A `READ` that returns no updates leaves a shard idle, wherever it starts.
 - Any whole request restarts a worker's timeout, even one that's refused, but part of a line doesn't.
-  The time that the server takes over a request doesn't count. A worker also ends if a reply can't
-  be sent for that long, because it isn't reading.
+  The time that the server takes over a request doesn't count. A server that was held up can't tell
+  when a request arrived, so it keeps a worker whose request is there when it looks.
+- A worker also ends if a reply can't be sent for as long as its timeout, because it isn't reading.
+  If the server was held up meanwhile, the worker gets up to a second more.
 - A consumer may read from before its checkpoint, until it confirms the shard's end. It may also skip
   updates, since the server takes its word for a position.
 - A shutdown answers a worker's `WAIT` with `ERR ended`, and any other early, with whatever there is.

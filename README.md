@@ -150,8 +150,10 @@ Ties go to the name that's first, byte by byte. While a consumer has workers, `R
 **A worker ends** when its connection closes, another gives the same two names and so takes over its
 shards, it's silent for `--worker-timeout` outside a `WAIT`, its consumer leaves or the server stops.
 The next holders go on from the checkpoints. Its `WAIT` under way, or its next `READY`, `WAIT`, `READ`,
-`CHECKPOINT` or `FINISH` for that consumer, gets `ERR ended`. A close or a timeout is noticed within
-two seconds, unless the disk has stalled or failed.
+`CHECKPOINT` or `FINISH` for that consumer, gets `ERR ended`. A worker whose whole request arrived in
+time stays, however late the server gets to it. A close or a timeout is noticed within two seconds, if
+the server is keeping up and the disk hasn't stalled or failed. But a close can't be seen behind a large
+backlog of requests, such as 1 MB behind a `WAIT`, until the server has answered its way to it.
 
 **Pausing.** A slow worker holds back every key in its shards. `PAUSE map name`, on any connection, sets
 it aside, and `RESUME map name` brings it back. It stays connected and is still a worker, so its loop

@@ -261,6 +261,14 @@ test "the longest update is accepted, and a longer line closes the connection" {
   })
 }
 
+test "so it is for a worker, even if the line never ends" {
+  with_server(() => {
+    longest = "APPEND {"k".repeat(128)} {"b".repeat(65_536)}"
+    expect send("a", "JOIN map\nWORKER map a\n{longest}\r") == "OK\nOK\nOK 1 0"
+    expect write_bytes("a", "{longest}bb", 1s).bytes() == "ERR too_long\n"
+  })
+}
+
 test "an update that can't be saved closes the connection, so that no later one overtakes it" {
   with_server(() => {
     set_disk_fault(:full)
@@ -275,15 +283,25 @@ test "an update that can't be saved closes the connection, so that no later one 
 test "a connection is closed after 5 idle minutes, or 30 seconds into a request" {
   with_server(() => {
     (unfinished, limit) = each(("", 5m), ("APPEND ohio", 30s))
-    expect send("client", "JOIN map") == "OK"
+    expect send("client", each("JOIN map", "JOIN map\nWORKER map a")).ends_with("OK")
     expect not write_bytes("client", unfinished, limit - 2s).is_closed()
     expect write_bytes("client", "", 4s).is_closed()
+  })
+}
+
+test "a request that trickles in is cut off after 30 seconds too, even a worker's" {
+  with_flags("--worker-timeout {each("10s", "5m")}", () => {
+    expect send("client", each("JOIN map", "JOIN map\nWORKER map a")).ends_with("OK")
+    for _ in 0..4 { expect not write_bytes("client", "A", 7s).is_closed() }
+    expect write_bytes("client", "A", 4s).is_closed()
   })
 }
 
 test "a shutdown doesn't wait for an idle client" {
   with_server(() => {
     expect send("client", "APPEND ohio 1") == "OK 1 0"
+    expect send("worker", "JOIN map\nWORKER map a") == "OK\nOK"
+    wait(each(0s, 40s))  // By the later time, the worker has ended.
     since = checkpoint()
     send_sigterm()
     expect since.exit_codes() == [0]
@@ -725,7 +743,7 @@ fn random_time(edit rng: random.Rng, below: Duration) -> Duration {
 fn work_promptly(seed: u64) {
   var rng = random.new(seed)
   for _ in 0..4 {
-    line = if rng.below(2) == 0 { "READY map\n" } else { "READ map 1\n" }
+    line = if rng.below(2) == 0 { "READ map 1\n" } else { "READY map\n" }
     cut = rng.below(line.size)
     for part in [line[..cut], line[cut..]] {
       wait(random_time(edit rng, 300ms))
@@ -754,7 +772,10 @@ test "whenever the server is held up, a prompt worker stays and a silent one end
     expect send("silent", "WORKER bars silent") == "OK"
     expect send("prompt", "WORKER map prompt") == "OK"
     _ = write_bytes("silent", ["", "READY ba", "READ bars 1\n"][rng.below(3)], 0s)
-    (delay, freeze) = (random_time(edit rng, 2s), [500ms, 2s, 40s, 6m][rng.below(4)])
+
+    // In a scene, the listener itself drops a connection that's frozen for over a minute partway
+    // through a request or a reply. The built server doesn't. The next test has a longer freeze.
+    (delay, freeze) = (random_time(edit rng, 2s), [500ms, 2s, 40s, 55s][rng.below(4)])
     _ = tasks.all(
       () => {
         wait(delay)
@@ -764,6 +785,14 @@ test "whenever the server is held up, a prompt worker stays and a silent one end
       },
       () => work_promptly(seed),
     )
+  })
+}
+
+test "a worker outlasts a freeze that's longer than a connection may be idle" {
+  with_flags("--worker-timeout {each("1s", "5m")}", () => {
+    expect send("a", "JOIN map\nWORKER map a") == "OK\nOK"
+    scenarios.main_host().pause(6m)
+    expect write_bytes("a", "READY map\n", 7m).bytes() == "OK 1\n1 open size=0 checkpoint=0\n"
   })
 }
 

@@ -5,10 +5,13 @@ import server/listener
 import server/rules
 import ./consumers { Name }
 import ./editions { Edition }
+import ./protocol
 import ./state { database }
 import ./workers { Worker }
 
 const retry_delay = 200ms
+const sleep_steps = 20
+const never_woken = tasks.Notify.new()
 
 // The worker ends when this is dropped, even by a panic or a limit.
 pub unique type Shift { pub readonly worker: Worker, timeout: Duration } cleanup end(worker)
@@ -27,16 +30,62 @@ pub fn begin(consumer: Name, name: Name, timeout: Duration) -> (Shift, Edition) 
   (shift, edition)
 }
 
-// Runs a wait for the client, and ends its worker if that outlasts the timeout. The wait goes on,
-// so that the client can be told at its next request.
-pub fn time_client<R: Any>(shift: Shift?, wait: fn() -> R fails listener.EndReason) -> R {
-  timed = shift else return wait()
-  tasks.cancel_when(wait, () => {
-    if tasks.sleep(timed.timeout) is :woke {
+// Ends the connection's worker if no request arrives within its timeout. The wait goes on, so that
+// the client can be told at its next request.
+pub fn read_request(edit connection: listener.Connection, shift: Shift?) -> List<u8> {
+  if shift is some(timed) and not wait_for_line(edit connection, timed.timeout) {
+    end(timed.worker)
+
+    // The timeout was part of the time that any connection may be idle.
+    idle_left = connection.idle_timeout - timed.timeout
+    if connection.wait_for_input_or(never_woken, idle_left, () => false) is :timed_out {
+      fail listener.EndReason.idle
+    }
+  }
+
+  connection.read_line(protocol.max_line_size)
+}
+
+// Returns false only once the time is up and all that has arrived has been looked at. The clock
+// alone can't tell a silent client from a server that was too busy to read.
+fn wait_for_line(edit connection: listener.Connection, timeout: Duration) -> Bool {
+  deadline = Clock.monotonic() + timeout
+  while not connection.buffered().has('\n')
+      and connection.buffered_size() <= protocol.max_line_size + "\r".size {
+    left = deadline - Clock.monotonic()
+    if left > 0s {
+      _ = connection.wait_for_more_input_or(never_woken, left, () => false)
+    } else if Net.peek(connection.socket) is :quiet {
+      return false
+    } else {
+      connection.fill_buffer()
+    }
+  }
+
+  true
+}
+
+// Runs the sending of a reply, and ends the connection's worker if that outlasts its timeout.
+pub fn time_reply(shift: Shift?, send: fn() fails listener.EndReason) {
+  timed = shift else return send()
+  tasks.cancel_when(send, () => {
+    if sleep_through_hold_ups(timed.timeout) {
       as_cleanup(() => end(timed.worker))  // A request that arrives now is too late to stop this.
       _ = tasks.sleep(forever)
     }
   })
+}
+
+// Sleeps the last second in steps. If the server is held up past the time, the remaining steps let
+// it go on sending to a client that's reading. Returns false if it's canceled.
+fn sleep_through_hold_ups(time: Duration) -> Bool {
+  stepped = min(time, 1s)
+  if tasks.sleep(time - stepped) is not :woke { return false }
+  for _ in 0..sleep_steps {
+    if tasks.sleep(stepped / sleep_steps) is not :woke { return false }
+  }
+
+  true
 }
 
 // Nobody can read the worker's shards until this succeeds, so it keeps trying. A shutdown ends

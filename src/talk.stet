@@ -60,7 +60,7 @@ pub fn handle_connection(edit connection: listener.Connection, worker_timeout: D
 fn answer_requests(edit connection: listener.Connection, edit session: Session) {
   loop {
     connection.mark_idle()  // A shutdown doesn't wait for a connection that is between requests.
-    line = shifts.time_client(session.shift, () => connection.read_line(protocol.max_line_size))
+    line = shifts.read_request(edit connection, session.shift)
     reply = respond(edit connection, edit session, protocol.parse(line)) catch e {
       match e {
         // The client may be speaking another protocol, so its later lines mustn't run as commands.
@@ -84,7 +84,7 @@ fn answer_requests(edit connection: listener.Connection, edit session: Session) 
 
 // `send` alone holds a reply back while more requests have arrived, and each may wait for the disk.
 fn send_now(edit connection: listener.Connection, session: Session, reply: Str) {
-  shifts.time_client(session.shift, () => {
+  shifts.time_reply(session.shift, () => {
     connection.send(reply)
     connection.flush()
   })
