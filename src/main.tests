@@ -1165,6 +1165,24 @@ fn joining_again_ends_no_worker() {
   expect send("F", "CHECKPOINT map 2 1") == "OK"
 }
 
+fn gets_down(connection: Str, request: Str) -> Bool {
+  reply = scenarios.write_bytes_until(connection, "{request}\n", 2s, got => got.is_closed())
+  reply.bytes() == "ERR down\n" and reply.is_closed()
+}
+
+// A scene has room for too many connections to fill, so test/failing_disk.py tries that.
+fn failing_syncs_hold_up_no_connection() {
+  set_disk_fault(:error)
+  expect gets_down("writer", "APPEND ohio 3")
+  expect gets_down("H", "WORKER map h")
+  expect gets_down("G", "READ map 3")
+  expect send("reader", "READY bars") == "OK 1\n1 closed size=4 checkpoint=4"
+
+  set_disk_fault(:ok)
+  wait(1900ms)
+  expect map_workers().starts_with("OK 1\nf shards=2,3 ")
+}
+
 fn a_freeze_ends_only_the_silent_worker() {
   scenarios.kill()
   start(["--listen", "127.0.0.1:8090", "--window", "1h", "--worker-timeout", "1s"])
@@ -1190,6 +1208,7 @@ test "the reported cases are answered as they ask" {
     a_chart_is_started_afresh_under_its_readers()
     a_reader_joins_the_new_chart()
     joining_again_ends_no_worker()
+    failing_syncs_hold_up_no_connection()
     a_freeze_ends_only_the_silent_worker()
   })
 }
