@@ -952,6 +952,36 @@ test "an ending that a failed sync rolls back is made again once the disk works"
   })
 }
 
+const roles: [Str] = ["SHARDS", "PRODUCER a", "WORKER map a", "PRODUCER a\nWORKER map a"]
+
+test "while syncs fail, any connection's change gets ERR down and a close within two seconds" {
+  with_flags("--worker-timeout 1s", () => {
+    expect not send("a", "JOIN map\n{each(roles)}").contains("ERR")
+    set_disk_fault(:error)
+    expect gets_down("writer", "APPEND ohio 1")
+    wait(each(0s, 2s))  // By the later time, a worker has timed out.
+    expect gets_down("a", each("APPEND ohio 2", "JOIN bars", "LEAVE map"))
+    for request in ["PRODUCER b", "WORKER map b", "WORKER map a"] {
+      expect gets_down(request, request)
+    }
+
+    set_disk_fault(:ok)
+    wait(1900ms)
+    expect map_workers() == "OK 0"
+  })
+}
+
+test "no connection's close waits for a disk that has stalled or failed" {
+  with_flags("--worker-timeout 1s", () => {
+    expect not send("a", "JOIN map\n{each(roles)}").contains("ERR")
+    set_disk_fault(each(scenarios.DiskFault.error, :slow(1m)))
+    _ = write_bytes("writer", "APPEND ohio 1\n", 100ms)
+    wait(each(0s, 2s))
+    reply = scenarios.write_bytes_until("a", "HELLO\n", 1s, got => got.is_closed())
+    expect reply.bytes() == "ERR unknown\n" and reply.is_closed()
+  })
+}
+
 // ## The cases that came with the request for pausing, which go on from one another
 
 fn two_of_three_workers_are_paused() {

@@ -6,6 +6,7 @@ import semaphore
 import tasks
 import server/listener
 import server/rules
+import server/saved_state
 import server/store
 import ./commands
 import ./consumers { Name }
@@ -48,6 +49,10 @@ data Session {
 fn Session.caller(self) -> Worker? { @shift?.worker }
 
 pub fn handle_connection(edit connection: listener.Connection, worker_timeout: Duration) {
+  // Only a request may wait for the store. A connection that's idle or over never does, or it would
+  // keep its place for as long as the disk is stalled or failing.
+  claim never uses saved_state.Store except [respond]
+
   var session = Session { worker_timeout }
   answer_requests(edit connection, edit session) catch reason {
     end_turn(session)
