@@ -88,8 +88,11 @@ sharing then passes it over. In two cases that would break a rule below, so the 
 - **Workers wait for the disk.** Starting, ending, reading, pausing and resuming write nothing, but
   take their turn after the writes before them. So a stalled disk delays them, even past the two
   seconds in which an ending is due. While syncs fail, `WORKER`, `PAUSE`, `RESUME` and a worker's `READ`
-  get `ERR down`, which closes the sender's connection, and a worker that has gone keeps its shards
-  until the disk works again.
+  get `ERR down` and a close, and a worker that has gone keeps its shards until the disk works again.
+  That reply takes a tenth of a second, but workers get theirs 16 at a time, so 1,000 that read
+  together wait for up to 7 seconds.
+- **A request that has begun waits for a stalled disk,** and keeps its connection's place even if the
+  client closes, since it may still be reading. Any other closed connection frees its place at once.
 - **Workers share the server's one core with producers.** With 100 of them over 256 shards, a flood
   goes at about half of its rate with no readers. With 1,000, a new connection may wait for seconds.
   Ending 900 at once over 4,096 shards takes about three seconds.

@@ -249,6 +249,8 @@ Only tested, for workers:
 - No two of a window's steps close the same shard. Each fits the layout when its turn comes, and
   together they change just the boundaries that were planned.
 
+**Connections** use the store only to answer a request, so one that's idle or over never waits for it.
+
 **Where the proofs stop.** They cover the pages and lists that replies are made from, and not the
 replies' text. Of the parser, they show only that an update's key and body are the bytes of its line.
 Counting an update is proved to add one to its own key, until the window has seen 250,000 keys. That

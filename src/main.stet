@@ -10,6 +10,7 @@ import server/saved_state
 import server/saved_state_disk
 import ./balancing { Policy }
 import ./commands
+import ./endings { Backlog, Endings }
 import ./resharding
 import ./shifts
 import ./state { database }
@@ -18,7 +19,8 @@ import ./traffic { Meter, Traffic }
 import ./workers
 
 // **A worker ends only as README.md says:** with its shift, by a takeover or by a LEAVE.
-claim never uses workers.Workers.end except [shifts.end]
+claim never uses Endings.add except [shifts.end, talk.end_turn]
+claim never uses workers.Workers.end except [endings.make]
 claim never uses workers.Workers.begin except [shifts.begin]
 claim never uses workers.Workers.end_all except [commands.run]
 
@@ -69,7 +71,7 @@ fn serve(address: net.Address, window: Duration, worker_timeout: Duration, polic
     port => Console.line("listening on {address.line_with_port(port)}"),
     connection => talk.handle_connection(edit connection, worker_timeout),
     talk.send_goodbye,
-    background: () => resharding.run(window, policy),
+    background: () => _ = tasks.all(() => resharding.run(window, policy), endings.run),
   )
   if not has_listened { tasks.quit(1) }
 }
@@ -84,6 +86,7 @@ fn main() {
   folder: Path = options.data?.path() else "data"
   with saved_state.Store = saved_state_disk.open_in(database, folder),
       Meter = Traffic {},
+      Endings = Backlog {},
       WorkerQueue = semaphore.Semaphore.new(talk.max_workers_at_store) {
     database.change(rules.no_caller(), (state, _) => state.shards.ensure_first_shard())
     database.upkeep()

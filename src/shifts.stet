@@ -1,20 +1,35 @@
 // Ties a worker to its connection, so that its shards are passed on if that closes or falls silent.
 import codec
+import error
 import tasks
 import server/listener
 import server/rules
 import ./consumers { Name }
 import ./editions { Edition }
+import ./endings { Endings }
 import ./protocol
 import ./state { database }
 import ./workers { Worker }
 
-const retry_delay = 200ms
 const sleep_steps = 20
 const never_woken = tasks.Notify.new()
 
 // The worker ends when this is dropped, even by a panic or a limit.
-pub unique type Shift { pub readonly worker: Worker, timeout: Duration } cleanup end(worker)
+pub unique type Shift { worker: Worker, timeout: Duration, has_timed_out: Bool = false }
+  cleanup end(worker)
+
+fn end(worker: Worker) { Endings.add(:worker(worker)) }
+
+fn Shift.time_out(edit self) {
+  @has_timed_out = true
+  end(@worker)
+}
+
+// After a timeout, this has an id that no live worker has. So its requests are refused from then
+// on, even if the disk holds up the ending.
+pub fn Shift.caller(self) -> Worker {
+  if @has_timed_out { Worker { ..@worker, id: "" } } else { @worker }
+}
 
 // Also returns the edition that the worker is for.
 pub fn begin(consumer: Name, name: Name, timeout: Duration) -> (Shift, Edition) {
@@ -25,16 +40,22 @@ pub fn begin(consumer: Name, name: Name, timeout: Duration) -> (Shift, Edition) 
   edition = database.change(rules.no_caller(), (state, _) => {
     state.workers.begin(state.consumers, worker)
     state.editions.current(consumer)
-  })
+  }) catch error.Error(failure) {
+    // Otherwise, tries would pile up in memory for as long as the disk failed.
+    if failure.had_no_effect() { shift.cancel_cleanup() }
+    fail failure
+  }
 
   (shift, edition)
 }
 
 // Ends the connection's worker if no request arrives within its timeout. The wait goes on, so that
 // the client can be told at its next request.
-pub fn read_request(edit connection: listener.Connection, shift: Shift?) -> List<u8> {
-  if shift is some(timed) and not wait_for_line(edit connection, timed.timeout) {
-    end(timed.worker)
+pub fn read_request(edit connection: listener.Connection, edit shift: Shift?) -> List<u8> {
+  if edit shift is some(timed)
+      and not timed.has_timed_out
+      and not wait_for_line(edit connection, timed.timeout) {
+    timed.time_out()
 
     // The timeout was part of the time that any connection may be idle.
     idle_left = connection.idle_timeout - timed.timeout
@@ -66,11 +87,12 @@ fn wait_for_line(edit connection: listener.Connection, timeout: Duration) -> Boo
 }
 
 // Runs the sending of a reply, and ends the connection's worker if that outlasts its timeout.
-pub fn time_reply(shift: Shift?, send: fn() fails listener.EndReason) {
-  timed = shift else return send()
-  tasks.cancel_when(send, () => {
-    if sleep_through_hold_ups(timed.timeout) {
-      as_cleanup(() => end(timed.worker))  // A request that arrives now is too late to stop this.
+pub fn time_reply(edit shift: Shift?, send: fn() fails listener.EndReason) {
+  edit timed = shift else return send()
+  if timed.has_timed_out { return send() }
+  tasks.cancel_when_with(edit timed, send, sending => {
+    if sleep_through_hold_ups(sending.timeout) {
+      sending.time_out()
       _ = tasks.sleep(forever)
     }
   })
@@ -86,19 +108,4 @@ fn sleep_through_hold_ups(time: Duration) -> Bool {
   }
 
   true
-}
-
-// Nobody can read the worker's shards until this succeeds, so it keeps trying. A shutdown ends
-// every worker without it.
-fn end(worker: Worker) {
-  while not listener.is_draining() {
-    database.change(rules.no_caller(), (state, tx) => {
-      tx.allow_when_full()
-      state.workers.end(state.consumers, worker)
-    }) catch _ {
-      if tasks.sleep(retry_delay) is :woke { continue }
-    }
-
-    return
-  }
 }

@@ -11,6 +11,7 @@ import server/store
 import ./commands
 import ./consumers { Name }
 import ./editions { Reader }
+import ./endings { Endings }
 import ./layout { ShardId }
 import ./producers { Turn }
 import ./protocol
@@ -46,7 +47,7 @@ data Session {
   has_hung_up: Bool = false,
 }
 
-fn Session.caller(self) -> Worker? { @shift?.worker }
+fn Session.caller(self) -> Worker? { @shift?.caller() }
 
 pub fn handle_connection(edit connection: listener.Connection, worker_timeout: Duration) {
   // Only a request may wait for the store. A connection that's idle or over never does, or it would
@@ -65,31 +66,31 @@ pub fn handle_connection(edit connection: listener.Connection, worker_timeout: D
 fn answer_requests(edit connection: listener.Connection, edit session: Session) {
   loop {
     connection.mark_idle()  // A shutdown doesn't wait for a connection that is between requests.
-    line = shifts.read_request(edit connection, session.shift)
+    line = shifts.read_request(edit connection, edit session.shift)
     reply = respond(edit connection, edit session, protocol.parse(line)) catch e {
       match e {
         // The client may be speaking another protocol, so its later lines mustn't run as commands.
-        Rejection(:unknown) => return send_now(edit connection, session, "ERR unknown\n")
-        Rejection(:replaced) => return send_now(edit connection, session, "ERR replaced\n")
-        Rejection(:ended) => return send_now(edit connection, session, "ERR ended\n")
+        Rejection(:unknown) => return send_now(edit connection, edit session, "ERR unknown\n")
+        Rejection(:replaced) => return send_now(edit connection, edit session, "ERR replaced\n")
+        Rejection(:ended) => return send_now(edit connection, edit session, "ERR ended\n")
         Rejection(reason) => "ERR {reason.name}\n"
         listener.EndReason(reason) => fail reason
 
         // Updates that were sent after a failed one mustn't overtake it, so this closes too.
         error.Error(failure) => {
           Log.line("the store failed: {failure}")
-          return send_now(edit connection, session, "ERR down\n")
+          return send_now(edit connection, edit session, "ERR down\n")
         }
       }
     }
 
-    send_now(edit connection, session, reply)
+    send_now(edit connection, edit session, reply)
   }
 }
 
 // `send` alone holds a reply back while more requests have arrived, and each may wait for the disk.
-fn send_now(edit connection: listener.Connection, session: Session, reply: Str) {
-  shifts.time_reply(session.shift, () => {
+fn send_now(edit connection: listener.Connection, edit session: Session, reply: Str) {
+  shifts.time_reply(edit session.shift, () => {
     connection.send(reply)
     connection.flush()
   })
@@ -154,11 +155,9 @@ fn begin_turn(name: Name) -> Turn {
   })
 }
 
-// This only frees memory, so no harm is done if it fails, and a shutdown doesn't need it.
+// This only frees memory.
 fn end_turn(session: Session) {
-  turn = session.turn else return
-  if listener.is_draining() { return }
-  database.change(rules.no_caller(), (state, _) => state.producers.end(turn)) catch _ {}
+  if session.turn is some(turn) { Endings.add(:turn(turn)) }
 }
 
 // Takes the APPEND requests that have already arrived, up to the first line that's anything else.

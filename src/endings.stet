@@ -1,0 +1,51 @@
+// The background task that ends workers and producers' turns. That takes a change to the store, so
+// a connection that did it for itself would keep its place for as long as the disk didn't work.
+import tasks
+import server/listener
+import server/rules
+import ./producers { Turn }
+import ./state { database }
+import ./workers { Worker }
+
+const retry_delay = 200ms
+
+// Endings that are made together wait for the same sync.
+const max_at_once = 256
+
+const added = tasks.Notify.new()
+
+pub type Ending = worker(Worker) | turn(Turn)
+
+pub data Backlog { waiting: Deque<Ending> = Deque() }
+
+pub shared port Endings = Backlog { add, next }
+
+pub fn Backlog.add(edit self, ending: Ending) {
+  @waiting.push_back(ending)
+  added.wake_all()
+}
+
+pub fn Backlog.next(edit self) -> Ending? { @waiting.pop_front() }
+
+// Runs until it's canceled.
+pub fn run() {
+  tasks.workers(max_tasks: max_at_once, () => added.wait_for_item(() => Endings.next()), make)
+}
+
+// Nobody can read a worker's shards until this succeeds, so it keeps trying. A shutdown ends
+// everything without it.
+fn make(ending: Ending) {
+  while not listener.is_draining() {
+    database.change(rules.no_caller(), (state, tx) => {
+      tx.allow_when_full()
+      match ending {
+        :worker(worker) => state.workers.end(state.consumers, worker)
+        :turn(turn) => state.producers.end(turn)
+      }
+    }) catch _ {
+      if tasks.sleep(retry_delay) is :woke { continue }
+    }
+
+    return
+  }
+}
