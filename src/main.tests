@@ -1,5 +1,6 @@
 // These tests run the real main on a simulated network, disk and clock.
 import random
+import runtime
 import tasks
 import server/scenarios {
   checkpoint, power_loss, send_sigterm, set_disk_fault, start, wait, write_bytes,
@@ -1358,5 +1359,64 @@ test "a connection that read for a chart that has left can't move the next one's
     var rng = random.new(seed)
     var newsroom = Newsroom { charts: Map.of_pairs([("bars", Chart {})]) }
     for _ in 0..80 { newsroom.take_random_step(edit rng) }
+  })
+}
+
+// ## Full memory
+
+// Splits until this many shards are open, and has a new consumer finish all the closed ones.
+fn catch_up_over(count: Int, consumer: Str) {
+  appends = List.filled_by(4 * count, number => "APPEND k{number.zero_pad(5)} 1").join("\n")
+  while open_count() < count {
+    _ = send("producer", appends)
+    wait(10s)
+  }
+
+  ends = List.filled_by(
+    count - 1,
+    index => "FINISH {consumer} {index + 1} {(4 * count) >> depth(index + 1)}",
+  )
+  expect not send("producer", "JOIN {consumer}\n{ends.join("\n")}").contains("ERR")
+}
+
+// How many splits lie between the first shard and this one, if every shard was split in each
+// window.
+fn depth(id: Int) -> Int {
+  if id <= 1 { 0 } else { 1 + depth(id / 2) }
+}
+
+fn share_sizes(consumer: Str) -> List<Int> {
+  send("observer", "WORKERS {consumer}").lines()[1..].map(line => line.count(",") + 1)
+}
+
+test "with memory full, producers and workers come and go, whatever their names and shards" {
+  set_time_limit(120s)
+  with_flags("--busy-above 2 --quiet-up-to 1 --calm-windows 1000000 --worker-timeout 5m", () => {
+    (count, chart, long) = (each(4, 256), each("map", "m".repeat(128)), "w".repeat(128))
+    catch_up_over(count, chart)
+    runtime.simulate_memory_shortage(true)
+    expect send("late", "JOIN bars") == "ERR down"
+
+    for round in 0..2 {
+      expect send("ap-{round}", "PRODUCER ap\nAPPEND k00000 2") == "OK\nOK {count} {round}"
+      expect send("a", "JOIN {chart}\nWORKER {chart} a") == "OK\nOK"
+      expect send("a", "READY {chart}").starts_with("OK {count}\n")
+      expect send("a", "READ {chart} {count}").starts_with("OK 1 ")
+
+      // Each of these passes shards to a worker with a longer name, which takes more memory.
+      expect send("long", "WORKER {chart} {long}") == "OK"
+      expect share_sizes(chart) == [count / 2, count / 2]
+      expect send("a", "PAUSE {chart} a\nCHECKPOINT {chart} {count} {round + 1}") == "OK\nOK"
+      expect send("a", "READY {chart}\nRESUME {chart} a") == "OK 0\nOK"
+      scenarios.close("a")
+      wait(1s)
+      expect share_sizes(chart) == [count]
+
+      scenarios.close("long")
+      wait(1s)
+      expect share_sizes(chart) == []
+    }
+
+    expect send("desk", "LEAVE {chart}") == "OK"
   })
 }
