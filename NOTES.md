@@ -83,6 +83,11 @@ sharing then passes it over. In two cases that would break a rule below, so the 
   consumer's or worker's name.
 - **Updates are kept forever,** and a new consumer starts from the very first one. A consumer's place
   in each closed shard stays in memory until it leaves: 3,000 consumers of 500 shards take about 35 MB.
+- **When memory is full, a new consumer's `JOIN` and a `FINISH` get `ERR down`.** Producers and workers
+  then use 2 MB that's set aside for them, and are refused only if that runs out. It holds the workers
+  of about ten consumers with 256 shards and the longest names, and far more with short ones. Each
+  ending returns most of what it took, and the rest comes back once memory is free. A flood takes
+  memory too, so a server that's left full may then drop connections.
 - **On a full disk, `CHECKPOINT` and `FINISH` get `ERR down`,** as `APPEND` does, so a consumer can't
   reach updates that are already saved in a successor.
 - **Workers wait for the disk.** Starting, ending, reading, pausing and resuming write nothing, but

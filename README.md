@@ -266,6 +266,8 @@ and isn't saved if it breaks one.
 - That a connection's updates are all saved, in the order that it sent them.
 - That nothing is shown before it's on disk, and that confirmed writes survive crashes, power
   failures and disk faults.
+- That producers and workers can connect again when memory is full. slow/full_memory.py tries that on
+  the built server.
 - The rest of parsing, that each request reaches the right function, and which error a refused one gets.
 - The text of replies and when they're sent, the size of a page, and when a `WAIT` wakes.
 - That flags take effect, that each window's splits and merges are planned and carried out, which of

@@ -45,7 +45,10 @@ pub fn join(edit state: State, name: Name) -> Edition {
 }
 
 pub fn run(edit state: State, caller: Worker?, reader: Reader, command: Command) -> Text {
-  claim if (old state).is_valid() and succeeds { state.workers.is_valid(state.consumers) }
+  claim if (old state).is_valid() and succeeds {
+    state.workers.is_valid(state.consumers)
+      and state.workers.follows((old state).workers, state.consumers)
+  }
 
   // **No skipped updates.** A connection that read for a chart that has left moves none of the new
   // chart's checkpoints, and confirms none of its shards.

@@ -2,9 +2,8 @@
 // a connection that did it for itself would keep its place for as long as the disk didn't work.
 import tasks
 import server/listener
-import server/rules
 import ./producers { Turn }
-import ./state { database }
+import ./spare
 import ./workers { Worker }
 
 const retry_delay = 200ms
@@ -32,17 +31,17 @@ pub fn run() {
   tasks.workers(max_tasks: max_at_once, () => added.wait_for_item(() => Endings.next()), make)
 }
 
-// Nobody can read a worker's shards until this succeeds, so it keeps trying. A shutdown ends
-// everything without it.
+// Nobody can read a worker's shards until this succeeds, so it keeps trying, even if it's stopped
+// for lack of memory. A shutdown ends everything without it.
 fn make(ending: Ending) {
   while not listener.is_draining() {
-    database.change(rules.no_caller(), (state, tx) => {
+    tasks.isolated(() => spare.change(frees_memory: ending is :worker(_), (state, tx) => {
       tx.allow_when_full()
       match ending {
         :worker(worker) => state.workers.end(state.consumers, worker)
         :turn(turn) => state.producers.end(turn)
       }
-    }) catch _ {
+    })) catch _ {
       if tasks.sleep(retry_delay) is :woke { continue }
     }
 

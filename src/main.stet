@@ -13,6 +13,7 @@ import ./commands
 import ./endings { Backlog, Endings }
 import ./resharding
 import ./shifts
+import ./spare
 import ./state { database }
 import ./talk { WorkerQueue }
 import ./traffic { Meter, Traffic }
@@ -71,7 +72,7 @@ fn serve(address: net.Address, window: Duration, worker_timeout: Duration, polic
     port => Console.line("listening on {address.line_with_port(port)}"),
     connection => talk.handle_connection(edit connection, worker_timeout),
     talk.send_goodbye,
-    background: () => _ = tasks.all(() => resharding.run(window, policy), endings.run),
+    background: () => _ = tasks.all(() => resharding.run(window, policy), endings.run, spare.run),
   )
   if not has_listened { tasks.quit(1) }
 }
@@ -89,6 +90,7 @@ fn main() {
       Endings = Backlog {},
       WorkerQueue = semaphore.Semaphore.new(talk.max_workers_at_store) {
     database.change(rules.no_caller(), (state, _) => state.shards.ensure_first_shard())
+    spare.refill()
     database.upkeep()
       .run(() => serve(options.listen, options.window, options.worker_timeout, policy))
   }

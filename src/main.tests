@@ -1392,12 +1392,15 @@ fn share_sizes(consumer: Str) -> List<Int> {
 test "with memory full, producers and workers come and go, whatever their names and shards" {
   set_time_limit(120s)
   with_flags("--busy-above 2 --quiet-up-to 1 --calm-windows 1000000 --worker-timeout 5m", () => {
-    (count, chart, long) = (each(4, 256), each("map", "m".repeat(128)), "w".repeat(128))
+    // The last takes more memory over its rounds than the server sets aside, so that has to come
+    // back.
+    (count, name_size, rounds) = each((4, 3, 2), (4, 128, 2), (256, 3, 2), (256, 128, 10))
+    (chart, long) = ("m".repeat(name_size), "w".repeat(128))
     catch_up_over(count, chart)
     runtime.simulate_memory_shortage(true)
     expect send("late", "JOIN bars") == "ERR down"
 
-    for round in 0..2 {
+    for round in 0..rounds {
       expect send("ap-{round}", "PRODUCER ap\nAPPEND k00000 2") == "OK\nOK {count} {round}"
       expect send("a", "JOIN {chart}\nWORKER {chart} a") == "OK\nOK"
       expect send("a", "READY {chart}").starts_with("OK {count}\n")

@@ -3,12 +3,11 @@ import codec
 import error
 import tasks
 import server/listener
-import server/rules
 import ./consumers { Name }
 import ./editions { Edition }
 import ./endings { Endings }
 import ./protocol
-import ./state { database }
+import ./spare
 import ./workers { Worker }
 
 const sleep_steps = 20
@@ -37,7 +36,8 @@ pub fn begin(consumer: Name, name: Name, timeout: Duration) -> (Shift, Edition) 
 
   // This comes first, since a change that fails or is stopped may still have taken effect.
   shift = Shift { worker, timeout }
-  edition = database.change(rules.no_caller(), (state, _) => {
+  edition = spare.change((state, tx) => {
+    tx.allow_when_full()
     state.workers.begin(state.consumers, worker)
     state.editions.current(consumer)
   }) catch error.Error(failure) {

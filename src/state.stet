@@ -5,6 +5,7 @@ import ./consumers { Consumers }
 import ./editions { Editions }
 import ./producers { Producers }
 import ./shards { Shards }
+import ./spare { Spare }
 import ./workers { Workers }
 
 pub type State {
@@ -13,6 +14,7 @@ pub type State {
   pub editions: Editions = Editions.new(),
   pub producers: Producers = Producers.new(),
   pub workers: Workers = Workers.new(),
+  pub spare: Spare = Spare.new(),
 }
 
 pub State is store.Tables

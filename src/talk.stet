@@ -18,6 +18,7 @@ import ./protocol
 import ./rejection { Rejection }
 import ./shards { Update }
 import ./shifts { Shift }
+import ./spare
 import ./state { database }
 import ./traffic { Meter }
 import ./workers { Worker }
@@ -127,13 +128,7 @@ fn respond(
     :append(update) => append(session.turn, [update] + take_arrived_updates(edit connection))
     :query(query) =>
       store.read_state(database.state(), state => commands.answer(state, caller, query))
-    :command(command) => queue_if_worker(
-      caller,
-      () => database.change(rules.no_caller(), (state, tx) => {
-        if command is :set_paused(_, _, _) { tx.allow_when_full() }  // It adds no data.
-        commands.run(edit state, caller, session.reader, command)
-      }),
-    )
+    :command(command) => queue_if_worker(caller, () => run_command(caller, session.reader, command))
     :read(name, id, start) =>
       queue_if_worker(caller, () => read_updates(caller, edit session.reader, name, id, start))
     :wait(name, limit) => wait_for_news(edit connection, edit session, name, limit)
@@ -147,8 +142,24 @@ fn queue_if_worker<R, E>(caller: Worker?, answer: fn() -> R fails E) -> R {
   }
 }
 
+fn run_command(caller: Worker?, reader: Reader, command: protocol.Command) -> Text {
+  // What a FINISH adds is kept until its consumer leaves. The others only pass shards on.
+  if command is :finish(_, _, _) {
+    return database.change(
+      rules.no_caller(),
+      (state, _) => commands.run(edit state, caller, reader, command),
+    )
+  }
+
+  spare.change((state, tx) => {
+    if command is :set_paused(_, _, _) { tx.allow_when_full() }  // It writes nothing to the disk.
+    commands.run(edit state, caller, reader, command)
+  })
+}
+
 fn begin_turn(name: Name) -> Turn {
-  database.change(rules.no_caller(), (state, tx) => {
+  spare.change((state, tx) => {
+    tx.allow_when_full()
     turn = Turn { name, id: tx.new_id() }
     state.producers.begin(turn)
     turn

@@ -1,7 +1,7 @@
 #!/usr/bin/env python3
 """Fills the built server's memory with consumers, and has a producer and workers connect again.
 
-The test runner sets PROGRAM and PORT. Set MEMORY for a larger limit, such as 64M.
+It takes over a minute. Run it in an empty folder, with PROGRAM and PORT set.
 """
 import os
 import socket
@@ -11,7 +11,6 @@ from concurrent.futures import ThreadPoolExecutor
 from contextlib import closing
 
 ADDRESS = ("127.0.0.1", int(os.environ["PORT"]))
-MEMORY = os.environ.get("MEMORY", "32M")
 SHARDS = 256
 KEYS = [f"district-{number:04}" for number in range(2_000)]
 
@@ -48,18 +47,23 @@ def start(*flags, **variables):
     return server
 
 
+def append_round(client):
+    for first in range(0, len(KEYS), 250):
+        client.send(*(f"APPEND {key} 1" for key in KEYS[first:first + 250]))
+        for _ in range(250):
+            client.ok()
+
+
 def split():
     client, deadline = Client(), time.monotonic() + 60
     while len(client.listing("SHARDS")) < SHARDS:
         assert time.monotonic() < deadline, "the flood didn't split enough shards"
-        client.send(*(f"APPEND {key} 1" for key in KEYS))
-        for _ in KEYS:
-            client.ok()
+        append_round(client)
 
 
 def name(number):
     """The longest names fill the memory soonest."""
-    return f"chart-{number}".ljust(128, "-")
+    return f"chart-{number}".ljust(128, "-") if number else "map"
 
 
 def fill_memory():
@@ -83,18 +87,25 @@ def fill_memory():
     raise AssertionError("the memory never filled")
 
 
-def reconnect(chart):
+def reconnect(chart, worker_name):
     """Begins as README.md tells a producer and a worker to."""
     producer, worker = Client(), Client()
     producer.ask("PRODUCER ap")
     shard, position = producer.ask("APPEND ohio 2")
 
     worker.ask(f"JOIN {chart}")
-    worker.ask(f"WORKER {chart} {'w' * 128}")
+    worker.ask(f"WORKER {chart} {worker_name}")
     assert len(worker.listing(f"READY {chart}")) == SHARDS
     assert worker.listing(f"READ {chart} {shard} {position}") == [[position, "ohio", "2"]]
     worker.ask(f"CHECKPOINT {chart} {shard} {int(position) + 1}")
     return producer, worker
+
+
+def wait_for_no_workers(client, chart):
+    deadline = time.monotonic() + 2
+    while client.listing(f"WORKERS {chart}"):
+        assert time.monotonic() < deadline, "the worker didn't end"
+        time.sleep(0.01)
 
 
 server = start("--window", "100ms", "--busy-above", "2", "--quiet-up-to", "1",
@@ -104,15 +115,18 @@ try:
     server.kill()
     server.wait()
 
-    server = start("--window", "1h", STET_MEMORY=MEMORY)
+    server = start("--window", "1h", STET_MEMORY="64M")
     fill_memory()
-    for client in *reconnect(name(0)), *reconnect(name(0)), *reconnect(name(1)):
-        client.close()
 
-    desk, deadline = Client(), time.monotonic() + 10
-    while desk.listing(f"WORKERS {name(0)}"):
-        assert time.monotonic() < deadline, "the worker didn't end"
-        time.sleep(0.05)
-    desk.ask(f"LEAVE {name(0)}")
+    # Appends go on taking memory, which uses up the store's own reserve.
+    desk = Client()
+    for _ in range(10):
+        for chart in name(0), name(1):
+            for worker_name in "a", "w" * 128:
+                for client in *reconnect(chart, worker_name), *reconnect(chart, worker_name):
+                    client.close()
+                wait_for_no_workers(desk, chart)
+        append_round(desk)
+    desk.ask(f"LEAVE {name(1)}")
 finally:
     server.kill()
