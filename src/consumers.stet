@@ -9,6 +9,10 @@ import ./shards { Page, Place, Shards }
 
 const max_consumers = 10_000
 
+// The most cursors that one change may remove. A history has no limit, but the store refuses a very
+// large change, and appends wait for any that it takes.
+pub const max_removed_cursors = 1_000
+
 // A name is spelled as a key is.
 pub type Name = Key
 

@@ -38,6 +38,10 @@ pub State is saved_state.Stored {
       // Nor does one take a shard from a worker that's busy with it.
       proved require if before.is_valid() { after.workers.follows(before.workers, after.consumers) }
 
+      // Nor does one grow with the length of a consumer's history.
+      proved require before.consumers.cursors.size() - after.consumers.cursors.size()
+        <= consumers.max_removed_cursors
+
       // Nor can one pass a new chart off as an earlier one with the same name.
       proved require if before.is_valid() {
         after.editions.follows(before.editions, before.consumers, after.consumers)
