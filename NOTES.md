@@ -56,6 +56,9 @@ sharing then passes it over. In two cases that would break a rule below, so the 
   own, a worker is an ordinary connection, even after it has ended.
 - A `READ` that returns no updates counts as having read for a chart. A connection's `JOIN` is for the
   chart that has the name then, so if that one leaves too, the connection has to join the next.
+- A consumer with a long history is gone as soon as its `LEAVE` begins, and the `OK` comes once its
+  memory is free. A `JOIN` of that name waits for the same. If the disk fails partway, the reply is
+  still `OK`, and the rest is freed once the disk works, or after a restart.
 - A pause ends with its worker, so a takeover, a timeout, a `LEAVE` or a restart lifts it.
 - A worker that has ended may still send `PAUSE` and `RESUME`, as it may `WORKERS`.
 - At most 16 workers' requests wait for the store at once, so that appends don't wait behind them all.

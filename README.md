@@ -75,7 +75,7 @@ lines follow.
 | `SHARDS` | `OK n`, and the open shards in key order. A range includes `from` but not `before`, and an empty one is unbounded |
 | `SHARD shard` | `OK` and, on the same line, that shard, open or closed |
 | `JOIN name` | `OK`. A new consumer starts at shard 1, and an old one keeps its place |
-| `LEAVE name` | `OK`. The consumer's place is forgotten |
+| `LEAVE name` | `OK`. The consumer's place is forgotten, which takes seconds if it has finished very many shards |
 | `WORKER consumer name` | `OK`. This connection is now one of that consumer's workers. It can do this once |
 | `WORKERS consumer` | `OK n`, and its workers in name order, as `a shards=2,3 behind=120`. `behind` totals those shards' updates that aren't behind the checkpoints. A paused worker's line ends with ` paused` |
 | `PAUSE consumer name` | `OK`, once that worker is paused and its idle shards have gone to any that aren't |
@@ -200,6 +200,9 @@ its own share of this, and a connection that's on an old chart is refused (see b
 - `JOIN`, `LEAVE`, `CHECKPOINT` and `FINISH` move no other consumer's checkpoints, and a shard that
   becomes ready starts at position 0. No change takes back a checkpoint or a confirmation, unless its
   consumer leaves.
+- No change removes more than 1,000 of the consumers' places in shards, however long a history is. One
+  that has left has places only while it's listed to be forgotten, and its name can't be joined until
+  they've all gone. That they do go, even after a crash, is only tested.
 - `READY` lists exactly the shards that may be read, `WAIT` those of them with updates past the
   checkpoint or an end to confirm, and `FINISH` those of them that succeed its shard. Each list is
   oldest first, and has the saved checkpoints.
@@ -267,7 +270,7 @@ and isn't saved if it breaks one.
 - That nothing is shown before it's on disk, and that confirmed writes survive crashes, power
   failures and disk faults.
 - That producers and workers can connect again when memory is full. slow/full_memory.py tries that on
-  the built server.
+  the built server, and slow/long_history.py has a consumer leave after 520,000 shards.
 - The rest of parsing, that each request reaches the right function, and which error a refused one gets.
 - The text of replies and when they're sent, the size of a page, and when a `WAIT` wakes.
 - That flags take effect, that each window's splits and merges are planned and carried out, which of

@@ -50,6 +50,9 @@ pub fn run(edit state: State, caller: Worker?, reader: Reader, command: Command)
       and state.workers.follows((old state).workers, state.consumers)
   }
 
+  claim (old state).consumers.cursors.size() - state.consumers.cursors.size()
+    <= consumers.max_removed_cursors
+
   // **No skipped updates.** A connection that read for a chart that has left moves none of the new
   // chart's checkpoints, and confirms none of its shards.
   claim every name: Name, id: ShardId {
@@ -188,7 +191,8 @@ fn finish(
 ) -> List<(ShardId, Cursor)> {
   // Anyone but an ended worker or an outdated reader may repeat a confirmation.
   claim if (old state).is_valid() {
-    is_repeat = (old state).consumers.has_confirmed(name, id)
+    is_repeat = (old state).consumers.has_joined(name)
+      and (old state).consumers.has_confirmed(name, id)
       and not (old state).workers.is_ended(caller, name)
       and not is_outdated(old state, reader, name)
     succeeds

@@ -32,7 +32,11 @@ pub type Consumers {
   pub readonly cursors: store.Table<(Name, ShardId), Cursor, store.InMemory, CursorIndexes> =
     store.Table(),
   names: store.Table<Name, ()> = store.Table(max_rows: max_consumers),
+  leaving: store.Table<Name, ()> = store.Table(),  // These have left, but still have cursors.
 }
+
+// A name can't be joined until its last consumer has been forgotten.
+pub data StillLeaving {}
 
 pub Consumers is store.Tables
 
@@ -74,16 +78,20 @@ pub spec fn Consumers.has_joined(self, name: Name) -> Bool { @names.row(name) is
 
 // What holds of every stored Consumers, as state.stet proves. A consumer has a cursor on just the
 // shards that it has reached, no checkpoint is past its shard's updates, and each end that it has
-// confirmed is a closed shard's real end.
+// confirmed is a closed shard's real end. Any other cursors are listed to be forgotten.
 pub spec fn Consumers.is_valid(self, shards: Shards) -> Bool {
   every name: Name, id: ShardId {
-    (@cursors.row((name, id)) is not none) == @has_reached(shards, name, id)
-      and (@cursors.row((name, id))?.checkpoint else 0) <= (shards.by_id.row(id)?.size else 0)
-      and if @has_confirmed(name, id) {
-        shards.by_id.row(id) is some(shard)
-          and not shard.is_open()
-          and @cursors.row((name, id))?.checkpoint == shard.size
-      }
+    if @is_leaving(name) {
+      not @has_joined(name)
+    } else {
+      (@cursors.row((name, id)) is not none) == @has_reached(shards, name, id)
+        and (@cursors.row((name, id))?.checkpoint else 0) <= (shards.by_id.row(id)?.size else 0)
+        and if @has_confirmed(name, id) {
+          shards.by_id.row(id) is some(shard)
+            and not shard.is_open()
+            and @cursors.row((name, id))?.checkpoint == shard.size
+        }
+    }
   }
 }
 
@@ -204,7 +212,9 @@ pub proof fn stays_valid(consumers: Consumers, before: Shards, after: Shards) {
 
 // A new consumer starts at the first shard. Joining again changes nothing.
 pub fn Consumers.join(edit self, name: Name) {
-  claim succeeds == ((old self).has_joined(name) or (old @names).size() < max_consumers)
+  claim succeeds
+    == ((old self).has_joined(name)
+      or ((old @names).size() < max_consumers and not (old self).is_leaving(name)))
   claim if succeeds { @has_joined(name) }
   claim every who: Name {
     who == name or @has_joined(who) == (old self).has_joined(who)
@@ -221,6 +231,7 @@ pub fn Consumers.join(edit self, name: Name) {
 
   if @names.has(name) { return }
   if @names.size() >= max_consumers { fail Rejection.too_many }
+  if @is_leaving(name) { fail StillLeaving {} }
   @names.insert(name, ())
   @cursors.insert((name, first_shard), Cursor {})
 
@@ -234,6 +245,7 @@ pub fn Consumers.join(edit self, name: Name) {
   }
 }
 
+// The consumer is gone at once, but a long history leaves cursors for `forget_some`.
 pub fn Consumers.leave(edit self, name: Name) {
   claim succeeds == (old self).has_joined(name) and not @has_joined(name)
 
@@ -243,9 +255,10 @@ pub fn Consumers.leave(edit self, name: Name) {
   }
 
   claim every who: Name, id: ShardId {
-    @cursors.row((who, id))
-      == if succeeds and who == name { none } else { (old @cursors).row((who, id)) }
+    (succeeds and who == name) or @cursors.row((who, id)) == (old @cursors).row((who, id))
   }
+
+  claim (old @cursors).size() - @cursors.size() <= max_removed_cursors
 
   claim every shards: Shards {
     if shards.is_valid() and (old self).is_valid(shards) { @is_valid(shards) }
@@ -253,7 +266,37 @@ pub fn Consumers.leave(edit self, name: Name) {
 
   @check_joined(name)
   @names.remove(name)
-  _ = @cursors.remove_range(:under(name))
+  @leaving.put(name, ())
+  @forget_some(name)
+}
+
+pub fn Consumers.is_leaving(self, name: Name) -> Bool { @leaving.has(name) }
+
+pub fn Consumers.leaving_names(self) -> List<Name> { @leaving.all().keys() }
+
+pub fn Consumers.forget_some(edit self, name: Name) {
+  // It removes only cursors of this name, and only if its consumer has left.
+  claim identical(@names, old @names)
+  claim every who: Name, id: ShardId {
+    (who == name and (old self).is_leaving(name))
+      or @cursors.row((who, id)) == (old @cursors).row((who, id))
+  }
+
+  // The name stays listed until the last of them has gone.
+  claim every who: Name {
+    who == name or @is_leaving(who) == (old self).is_leaving(who)
+  }
+
+  claim @is_leaving(name)
+    == ((old self).is_leaving(name) and any id: ShardId { @cursors.row((name, id)) is not none })
+  claim (old @cursors).size() - @cursors.size() <= max_removed_cursors
+  claim every shards: Shards {
+    if shards.is_valid() and (old self).is_valid(shards) { @is_valid(shards) }
+  }
+
+  if not @is_leaving(name) { return }
+  for key in @cursors.all().under(name).limit(max_removed_cursors).keys() { @cursors.remove(key) }
+  if @cursors.count_under(name) == 0 { @leaving.remove(name) }
 }
 
 pub fn Consumers.has(self, name: Name) -> Bool { @names.has(name) }
@@ -460,7 +503,7 @@ pub fn Consumers.ready_after(
   name: Name,
   id: ShardId,
 ) -> List<(ShardId, Cursor)> {
-  claim if shards.is_valid() and @is_valid(shards) {
+  claim if shards.is_valid() and @is_valid(shards) and @has_joined(name) {
     @lists(name, result, next => shards.has_parent(next, id) and @is_ready(shards, name, next))
   }
 

@@ -11,6 +11,7 @@ import server/saved_state_disk
 import ./balancing { Policy }
 import ./commands
 import ./endings { Backlog, Endings }
+import ./forgetting
 import ./resharding
 import ./shifts
 import ./spare
@@ -72,7 +73,8 @@ fn serve(address: net.Address, window: Duration, worker_timeout: Duration, polic
     port => Console.line("listening on {address.line_with_port(port)}"),
     connection => talk.handle_connection(edit connection, worker_timeout),
     talk.send_goodbye,
-    background: () => _ = tasks.all(() => resharding.run(window, policy), endings.run, spare.run),
+    background: () => _ =
+      tasks.all(() => resharding.run(window, policy), endings.run, spare.run, forgetting.run),
   )
   if not has_listened { tasks.quit(1) }
 }

@@ -5,7 +5,10 @@ import tasks
 import server/scenarios {
   checkpoint, power_loss, send_sigterm, set_disk_fault, start, wait, write_bytes,
 }
+import server/scenarios_disk
 import ./client
+import ./layout { ShardId }
+import ./shards
 
 with scenarios
 
@@ -1421,5 +1424,89 @@ test "with memory full, producers and workers come and go, whatever their names 
     }
 
     expect send("desk", "LEAVE {chart}") == "OK"
+  })
+}
+
+// ## Long histories
+
+// Runs the server on a store where "map" and "maps" have each finished all but the last of 2,101
+// shards, which is more than two changes can forget. slow/long_history.py has 520,000.
+fn with_long_history(scenario: fn()) {
+  scenarios.run(
+    () => {
+      make_history() catch e { panic("{e}") }
+      main()
+    },
+    settings: ["--listen", "127.0.0.1:8090"],
+    scenario,
+  )
+}
+
+fn make_history() {
+  with saved_state.Store = saved_state_disk.open_in(database, "data") {
+    database.change(rules.no_caller(), (state, _) => {
+      if state.shards.by_id.size() > 0 { return }
+      state.shards.ensure_first_shard()
+      for _ in 0..700 {
+        for step in [shards.Reshard.split("m"), :merge("m")] { state.shards.reshard(step) }
+      }
+
+      for name in ["map", "maps"] {
+        state.consumers.join(name)
+        for id in 1..=2_100 { state.consumers.finish(state.shards, name, ShardId(id), 0) }
+      }
+    })
+
+    database.close()
+  }
+}
+
+const caught_up = "OK 1\n2101 open size=0 checkpoint=0"
+const at_the_start = "OK 1\n1 closed size=0 checkpoint=0"
+
+fn cursor_count() -> Int { scenarios_disk.disk_store_rows("consumers.cursors").size }
+
+test "a long history is forgotten by the time that LEAVE answers, and no other consumer's is" {
+  with_long_history(() => {
+    expect send("desk", "LEAVE map") == "OK"
+    expect cursor_count() == 2_101
+    expect send("desk", "READY map\nREADY maps") == "ERR no_consumer\n{caught_up}"
+  })
+}
+
+test "a consumer that's being forgotten is gone, and its name is joined afresh" {
+  with_long_history(() => {
+    expect send("desk", "READY map") == caught_up
+    set_disk_fault(:slow(1s))
+    expect write_bytes("desk", "LEAVE map\n", 1200ms).bytes() == ""
+    for line in ["READY map", "WAIT map 0", "READ map 2101", "WORKERS map"] {
+      expect send("other", line) == "ERR no_consumer"
+    }
+
+    set_disk_fault(:ok)
+    lines = ["JOIN map", "JOIN map", "FINISH map 2100 0", "CHECKPOINT map 2101 0"]
+    replies = simulate(only: [], () => tasks.map_index(4, i => send("client-{i}", lines[i])))
+    expect replies[..2] == ["OK", "OK"]
+    expect replies[2..].all(reply => reply is "ERR no_consumer" | "ERR not_ready")
+
+    expect receive("desk", 1s) == "OK"
+    wait(2s)
+    expect send("desk", "READY map") == at_the_start and cursor_count() == 2_102
+  })
+}
+
+test "whatever fails while a consumer leaves, it's wholly there or gone, and its memory is freed" {
+  set_time_limit(120s)
+  with_long_history(() => {
+    expect send("before", "READY map") == caught_up
+    reply = simulate(() => send("desk", "LEAVE map"))
+    wait(5s)
+    if send("after", "READY map") == "ERR no_consumer" {
+      expect cursor_count() == 2_101
+      expect send("after", "JOIN map\nREADY map") == "OK\n{at_the_start}"
+    } else {
+      expect reply != "OK" and cursor_count() == 2 * 2_101
+      expect send("after", "READY map") == caught_up
+    }
   })
 }

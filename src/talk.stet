@@ -10,8 +10,9 @@ import server/saved_state
 import server/store
 import ./commands
 import ./consumers { Name }
-import ./editions { Reader }
+import ./editions { Edition, Reader }
 import ./endings { Endings }
+import ./forgetting
 import ./layout { ShardId }
 import ./producers { Turn }
 import ./protocol
@@ -117,18 +118,22 @@ fn respond(
       "OK\n"
     }
     :join(name) => {
-      edition = queue_if_worker(
-        caller,
-        () => database.change(rules.no_caller(), (state, _) => commands.join(edit state, name)),
-      )
-
-      session.reader.record_join(name, edition)
+      session.reader.record_join(name, join(caller, name))
       "OK\n"
     }
     :append(update) => append(session.turn, [update] + take_arrived_updates(edit connection))
     :query(query) =>
       store.read_state(database.state(), state => commands.answer(state, caller, query))
-    :command(command) => queue_if_worker(caller, () => run_command(caller, session.reader, command))
+    :command(command) => {
+      reply = queue_if_worker(caller, () => run_command(caller, session.reader, command))
+
+      // The consumer has left even if this fails, and the background task then finishes it.
+      if command is :leave(name) and database.state().consumers.is_leaving(name) {
+        forgetting.forget(name) catch _ {}
+      }
+
+      reply
+    }
     :read(name, id, start) =>
       queue_if_worker(caller, () => read_updates(caller, edit session.reader, name, id, start))
     :wait(name, limit) => wait_for_news(edit connection, edit session, name, limit)
@@ -139,6 +144,18 @@ fn queue_if_worker<R, E>(caller: Worker?, answer: fn() -> R fails E) -> R {
   if caller is none { return answer() }
   semaphore.with_permit(WorkerQueue, () => answer()) catch tasks.CancelReason(_) {
     fail listener.EndReason.aborted
+  }
+}
+
+fn join(caller: Worker?, name: Name) -> Edition {
+  loop {
+    return queue_if_worker(
+      caller,
+      () => database.change(rules.no_caller(), (state, _) => commands.join(edit state, name)),
+    ) catch consumers.StillLeaving(_) {
+      forgetting.forget(name)
+      continue
+    }
   }
 }
 

@@ -1,0 +1,28 @@
+// Frees the memory of consumers that have left. A long history takes many changes, so a consumer is
+// gone after the first, and the rest only remove what nobody can see.
+import tasks
+import server/rules
+import ./consumers { Name }
+import ./state { database }
+
+// Several callers may do this at once, and it leaves alone a consumer that has joined since.
+pub fn forget(name: Name) {
+  loop {
+    is_done = database.change(rules.no_caller(), (state, tx) => {
+      tx.allow_when_full()
+      state.consumers.forget_some(name)
+      not state.consumers.is_leaving(name)
+    })
+
+    if is_done { return }
+  }
+}
+
+// Finishes what a crash or a failed disk has cut short. Runs until it's canceled.
+pub fn run() {
+  while tasks.sleep(1s) is :woke {
+    for name in database.state().consumers.leaving_names() {
+      forget(name) catch _ {}
+    }
+  }
+}
