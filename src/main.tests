@@ -1365,6 +1365,16 @@ test "a connection that read for a chart that has left can't move the next one's
   })
 }
 
+test "it's told so even while the disk fails or is full" {
+  with_reported_data(() => {
+    expect send("A", "JOIN bars\nREAD bars 1") == "OK\n{all_of_shard_1}"
+    expect send("P", "LEAVE bars\nJOIN bars") == "OK\nOK"
+    set_disk_fault(each(scenarios.DiskFault.error, :full))
+    expect gets_down("writer", "APPEND ohio 3")
+    expect send("A", each("READ bars 1", "CHECKPOINT bars 1 4", "FINISH bars 1 4")) == "ERR ended"
+  })
+}
+
 // ## Full memory
 
 // Splits until this many shards are open, and has a new consumer finish all the closed ones.

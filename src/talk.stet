@@ -160,6 +160,12 @@ fn join(caller: Worker?, name: Name) -> Edition {
 }
 
 fn run_command(caller: Worker?, reader: Reader, command: protocol.Command) -> Text {
+  // The change checks this too, but while syncs fail, the store refuses it without running it.
+  if command is :checkpoint(name, _, _) | :finish(name, _, _) {
+    saved = database.state()
+    reader.check_current(saved.editions, saved.consumers, name)
+  }
+
   // What a FINISH adds is kept until its consumer leaves. The others only pass shards on.
   if command is :finish(_, _, _) {
     return database.change(
