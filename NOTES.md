@@ -1,18 +1,7 @@
 # Notes
 
 ## Open questions about the spec
-The request for `PAUSE` says that a paused worker's shards go to the others before the reply, and that
-sharing then passes it over. In two cases that would break a rule below, so the rule is kept.
-
-- **Should `PAUSE` take a shard that isn't idle?** It doesn't, because of rule 9: the next holder would
-  get the same updates again, and the slow worker could then draw an old total over a newer one. The
-  shard goes as soon as what the worker was given is behind the checkpoint. Until then `WORKERS` shows
-  it on the paused line, and the worker may use it as before. In README.md's loop that's one page, but
-  a worker that always reads ahead of its checkpoint keeps the shard until it catches up or ends.
-- **Should pausing every worker stop the chart?** It doesn't, because of rules 3 and 8. While all of a
-  consumer's workers are paused, they keep their shards and may read them. A shard that nobody holds
-  goes to the one with the fewest, and the shares aren't evened out. The first worker to be resumed or
-  to start gets all the idle shards.
+None.
 
 ## Rules that must always hold
 1. Every key belongs to exactly one open shard.
@@ -90,7 +79,8 @@ sharing then passes it over. In two cases that would break a rule below, so the 
   then use 2 MB that's set aside for them, and are refused only if that runs out. It holds the workers
   of about ten consumers with 256 shards and the longest names, and far more with short ones. Each
   ending returns most of what it took, and the rest comes back once memory is free. A flood takes
-  memory too, so a server that's left full may then drop connections.
+  memory too, so a server that's left full may then drop connections. And one request may then use
+  only about 1% of the limit, which at 64 MB isn't enough to start a first worker over 4,096 shards.
 - **On a full disk, `CHECKPOINT` and `FINISH` get `ERR down`,** as `APPEND` does, so a consumer can't
   reach updates that are already saved in a successor.
 - **Workers wait for the disk.** Starting, ending, reading, pausing and resuming write nothing, but
@@ -113,3 +103,14 @@ sharing then passes it over. In two cases that would break a rule below, so the 
 - **An update that's sent again may be added twice,** so a chart may step back for a moment. A
   producer that gets no reply can't tell whether it was saved.
 - **`PRODUCER` is optional.** A producer that reconnects without it can leave a key at an old total.
+- **`PAUSE` doesn't take a shard that isn't idle,** because of rule 9. A worker that always reads ahead
+  of its checkpoint keeps that shard until it catches up or ends.
+- **Pausing every worker doesn't stop a chart,** because of rules 3 and 8. So a paused worker gets every
+  shard when the last unpaused one goes.
+- **A slow worker can lift its own pause,** by timing out and connecting again.
+- **A connection remembers each name that it has read for,** until it closes.
+- **Waiting costs time even with no traffic.** Over 256 shards, 3,000 `WAIT`s by connections that aren't
+  workers take the whole core, and other requests then take a second or so. Over 4,096, 300 nearly do.
+- **A stalled disk counts as calm,** so shards may merge in mid-flood. They're split again a window later.
+- **A log that's cut short after a crash opens without its later updates and checkpoints.** After a
+  clean stop, it's refused with exit code 4.

@@ -23,6 +23,13 @@ gets every key's updates in order.
 There's no sign-in or encryption, so listen only where every client is trusted. Updates and closed
 shards are kept forever: updates on disk, and shards and consumers' places in memory too.
 
+**A large log needs a high limit on open files** (`ulimit -Hn`), or `APPEND` gets `ERR down` with disk and
+memory to spare. With 1,024 and every connection in use, that came at 12 GB.
+
+**It needs backups too.** The server doesn't check old updates as it starts, and one damaged bit stops
+each chart there with `ERR down` until the file is restored. To make a backup, stop the server and copy
+the whole data folder. Putting that copy back loses what came after it.
+
 To see a split, start it with `--busy-above 2 --quiet-up-to 1`, connect with any line client, and send
 the lines marked `>`:
 
@@ -101,6 +108,7 @@ then gets `ERR ended` for its `READ`, `CHECKPOINT` or `FINISH` of that name, whi
 `ERR bad` and `ERR no_consumer` come first. Its own `JOIN` or `WORKER` for the name lifts this, though
 an ended worker stays ended. But a connection that hasn't read is taken at its word. So a builder should:
 - On `ERR ended`, drop the updates in hand and what it has drawn, connect again, and go on from `WAIT`.
+  It needs no `JOIN`, which would bring the chart back if it has since been retired.
 - Send only positions that it got from a `READ` on the same connection, since its last `JOIN`. After a
   lost connection, it reads again from the checkpoint.
 
@@ -117,7 +125,7 @@ it from being saved after the next connection's updates, which leaves a key at a
 ## Workers
 Several processes can share one consumer's reading. Each is a *worker*, with a name that it alone uses:
 
-1. Connect, and send `JOIN map` and `WORKER map name`.
+1. Connect, and send `WORKER map name`. Whoever starts the chart sends `JOIN map` once, before that.
 2. Send `WAIT map 60`.
 3. For each shard that's listed, `READ` it and use the updates. Then send `FINISH` with `next` if the
    read said `end`, or else `CHECKPOINT` if it gave any updates.
@@ -127,10 +135,13 @@ Several processes can share one consumer's reading. Each is a *worker*, with a n
 |-|-|
 | `ERR not_held` | The shard has gone to another worker, and nothing was changed. Skip it and go on |
 | `ERR finished` | The same. The other worker has already finished it |
-| `ERR ended` | Stop using the updates in hand, since the next holder gets them again. Go back to 1, unless the chart was retired with `LEAVE` or another process has taken over the name |
+| `ERR ended` | Stop using the updates in hand, since the next holder gets them again. Go back to 1, unless another process has taken over the name |
 | `ERR down`, or a lost connection | The same |
 | `ERR named` | This connection has already been a worker, so use a new one |
-| `ERR no_consumer` | The consumer hasn't joined, or has left |
+| `ERR no_consumer` | The consumer hasn't joined, or was retired with `LEAVE`. Stop, or try again later |
+
+A worker shouldn't send `JOIN` when it reconnects. `ERR ended` is the same after a `LEAVE` as after a
+timeout, and a `JOIN` would bring a retired chart back, from its very first update.
 
 If using a page may take longer than `--worker-timeout`, send a request meanwhile, such as a
 `CHECKPOINT` of the part that's done. The server can't stop an ended worker from using what it has.
@@ -234,7 +245,7 @@ only tested.
 Only tested, for workers:
 - That a shard counts as idle as soon as all that its worker was given is behind the checkpoint. The
   proof is just that it never does sooner.
-- That a close or a timeout ends a worker, and that neither is seen where there was none.
+- That a close or a timeout ends a worker, and that the server never takes a prompt one for silent.
 - That a pause lasts until `RESUME` or its worker's end, and that a consumer with no paused worker is
   answered as if there were no pausing.
 - Which worker gets which shard, that the shares are even, and the reply to `WORKERS`.
