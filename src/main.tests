@@ -5,7 +5,6 @@ import tasks
 import server/scenarios {
   checkpoint, power_loss, send_sigterm, set_disk_fault, start, wait, write_bytes,
 }
-import server/scenarios_disk
 import ./client
 import ./layout { ShardId }
 import ./shards
@@ -1467,6 +1466,7 @@ fn make_history() {
       }
     })
 
+    Console.line("{database.state().consumers.cursors.size()} cursors")
     database.close()
   }
 }
@@ -1474,13 +1474,19 @@ fn make_history() {
 const caught_up = "OK 1\n2101 open size=0 checkpoint=0"
 const at_the_start = "OK 1\n1 closed size=0 checkpoint=0"
 
-fn cursor_count() -> Int { scenarios_disk.disk_store_rows("consumers.cursors").size }
+// Restarts the server, to see how many cursors it had saved.
+fn has_cursors(count: Int) -> Bool {
+  scenarios.kill()
+  since = checkpoint()
+  start([])
+  since.output().starts_with("{count} cursors\n")
+}
 
 test "a long history is forgotten by the time that LEAVE answers, and no other consumer's is" {
   with_long_history(() => {
     expect send("desk", "LEAVE map") == "OK"
-    expect cursor_count() == 2_101
-    expect send("desk", "READY map\nREADY maps") == "ERR no_consumer\n{caught_up}"
+    expect has_cursors(2_101)
+    expect send("later", "READY map\nREADY maps") == "ERR no_consumer\n{caught_up}"
   })
 }
 
@@ -1501,7 +1507,7 @@ test "a consumer that's being forgotten is gone, and its name is joined afresh" 
 
     expect receive("desk", 1s) == "OK"
     wait(2s)
-    expect send("desk", "READY map") == at_the_start and cursor_count() == 2_102
+    expect send("desk", "READY map") == at_the_start and has_cursors(2_102)
   })
 }
 
@@ -1512,11 +1518,11 @@ test "whatever fails while a consumer leaves, it's wholly there or gone, and its
     reply = simulate(() => send("desk", "LEAVE map"))
     wait(5s)
     if send("after", "READY map") == "ERR no_consumer" {
-      expect cursor_count() == 2_101
-      expect send("after", "JOIN map\nREADY map") == "OK\n{at_the_start}"
+      expect has_cursors(2_101)
+      expect send("later", "JOIN map\nREADY map") == "OK\n{at_the_start}"
     } else {
-      expect reply != "OK" and cursor_count() == 2 * 2_101
-      expect send("after", "READY map") == caught_up
+      expect reply != "OK" and has_cursors(2 * 2_101)
+      expect send("later", "READY map") == caught_up
     }
   })
 }
