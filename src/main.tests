@@ -7,30 +7,14 @@ import server/scenarios {
 }
 import ./client
 import ./layout { ShardId }
+import ./scenes/helpers {
+  all_of_shard_1, arguments, flood, last_reply, low_limits, map_workers, no_merges, only_shard_1,
+  only_shard_3, open_count, read_all, receive, restart, restart_after_power_loss, send,
+  start_workers, with_flags, with_server, with_split, with_two_shards, without_server,
+}
 import ./shards
 
 with scenarios
-
-fn with_server(scenario: fn()) { with_calm_windows(2, scenario) }
-
-fn with_calm_windows(count: Int, scenario: fn()) {
-  with_flags("--busy-above 2 --quiet-up-to 1 --calm-windows {count}", scenario)
-}
-
-fn with_flags(flags: Str, scenario: fn()) {
-  line = "--listen 127.0.0.1:8090 {flags}"
-  scenarios.run(main, settings: line.words().list(), scenario)
-}
-
-// Sends requests on the named connection, which stays open, and returns what comes back.
-fn send(connection: Str, requests: Str) -> Text {
-  write_bytes(connection, "{requests}\n", 5s).bytes().utf8_lossy().trim_end()
-}
-
-// Enough traffic for a split at "ohio" when the window of 10 seconds ends.
-const flood = "APPEND iowa 1\nAPPEND maine 1\nAPPEND ohio 1\nAPPEND utah 1"
-
-fn open_count() -> Int { send("observer", "SHARDS").lines().size - 1 }
 
 test "a flood splits a shard, calm merges it again, and a consumer is led through both" {
   with_server(() => {
@@ -50,11 +34,6 @@ test "a flood splits a shard, calm merges it again, and a consumer is led throug
     expect send("map", "FINISH map 2 1") == "OK 1\n4 open size=1 checkpoint=0"
     expect send("map", "READ map 4") == "OK 1 1 live\n0 ohio 3"
   })
-}
-
-// Returns what arrives on a connection within this time.
-fn receive(connection: Str, limit: Duration) -> Text {
-  write_bytes(connection, "", limit).bytes().utf8_lossy().trim_end()
 }
 
 test "a waiting consumer is told of an update at once, and of a shard's end" {
@@ -116,10 +95,9 @@ test "each update counts once, in its own window, whether it came alone or with 
 }
 
 test "--max-shards stops splits, and restarting with a lower one forces no merges" {
-  flags = "--listen 127.0.0.1:8090 --busy-above 2 --quiet-up-to 1 --max-shards"
-  scenarios.run(main, autostart: false, () => {
-    for limit in ["3", "2"] {
-      start(flags.words().map(word => copy word) + [limit])
+  without_server(() => {
+    for limit in [3, 2] {
+      start(arguments("{low_limits} --max-shards {limit}"))
       for _ in 0..3 {
         _ = send("producer", "{flood}\n{flood}\n{flood}")
         wait(10s)
@@ -164,8 +142,7 @@ test "a split that can't be saved is made in a later window" {
 test "confirmed updates survive a power failure" {
   with_server(() => {
     expect send("before", "APPEND ohio 1\nAPPEND utah 2") == "OK 1 0\nOK 1 1"
-    power_loss()
-    start([])
+    restart_after_power_loss()
     expect send("after", "APPEND ohio 3") == "OK 1 2"
   })
 }
@@ -176,8 +153,7 @@ test "so do checkpoints and confirmations" {
     wait(10s)
     _ = send("before", "APPEND ohio 2\nJOIN map\nFINISH map 1 4")
     expect send("before", "CHECKPOINT map 3 1") == "OK"
-    power_loss()
-    start([])
+    restart_after_power_loss()
     expect send("after", "READY map")
       == "OK 2\n2 open size=0 checkpoint=0\n3 open size=1 checkpoint=1"
   })
@@ -250,8 +226,7 @@ test "an update whose line is cut off isn't saved" {
 
 test "a line that isn't a command closes the connection, and the lines after it aren't run" {
   with_server(() => {
-    reply = write_bytes("stranger", "HELLO\nAPPEND ohio 1\n", 1s)
-    expect reply.bytes() == "ERR unknown\n" and reply.is_closed()
+    expect last_reply("stranger", "HELLO\nAPPEND ohio 1", 1s) == "ERR unknown"
     expect send("client", "APPEND ohio\nAPPEND ohio 1") == "ERR bad\nOK 1 0"
   })
 }
@@ -275,8 +250,7 @@ test "so it is for a worker, even if the line never ends" {
 test "an update that can't be saved closes the connection, so that no later one overtakes it" {
   with_server(() => {
     set_disk_fault(:full)
-    reply = write_bytes("first", "APPEND ohio 1\nAPPEND ohio 2\n", 5s)
-    expect reply.bytes() == "ERR down\n" and reply.is_closed()
+    expect last_reply("first", "APPEND ohio 1\nAPPEND ohio 2", 5s) == "ERR down"
 
     set_disk_fault(:ok)
     expect send("second", "APPEND ohio 1") == "OK 1 0"
@@ -323,9 +297,9 @@ test "the server restarts on a full disk, and still answers queries" {
 }
 
 test "limits that would undo each other, and a window of no time, are refused" {
-  scenarios.run(main, autostart: false, () => {
+  without_server(() => {
     since = checkpoint()
-    start(["--listen", "127.0.0.1:8090"] + each(["--busy-above", "199"], ["--window", "0s"]))
+    start(arguments(each("--busy-above 199", "--window 0s")))
     expect since.exit_codes() == [2]
   })
 }
@@ -333,8 +307,6 @@ test "limits that would undo each other, and a window of no time, are refused" {
 // ## Races and faults
 
 const districts: [Str] = ["iowa", "maine", "ohio", "utah"]
-
-fn read_all(name: Str) -> List<Text> { client.read_all(name, line => send(name, line)) }
 
 test "producers and a consumer that work through a split keep each key in order" {
   with_server(() => {
@@ -389,8 +361,7 @@ test "whatever fails during a split, confirmed updates are kept, in order" {
 
     wait(10s)
     expect send("last", "APPEND ohio 4\nJOIN map").ends_with("\nOK")
-    power_loss()
-    start([])
+    restart_after_power_loss()
 
     ohio = client.with_key(read_all("map"), "ohio")
     var expected: List<Text> = ["ohio 1"]
@@ -416,8 +387,7 @@ test "whatever fails during a merge, both parents' updates come before their suc
     wait(30s)
     expect open_count() == 1
     expect send("last", "APPEND iowa 3\nAPPEND utah 3\nJOIN map") == "OK 4 0\nOK 4 1\nOK"
-    power_loss()
-    start([])
+    restart_after_power_loss()
 
     seen = read_all("map")
     for index, key in ["iowa", "utah"] {
@@ -429,10 +399,7 @@ test "whatever fails during a merge, both parents' updates come before their suc
 }
 
 test "whatever fails, confirmed progress is kept, and an end opens all its successors or none" {
-  // A simulation lets minutes pass after a fault, and the shards mustn't merge in that time.
-  with_calm_windows(1_000, () => {
-    _ = send("producer", flood)
-    wait(10s)
+  with_split(() => {
     _ = send("producer", "APPEND ohio 2\nJOIN map")
     (finished, checkpointed) =
       simulate(() => (send("first", "FINISH map 1 4"), send("second", "CHECKPOINT map 3 1")))
@@ -441,7 +408,7 @@ test "whatever fails, confirmed progress is kept, and an end opens all its succe
     successors = "OK 2\n2 open size=0 checkpoint=0\n3 open size=1 checkpoint="
     expect ready == "{successors}1"
       or (checkpointed != "OK" and ready == "{successors}0")
-      or (not finished.starts_with("OK") and ready == "OK 1\n1 closed size=4 checkpoint=0")
+      or (not finished.starts_with("OK") and ready == only_shard_1)
   })
 }
 
@@ -479,8 +446,7 @@ test "a replaced connection is told so and closed, even after its replacement ha
 
     scenarios.close("third")
     wait(1s)
-    reply = write_bytes("first", "APPEND ohio 1\nJOIN map\n", 1s)
-    expect reply.bytes() == "ERR replaced\n" and reply.is_closed()
+    expect last_reply("first", "APPEND ohio 1\nJOIN map", 1s) == "ERR replaced"
     expect send("unnamed", "APPEND utah 1") == "OK 1 1"
   })
 }
@@ -555,22 +521,6 @@ test "a lost connection's updates never follow those of its producer's later one
 
 // ## Workers
 
-// "map" may read shard 2, which is empty, and shard 3, which has "ohio 2".
-fn with_two_shards(scenario: fn()) {
-  with_calm_windows(1_000_000, () => {
-    _ = send("producer", flood)
-    wait(10s)
-    expect send("producer", "APPEND ohio 2\nJOIN map\nFINISH map 1 4").contains("OK 2")
-    scenario()
-  })
-}
-
-fn start_workers(names: [Str]) {
-  for name in names { expect send(name, "WORKER map {name}") == "OK" }
-}
-
-fn map_workers() -> Text { send("observer", "WORKERS map") }
-
 test "a connection becomes a worker once, whether or not it's a producer" {
   with_two_shards(() => {
     expect send("a", "WORKER bars a\nWORKERS bars") == "ERR no_consumer\nERR no_consumer"
@@ -631,11 +581,6 @@ test "no other request ends a worker, whoever sends it, and nor does a split" {
   })
 }
 
-fn gets_ended(connection: Str, requests: Str) -> Bool {
-  reply = write_bytes(connection, requests, 10ms)
-  reply.bytes() == "ERR ended\n" and reply.is_closed()
-}
-
 test "a worker's wait ends when it's replaced, its consumer leaves or the server stops" {
   with_two_shards(() => {
     start_workers(["a", "b"])
@@ -645,7 +590,7 @@ test "a worker's wait ends when it's replaced, its consumer leaves or the server
       line => { expect send("other", line) == "OK" }
     }
 
-    expect gets_ended("a", "")
+    expect last_reply("a") == "ERR ended"
   })
 }
 
@@ -655,11 +600,11 @@ test "a wait wakes when its worker is given a shard, and another's when the last
     for connection in ["a", "plain"] { expect send(connection, "WAIT map 300") == "" }
 
     scenarios.close("b")
-    expect receive("a", 10ms) == "OK 1\n3 open size=1 checkpoint=0"
+    expect receive("a", 10ms) == only_shard_3
     expect receive("plain", 10ms) == ""
 
     scenarios.close("a")
-    expect receive("plain", 10ms) == "OK 1\n3 open size=1 checkpoint=0"
+    expect receive("plain", 10ms) == only_shard_3
   })
 }
 
@@ -707,7 +652,7 @@ test "a worker ends 30 seconds after its last reply, and part of a line doesn't 
     wait(1s)
     expect map_workers() == "OK 0"
     expect send("a", " 9\nWORKER map a") == "ERR no_shard\nERR named"
-    expect gets_ended("a", "READY map\nLEAVE map\n")
+    expect last_reply("a", "READY map\nLEAVE map") == "ERR ended"
     expect map_workers() == "OK 0"
   })
 }
@@ -800,17 +745,15 @@ test "a worker outlasts a freeze that's longer than a connection may be idle" {
 }
 
 test "--worker-timeout is from 100ms to 5m" {
-  scenarios.run(main, autostart: false, () => {
+  without_server(() => {
     (timeout, is_valid) = each(("99ms", false), ("100ms", true), ("5m", true), ("301s", false))
     since = checkpoint()
-    start(["--listen", "127.0.0.1:8090", "--worker-timeout", timeout])
+    start(arguments("--worker-timeout {timeout}"))
     expect if is_valid { open_count() == 1 } else { since.exit_codes() == [2] }
   })
 }
 
 // ## The cases that came with the request for workers, which go on from one another
-
-const only_shard_3 = "OK 1\n3 open size=1 checkpoint=0"
 
 fn two_workers_share_a_split() {
   start_workers(["a", "b"])
@@ -846,7 +789,7 @@ fn workers_hang_up_arrive_and_are_replaced() {
   expect send("a", "READ map 2") == "ERR not_held"
 
   expect send("d", "WORKER map a") == "OK"
-  expect gets_ended("a", "CHECKPOINT map 3 1\n")
+  expect last_reply("a", "CHECKPOINT map 3 1") == "ERR ended"
   expect send("d", "READY map") == only_shard_3
 }
 
@@ -854,26 +797,23 @@ fn a_silent_worker_ends_and_a_waiting_one_stays() {
   start_workers(["e", "f"])
   expect write_bytes("e", "WAIT map 20\n", 850ms).bytes() == ""
   expect receive("e", 200ms) == only_shard_3
-  expect gets_ended("f", "READY map\n")
+  expect last_reply("f", "READY map") == "ERR ended"
 
   expect send("e", "CHECKPOINT map 3 1\nWAIT map 20") == "OK"
   wait(4s)
   expect send("later", "WORKERS map") == "OK 1\ne shards=2,3 behind=0"
   expect send("later", "LEAVE map") == "OK"
-  expect gets_ended("e", "")
+  expect last_reply("e") == "ERR ended"
   expect send("later", "JOIN map\nWORKERS map") == "OK\nOK 0"
 }
 
 test "workers share a split, come and go, and are forgotten at a restart" {
-  with_calm_windows(1_000_000, () => {
-    _ = send("plain", flood)
-    wait(10s)
+  with_split(() => {
     expect send("plain", "APPEND ohio 40% counted\nJOIN map") == "OK 3 0\nOK"
     two_workers_share_a_split()
     workers_hang_up_arrive_and_are_replaced()
 
-    scenarios.kill()
-    start(["--listen", "127.0.0.1:8090", "--calm-windows", "1000000", "--worker-timeout", "1s"])
+    restart("--calm-windows 1000000 --worker-timeout 1s")
     expect send("later", "WORKERS map\nREADY map")
       == "OK 0\nOK 2\n2 open size=1 checkpoint=1\n3 open size=1 checkpoint=0"
     a_silent_worker_ends_and_a_waiting_one_stays()
@@ -961,11 +901,11 @@ test "while syncs fail, any connection's change gets ERR down and a close within
   with_flags("--worker-timeout 1s", () => {
     expect not send("a", "JOIN map\n{each(roles)}").contains("ERR")
     set_disk_fault(:error)
-    expect gets_down("writer", "APPEND ohio 1")
+    expect last_reply("writer", "APPEND ohio 1", 2s) == "ERR down"
     wait(each(0s, 2s))  // By the later time, a worker has timed out.
-    expect gets_down("a", each("APPEND ohio 2", "JOIN bars", "LEAVE map"))
+    expect last_reply("a", each("APPEND ohio 2", "JOIN bars", "LEAVE map"), 2s) == "ERR down"
     for request in ["PRODUCER b", "WORKER map b", "WORKER map a"] {
-      expect gets_down(request, request)
+      expect last_reply(request, request, 2s) == "ERR down"
     }
 
     set_disk_fault(:ok)
@@ -980,8 +920,7 @@ test "no connection's close waits for a disk that has stalled or failed" {
     set_disk_fault(each(scenarios.DiskFault.error, :slow(1m)))
     _ = write_bytes("writer", "APPEND ohio 1\n", 100ms)
     wait(each(0s, 2s))
-    reply = scenarios.write_bytes_until("a", "HELLO\n", 1s, got => got.is_closed())
-    expect reply.bytes() == "ERR unknown\n" and reply.is_closed()
+    expect last_reply("a", "HELLO", 1s) == "ERR unknown"
   })
 }
 
@@ -1021,7 +960,7 @@ fn one_is_resumed_and_the_other_replaced() {
   expect send("d", "WORKER map b") == "OK"
   shares = "OK 2\na shards=2 behind=1\nb shards=3 behind=1"
   expect map_workers() == shares
-  expect gets_ended("b", "READY map\n")
+  expect last_reply("b", "READY map") == "ERR ended"
 
   expect send("plain", "PAUSE bars a\nPAUSE map c\nRESUME map c\nPAUSE map\nRESUME bars a b")
     == "ERR no_consumer\nERR no_worker\nERR no_worker\nERR bad\nERR bad"
@@ -1029,14 +968,11 @@ fn one_is_resumed_and_the_other_replaced() {
 }
 
 test "paused workers are passed over until they're resumed or replaced" {
-  with_calm_windows(1_000_000, () => {
-    _ = send("producer", flood)
-    wait(10s)
+  with_split(() => {
     expect send("producer", "APPEND iowa 30% counted\nAPPEND ohio 40% counted\nJOIN map")
       == "OK 2 0\nOK 3 0\nOK"
 
-    scenarios.kill()
-    start(["--listen", "127.0.0.1:8090", "--calm-windows", "1000000"])
+    restart("--calm-windows 1000000")
     expect send("plain", "FINISH map 1 4").starts_with("OK 2")
     two_of_three_workers_are_paused()
     one_is_resumed_and_the_other_replaced()
@@ -1062,10 +998,7 @@ test "a pause ends when its worker hangs up, its consumer leaves or the server r
     match each("hang up", "leave", "restart") {
       "hang up" => scenarios.close("a")
       "leave" => _ = send("desk", "LEAVE map\nJOIN map\nFINISH map 1 4")
-      else => {
-        scenarios.kill()
-        start(["--listen", "127.0.0.1:8090"])
-      }
+      else => restart("")
     }
 
     wait(1s)
@@ -1153,21 +1086,16 @@ test "a pause that a failed sync rolls back gets ERR down, and leaves the worker
 
 // Shard 1 is closed with four updates. "map" may read shard 2, and the second update of shard 3.
 fn with_reported_data(scenario: fn()) {
-  with_calm_windows(1_000_000, () => {
-    _ = send("producer", flood)
-    wait(10s)
+  with_split(() => {
     _ = send(
       "producer",
       "APPEND iowa 30% counted\nAPPEND ohio 40% counted\nAPPEND utah 50% counted",
     )
     expect send("producer", "JOIN map\nFINISH map 1 4\nCHECKPOINT map 3 1").ends_with("\nOK")
-    scenarios.kill()
-    start(["--listen", "127.0.0.1:8090", "--window", "1h"])
+    restart("--window 1h")
     scenario()
   })
 }
-
-const all_of_shard_1 = "OK 4 4 end\n0 iowa 1\n1 maine 1\n2 ohio 1\n3 utah 1"
 
 fn a_chart_is_started_afresh_under_its_readers() {
   expect send("P", "JOIN bars") == "OK"
@@ -1176,14 +1104,14 @@ fn a_chart_is_started_afresh_under_its_readers() {
   expect send("A", "CHECKPOINT bars 1 4") == "ERR no_consumer"
 
   expect send("P", "JOIN bars") == "OK"
-  expect gets_ended("A", "CHECKPOINT bars 1 4\n")
-  expect gets_ended("B", "FINISH bars 1 4\n")
-  expect gets_ended("C", "READ bars 1 4\n")
-  expect send("P", "READY bars") == "OK 1\n1 closed size=4 checkpoint=0"
+  expect last_reply("A", "CHECKPOINT bars 1 4") == "ERR ended"
+  expect last_reply("B", "FINISH bars 1 4") == "ERR ended"
+  expect last_reply("C", "READ bars 1 4") == "ERR ended"
+  expect send("P", "READY bars") == only_shard_1
 }
 
 fn a_reader_joins_the_new_chart() {
-  expect send("D", "READY bars") == "OK 1\n1 closed size=4 checkpoint=0"
+  expect send("D", "READY bars") == only_shard_1
   expect send("D", "READ map 2") == "OK 1 1 live\n0 iowa 30% counted"
   expect send("D", "JOIN bars\nREAD bars 1\nCHECKPOINT bars 1 2") == "OK\n{all_of_shard_1}\nOK"
   expect send("P", "JOIN bars") == "OK"
@@ -1198,17 +1126,12 @@ fn joining_again_ends_no_worker() {
   expect send("F", "CHECKPOINT map 2 1") == "OK"
 }
 
-fn gets_down(connection: Str, request: Str) -> Bool {
-  reply = scenarios.write_bytes_until(connection, "{request}\n", 2s, got => got.is_closed())
-  reply.bytes() == "ERR down\n" and reply.is_closed()
-}
-
 // A scene has room for too many connections to fill, so test/failing_disk.py tries that.
 fn failing_syncs_hold_up_no_connection() {
   set_disk_fault(:error)
-  expect gets_down("writer", "APPEND ohio 3")
-  expect gets_down("H", "WORKER map h")
-  expect gets_down("G", "READ map 3")
+  expect last_reply("writer", "APPEND ohio 3", 2s) == "ERR down"
+  expect last_reply("H", "WORKER map h", 2s) == "ERR down"
+  expect last_reply("G", "READ map 3", 2s) == "ERR down"
   expect send("reader", "READY bars") == "OK 1\n1 closed size=4 checkpoint=4"
 
   set_disk_fault(:ok)
@@ -1217,8 +1140,7 @@ fn failing_syncs_hold_up_no_connection() {
 }
 
 fn a_freeze_ends_only_the_silent_worker() {
-  scenarios.kill()
-  start(["--listen", "127.0.0.1:8090", "--window", "1h", "--worker-timeout", "1s"])
+  restart("--window 1h --worker-timeout 1s")
   (_, listed) = tasks.all(
     () => tasks.each_index(100, number => {
       expect send("w{number}", "WORKER bars w{number}") == "OK"
@@ -1352,11 +1274,9 @@ test "a connection that read for a chart that has left can't move the next one's
   seed: u64,
 ) {
   set_time_limit(120s)
-  with_flags("--busy-above 2 --quiet-up-to 1 --calm-windows 1000000 --worker-timeout 5m", () => {
-    _ = send("producer", "{flood}\nJOIN bars")
-    wait(10s)
-    scenarios.kill()
-    start([])
+  with_split(() => {
+    expect send("producer", "JOIN bars") == "OK"
+    restart("{no_merges} --worker-timeout 5m")
 
     var rng = random.new(seed)
     var newsroom = Newsroom { charts: Map.of_pairs([("bars", Chart {})]) }
@@ -1369,7 +1289,7 @@ test "it's told so even while the disk fails or is full" {
     expect send("A", "JOIN bars\nREAD bars 1") == "OK\n{all_of_shard_1}"
     expect send("P", "LEAVE bars\nJOIN bars") == "OK\nOK"
     set_disk_fault(each(scenarios.DiskFault.error, :full))
-    expect gets_down("writer", "APPEND ohio 3")
+    expect last_reply("writer", "APPEND ohio 3", 2s) == "ERR down"
     expect send("A", each("READ bars 1", "CHECKPOINT bars 1 4", "FINISH bars 1 4")) == "ERR ended"
   })
 }
@@ -1403,7 +1323,7 @@ fn share_sizes(consumer: Str) -> List<Int> {
 
 test "with memory full, producers and workers come and go, whatever their names and shards" {
   set_time_limit(120s)
-  with_flags("--busy-above 2 --quiet-up-to 1 --calm-windows 1000000 --worker-timeout 5m", () => {
+  with_flags("{no_merges} --worker-timeout 5m", () => {
     // The last takes more memory over its rounds than the server sets aside, so that has to come
     // back.
     (count, name_size, rounds) = each((4, 3, 2), (4, 128, 2), (256, 3, 2), (256, 128, 10))
@@ -1476,9 +1396,8 @@ const at_the_start = "OK 1\n1 closed size=0 checkpoint=0"
 
 // Restarts the server, to see how many cursors it had saved.
 fn has_cursors(count: Int) -> Bool {
-  scenarios.kill()
   since = checkpoint()
-  start([])
+  restart()
   since.output().starts_with("{count} cursors\n")
 }
 
