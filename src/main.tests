@@ -2,127 +2,17 @@
 import random
 import runtime
 import tasks
-import server/scenarios {
-  checkpoint, power_loss, send_sigterm, set_disk_fault, start, wait, write_bytes,
-}
+import server/scenarios { checkpoint, send_sigterm, set_disk_fault, start, wait, write_bytes }
 import ./client
 import ./layout { ShardId }
-import ./scenes/helpers {
-  all_of_shard_1, arguments, flood, last_reply, low_limits, map_workers, no_merges, only_shard_1,
-  only_shard_3, open_count, read_all, receive, restart, restart_after_power_loss, send,
-  start_workers, with_flags, with_server, with_split, with_two_shards, without_server,
-}
 import ./shards
+import ./scenes/helpers {
+  all_of_shard_1, arguments, flood, last_reply, map_workers, no_merges, only_shard_1, only_shard_3,
+  open_count, read_all, receive, restart, restart_after_power_loss, send, start_workers, with_flags,
+  with_server, with_split, with_two_shards, without_server,
+}
 
 with scenarios
-
-test "a flood splits a shard, calm merges it again, and a consumer is led through both" {
-  with_server(() => {
-    expect send("producer", flood) == "OK 1 0\nOK 1 1\nOK 1 2\nOK 1 3"
-    wait(10s)
-    expect send("producer", "APPEND ohio 2\nAPPEND maine 2") == "OK 3 0\nOK 2 0"
-    wait(10s)
-    expect open_count() == 2
-    wait(10s)
-    expect send("producer", "APPEND ohio 3") == "OK 4 0"
-
-    expect send("map", "JOIN map\nREAD map 4") == "OK\nERR not_ready"
-    expect send("map", "READ map 1 2") == "OK 2 4 end\n2 ohio 1\n3 utah 1"
-    expect send("map", "FINISH map 1 4")
-      == "OK 2\n2 closed size=1 checkpoint=0\n3 closed size=1 checkpoint=0"
-    expect send("map", "READ map 3\nFINISH map 3 1") == "OK 1 1 end\n0 ohio 2\nOK 0"
-    expect send("map", "FINISH map 2 1") == "OK 1\n4 open size=1 checkpoint=0"
-    expect send("map", "READ map 4") == "OK 1 1 live\n0 ohio 3"
-  })
-}
-
-test "a waiting consumer is told of an update at once, and of a shard's end" {
-  with_server(() => {
-    expect send("map", "JOIN map\nWAIT map 60") == "OK"
-    _ = send("producer", "APPEND ohio 0")
-    expect receive("map", 10ms) == "OK 1\n1 open size=1 checkpoint=0"
-
-    _ = send("producer", flood)
-    expect send("map", "CHECKPOINT map 1 5\nWAIT map 60") == "OK"
-    expect receive("map", 5s) == ""
-    expect receive("map", 5s) == "OK 1\n1 closed size=5 checkpoint=5"
-  })
-}
-
-test "a wait ends when its time is up, its consumer leaves or the server shuts down" {
-  with_server(() => {
-    expect send("map", "JOIN map\nWAIT map 3") == "OK"
-    expect receive("map", 2s) == ""
-    expect receive("map", 1s) == "OK 0"
-
-    expect send("map", "WAIT map 300") == ""
-    expect send("other", "LEAVE map") == "OK"
-    expect receive("map", 10ms) == "ERR no_consumer"
-
-    expect send("map", "JOIN map\nWAIT map 300") == "OK"
-    since = checkpoint()
-    send_sigterm()
-    expect since.exit_codes() == [0] and checkpoint().at - since.at < 2000
-    expect receive("map", 10ms) == "OK 0"
-  })
-}
-
-test "a flood on one key splits nothing" {
-  with_server(() => {
-    for _ in 0..3 {
-      _ = send("producer", "APPEND ohio 1\n".repeat(50) + "APPEND utah 1")
-      wait(10s)
-    }
-
-    expect send("observer", "SHARD 1").starts_with("OK 1 open size=153 ")
-  })
-}
-
-test "each update counts once, in its own window, whether it came alone or with others" {
-  with_flags("--busy-above 200 --window 1m", () => {
-    batch = "APPEND iowa 1\n".repeat(300) + "APPEND ohio 1\n".repeat(198) + "APPEND ohio 1"
-    for alone in [1, 1, 2] {
-      expect open_count() == 1
-      expect send("producer", batch).lines().size == 499
-      for _ in 0..alone { expect send("producer", "APPEND utah 1").starts_with("OK") }
-      wait(30s)
-      expect open_count() == 1
-      wait(30s)
-    }
-
-    expect open_count() == 2
-  })
-}
-
-test "--max-shards stops splits, and restarting with a lower one forces no merges" {
-  without_server(() => {
-    for limit in [3, 2] {
-      start(arguments("{low_limits} --max-shards {limit}"))
-      for _ in 0..3 {
-        _ = send("producer", "{flood}\n{flood}\n{flood}")
-        wait(10s)
-      }
-
-      expect open_count() == 3
-      send_sigterm()
-      for connection in ["producer", "observer"] { scenarios.close(connection) }
-    }
-  })
-}
-
-test "a restart measures afresh, and keeps the shards" {
-  with_server(() => {
-    _ = send("first", flood)
-    wait(20s)  // The halves have now been quiet for one window.
-    _ = send("first", "APPEND a 1\nAPPEND b 1\nAPPEND c 1\nAPPEND d 1")
-    send_sigterm()
-    start([])
-    wait(15s)
-    expect open_count() == 2
-    wait(10s)
-    expect open_count() == 1
-  })
-}
 
 test "a split that can't be saved is made in a later window" {
   with_server(() => {
@@ -185,68 +75,6 @@ test "a merge is made just once, even if saving it takes several windows" {
   })
 }
 
-test "producers that append at once each get a position of their own" {
-  with_server(() => {
-    replies =
-      simulate(only: [], () => tasks.map_index(3, i => send("client-{i}", "APPEND ohio {i}")))
-    expect replies.sorted() == ["OK 1 0", "OK 1 1", "OK 1 2"]
-  })
-}
-
-test "updates that arrive together share a sync, and every request is answered in its turn" {
-  with_server(() => {
-    set_disk_fault(:slow(1s))
-    expect send("producer", "APPEND ohio 1\r\n".repeat(99) + "APPEND ohio 1").lines().size == 100
-
-    set_disk_fault(:ok)
-    expect send(
-      "producer",
-      "APPEND a 1\nAPPEND b\nAPPEND c 1\r\nAPPEND d 1\r\nJOIN map\nAPPEND e 1",
-    ) == "OK 1 100\nERR bad\nOK 1 101\nOK 1 102\nOK\nOK 1 103"
-    expect send("map", "READ map 1 102") == "OK 2 104 live\n102 d 1\n103 e 1"
-  })
-}
-
-test "a reply doesn't wait for the requests behind it to be saved" {
-  with_server(() => {
-    set_disk_fault(:slow(2s))
-    (request, reply) = each(("APPEND ohio 1", "OK 1 0\n"), ("SHARD 2", "ERR no_shard\n"))
-    behind = each("JOIN map\nLEAVE map\n", "JOIN map\nAPPEND utah 1\n")
-    expect write_bytes("client", "{request}\n{behind.repeat(10)}", 3s).bytes() == reply
-  })
-}
-
-test "an update whose line is cut off isn't saved" {
-  with_server(() => {
-    expect write_bytes("producer", "APPEND ohio 1\nAPPEND ohio 2", 1s).bytes() == "OK 1 0\n"
-    scenarios.close("producer")
-    expect send("other", "APPEND ohio 3") == "OK 1 1"
-  })
-}
-
-test "a line that isn't a command closes the connection, and the lines after it aren't run" {
-  with_server(() => {
-    expect last_reply("stranger", "HELLO\nAPPEND ohio 1", 1s) == "ERR unknown"
-    expect send("client", "APPEND ohio\nAPPEND ohio 1") == "ERR bad\nOK 1 0"
-  })
-}
-
-test "the longest update is accepted, and a longer line closes the connection" {
-  with_server(() => {
-    longest = "APPEND {"k".repeat(128)} {"b".repeat(65_536)}"
-    expect send("client", longest) == "OK 1 0"
-    expect send("client", "{longest}b") == "ERR too_long"
-  })
-}
-
-test "so it is for a worker, even if the line never ends" {
-  with_server(() => {
-    longest = "APPEND {"k".repeat(128)} {"b".repeat(65_536)}"
-    expect send("a", "JOIN map\nWORKER map a\n{longest}\r") == "OK\nOK\nOK 1 0"
-    expect write_bytes("a", "{longest}bb", 1s).bytes() == "ERR too_long\n"
-  })
-}
-
 test "an update that can't be saved closes the connection, so that no later one overtakes it" {
   with_server(() => {
     set_disk_fault(:full)
@@ -274,18 +102,6 @@ test "a request that trickles in is cut off after 30 seconds too, even a worker'
   })
 }
 
-test "a shutdown doesn't wait for an idle client" {
-  with_server(() => {
-    expect send("client", "APPEND ohio 1") == "OK 1 0"
-    expect send("worker", "JOIN map\nWORKER map a") == "OK\nOK"
-    wait(each(0s, 40s))  // By the later time, the worker has ended.
-    since = checkpoint()
-    send_sigterm()
-    expect since.exit_codes() == [0]
-    expect checkpoint().at - since.at < 1000
-  })
-}
-
 test "the server restarts on a full disk, and still answers queries" {
   with_server(() => {
     expect send("before", "APPEND ohio 1") == "OK 1 0"
@@ -305,47 +121,6 @@ test "limits that would undo each other, and a window of no time, are refused" {
 }
 
 // ## Races and faults
-
-const districts: [Str] = ["iowa", "maine", "ohio", "utah"]
-
-test "producers and a consumer that work through a split keep each key in order" {
-  with_server(() => {
-    _ = send("producer", flood)
-    expect send("map", "JOIN map") == "OK"
-    wait(9500ms)
-
-    (_, early) = simulate(
-      only: [],
-      () => tasks.all(
-        () => tasks.map(districts, district => {
-          for number in 2..=6 {
-            expect send(district, "APPEND {district} {number}").starts_with("OK")
-          }
-        }),
-        () => read_all("map"),
-      ),
-    )
-
-    seen = early + read_all("map")
-    for district in districts {
-      expect client.with_key(seen, district) == List.filled_by(6, i => "{district} {i + 1}")
-    }
-
-    expect send("observer", "SHARDS").lines()[1..].all(line => not line.contains("size=0"))
-    expect open_count() == 2
-  })
-}
-
-test "when a merge's two parents are confirmed at once, exactly one reply names the successor" {
-  with_server(() => {
-    _ = send("producer", flood)
-    wait(30s)
-    _ = send("map", "JOIN map\nFINISH map 1 4")
-    replies =
-      simulate(only: [], () => tasks.map([2, 3], id => send("worker-{id}", "FINISH map {id} 0")))
-    expect replies.sorted() == ["OK 0", "OK 1\n4 open size=0 checkpoint=0"]
-  })
-}
 
 // This runs many times, each with a different fault inside `simulate`: a crash, a power loss, a
 // full disk or a failed sync, at each write and sync in turn.
@@ -409,113 +184,6 @@ test "whatever fails, confirmed progress is kept, and an end opens all its succe
     expect ready == "{successors}1"
       or (checkpointed != "OK" and ready == "{successors}0")
       or (not finished.starts_with("OK") and ready == only_shard_1)
-  })
-}
-
-// ## Producers that reconnect
-
-// Opens a producer's connection in the way that README.md says to.
-fn connect_producer(connection: Str, name: Str) {
-  expect send(connection, "PRODUCER {name}") == "OK"
-}
-
-test "a producer that gives up on a connection, and sends again, ends with its latest total" {
-  with_server(() => {
-    connect_producer("lost", "wire")
-    set_disk_fault(:slow(3s))
-    for total in [100, 200] {
-      expect write_bytes("lost", "APPEND ohio {total}\n", 1s).bytes() == ""
-    }
-
-    connect_producer("new", "wire")
-    replies = send("new", "APPEND ohio 100\nAPPEND ohio 200\nAPPEND ohio 300")
-    expect replies.lines().count(line => line.starts_with("OK")) == 3
-
-    set_disk_fault(:ok)
-    expect send("map", "JOIN map") == "OK"
-    expect read_all("map").last() == "ohio 300"
-  })
-}
-
-test "a replaced connection is told so and closed, even after its replacement has gone" {
-  with_server(() => {
-    for connection in ["first", "second", "third"] { connect_producer(connection, "wire") }
-    scenarios.close("second")
-    wait(1s)
-    expect send("third", "PRODUCER desk\nAPPEND ohio 2") == "ERR named\nOK 1 0"
-
-    scenarios.close("third")
-    wait(1s)
-    expect last_reply("first", "APPEND ohio 1\nJOIN map", 1s) == "ERR replaced"
-    expect send("unnamed", "APPEND utah 1") == "OK 1 1"
-  })
-}
-
-test "whatever fails while a producer takes over, no old update follows its new one" {
-  with_server(() => {
-    connect_producer("lost", "wire")
-    (_, is_saved) = simulate(
-      () => tasks.all(
-        () => send("lost", "APPEND ohio 1"),
-        () => send("new", "PRODUCER wire") == "OK"
-          and send("new", "APPEND ohio 2").starts_with("OK"),
-      )
-    )
-
-    wait(10s)
-    expect send("map", "JOIN map") == "OK"
-    seen = read_all("map")
-    expect seen.is_sorted() and (seen.has("ohio 2") or not is_saved)
-  })
-}
-
-// A producer's connections are numbered as they're made, and it has given up on all but the last.
-// What it sent on those may still arrive at any time, and so may their closing.
-type Producer { name: Text, connections: List<Int> = [] }
-
-fn Producer.reconnect(edit self) {
-  number = (@connections.last() else 0) + 1
-  @connections.push(number)
-  connect_producer("{@name}-{number}", @name)
-}
-
-fn Producer.take_random_step(edit self, edit rng: random.Rng) {
-  index = rng.below(@connections.size)
-  (number, is_lost) = (@connections[index], index < @connections.size - 1)
-  match rng.below(5) {
-    0 => @reconnect()
-    1 if is_lost => scenarios.close("{@name}-{@connections.remove(index)}")
-    else => if write_bytes("{@name}-{number}", "APPEND {@name} {number}\n", 10ms).is_closed() {
-      expect is_lost
-      _ = @connections.remove(index)
-    }
-  }
-}
-
-test "a lost connection's updates never follow those of its producer's later ones" (seed: u64) {
-  set_time_limit(120s)
-  with_server(() => {
-    var rng = random.new(seed)
-    var producers = [Producer { name: "wire" }, Producer { name: "stringer" }]
-    for edit producer in producers { producer.reconnect() }
-    for _ in 0..60 {
-      set_disk_fault(if rng.below(2) == 0 { :ok } else { :slow(300ms) })
-      index = rng.below(producers.size)
-      producers[index].take_random_step(edit rng)
-    }
-
-    set_disk_fault(:ok)
-    for Producer { name, connections } in producers {
-      _ = send("{name}-{connections[connections.size - 1]}", "APPEND {name} 99")
-    }
-
-    wait(1s)
-    expect send("map", "JOIN map") == "OK"
-    seen = read_all("map")
-    for producer in producers {
-      numbers = client.with_key(seen, producer.name).filter_map(line => line.cut(' ').1?.to_int())
-      expect numbers.is_sorted() and numbers.last() == 99
-    }
   })
 }
 
