@@ -421,8 +421,6 @@ test "--worker-timeout is from 100ms to 5m" {
   })
 }
 
-// ## The cases that came with the request for workers, which go on from one another
-
 fn two_workers_share_a_split() {
   start_workers(["a", "b"])
   expect map_workers() == "OK 2\na shards=1 behind=4\nb shards= behind=0"
@@ -461,30 +459,33 @@ fn workers_hang_up_arrive_and_are_replaced() {
   expect send("d", "READY map") == only_shard_3
 }
 
-fn a_silent_worker_ends_and_a_waiting_one_stays() {
-  start_workers(["e", "f"])
-  expect write_bytes("e", "WAIT map 20\n", 850ms).bytes() == ""
-  expect receive("e", 200ms) == only_shard_3
-  expect last_reply("f", "READY map") == "ERR ended"
-
-  expect send("e", "CHECKPOINT map 3 1\nWAIT map 20") == "OK"
-  wait(4s)
-  expect send("later", "WORKERS map") == "OK 1\ne shards=2,3 behind=0"
-  expect send("later", "LEAVE map") == "OK"
-  expect last_reply("e") == "ERR ended"
-  expect send("later", "JOIN map\nWORKERS map") == "OK\nOK 0"
-}
-
 test "workers share a split, come and go, and are forgotten at a restart" {
   with_split(() => {
     expect send("plain", "APPEND ohio 40% counted\nJOIN map") == "OK 3 0\nOK"
     two_workers_share_a_split()
     workers_hang_up_arrive_and_are_replaced()
 
-    restart("--calm-windows 1000000 --worker-timeout 1s")
+    restart()
     expect send("later", "WORKERS map\nREADY map")
       == "OK 0\nOK 2\n2 open size=1 checkpoint=1\n3 open size=1 checkpoint=0"
-    a_silent_worker_ends_and_a_waiting_one_stays()
+  })
+}
+
+test "a silent worker's shard goes to one that's waiting, which stays until its consumer leaves" {
+  with_two_shards(() => {
+    expect send("producer", "APPEND iowa 2\nCHECKPOINT map 2 1") == "OK 2 0\nOK"
+    restart("{no_merges} --worker-timeout 1s")
+    start_workers(["e", "f"])
+    expect write_bytes("e", "WAIT map 20\n", 850ms).bytes() == ""
+    expect receive("e", 200ms) == only_shard_3
+    expect last_reply("f", "READY map") == "ERR ended"
+
+    expect send("e", "CHECKPOINT map 3 1\nWAIT map 20") == "OK"
+    wait(4s)
+    expect send("later", "WORKERS map") == "OK 1\ne shards=2,3 behind=0"
+    expect send("later", "LEAVE map") == "OK"
+    expect last_reply("e") == "ERR ended"
+    expect send("later", "JOIN map\nWORKERS map") == "OK\nOK 0"
   })
 }
 
@@ -592,8 +593,6 @@ test "no connection's close waits for a disk that has stalled or failed" {
   })
 }
 
-// ## The cases that came with the request for pausing, which go on from one another
-
 fn two_of_three_workers_are_paused() {
   start_workers(["a", "b", "c"])
   expect send("c", "WAIT map 20") == ""
@@ -640,7 +639,7 @@ test "paused workers are passed over until they're resumed or replaced" {
     expect send("producer", "APPEND iowa 30% counted\nAPPEND ohio 40% counted\nJOIN map")
       == "OK 2 0\nOK 3 0\nOK"
 
-    restart("--calm-windows 1000000")
+    restart()
     expect send("plain", "FINISH map 1 4").starts_with("OK 2")
     two_of_three_workers_are_paused()
     one_is_resumed_and_the_other_replaced()
@@ -750,18 +749,11 @@ test "a pause that a failed sync rolls back gets ERR down, and leaves the worker
   })
 }
 
-// ## The cases that came with the report of five faults, which go on from one another
-
-// Shard 1 is closed with four updates. "map" may read shard 2, and the second update of shard 3.
-fn with_reported_data(scenario: fn()) {
-  with_split(() => {
-    _ = send(
-      "producer",
-      "APPEND iowa 30% counted\nAPPEND ohio 40% counted\nAPPEND utah 50% counted",
-    )
-    expect send("producer", "JOIN map\nFINISH map 1 4\nCHECKPOINT map 3 1").ends_with("\nOK")
+test "a chart that's started afresh ends the old one's readers, until they join it" {
+  with_two_shards(() => {
     restart("--window 1h")
-    scenario()
+    a_chart_is_started_afresh_under_its_readers()
+    a_reader_joins_the_new_chart()
   })
 }
 
@@ -780,63 +772,62 @@ fn a_chart_is_started_afresh_under_its_readers() {
 
 fn a_reader_joins_the_new_chart() {
   expect send("D", "READY bars") == only_shard_1
-  expect send("D", "READ map 2") == "OK 1 1 live\n0 iowa 30% counted"
+  expect send("D", "READ map 3") == "OK 1 1 live\n0 ohio 2"
   expect send("D", "JOIN bars\nREAD bars 1\nCHECKPOINT bars 1 2") == "OK\n{all_of_shard_1}\nOK"
   expect send("P", "JOIN bars") == "OK"
   expect send("D", "CHECKPOINT bars 1 3") == "OK"
   expect send("E", "CHECKPOINT bars 1 4") == "OK"
 }
 
-fn joining_again_ends_no_worker() {
-  expect send("F", "WORKER map f\nREAD map 2") == "OK\nOK 1 1 live\n0 iowa 30% counted"
-  expect send("G", "JOIN map\nWORKER map g") == "OK\nOK"
-  expect map_workers() == "OK 2\nf shards=2 behind=1\ng shards=3 behind=1"
-  expect send("F", "CHECKPOINT map 2 1") == "OK"
-}
-
-// A scene has room for too many connections to fill, so test/failing_disk.py tries that.
-fn failing_syncs_hold_up_no_connection() {
-  set_disk_fault(:error)
-  expect last_reply("writer", "APPEND ohio 3", 2s) == "ERR down"
-  expect last_reply("H", "WORKER map h", 2s) == "ERR down"
-  expect last_reply("G", "READ map 3", 2s) == "ERR down"
-  expect send("reader", "READY bars") == "OK 1\n1 closed size=4 checkpoint=4"
-
-  set_disk_fault(:ok)
-  wait(1900ms)
-  expect map_workers().starts_with("OK 1\nf shards=2,3 ")
-}
-
-fn a_freeze_ends_only_the_silent_worker() {
-  restart("--window 1h --worker-timeout 1s")
-  (_, listed) = tasks.all(
-    () => tasks.each_index(100, number => {
-      expect send("w{number}", "WORKER bars w{number}") == "OK"
-      for _ in 0..30 { expect send("w{number}", "READY bars").starts_with("OK") }
-    }),
-    () => {
-      wait(200ms)
-      expect send("mute", "WORKER bars mute") == "OK"
-      scenarios.main_host().pause(2s)
-      wait(4s)
-      send("later", "WORKERS bars")
-    },
-  )
-
-  expect listed.starts_with("OK 100\n") and not listed.contains("mute")
-}
-
-test "the reported cases are answered as they ask" {
-  with_reported_data(() => {
-    a_chart_is_started_afresh_under_its_readers()
-    a_reader_joins_the_new_chart()
-    joining_again_ends_no_worker()
-    failing_syncs_hold_up_no_connection()
-    a_freeze_ends_only_the_silent_worker()
+test "joining again takes no shard from a worker that's reading it" {
+  with_two_shards(() => {
+    expect send("producer", "APPEND iowa 2\nAPPEND utah 2\nCHECKPOINT map 3 1").ends_with("\nOK")
+    restart("--window 1h")
+    expect send("f", "WORKER map f\nREAD map 2") == "OK\nOK 1 1 live\n0 iowa 2"
+    expect send("g", "JOIN map\nWORKER map g") == "OK\nOK"
+    expect map_workers() == "OK 2\nf shards=2 behind=1\ng shards=3 behind=1"
+    expect send("f", "CHECKPOINT map 2 1") == "OK"
   })
 }
 
-// ## Charts that are started afresh, against a model that's written from the report's words
+// A scene has room for too many connections to fill, so test/failing_disk.py tries that.
+test "while syncs fail, a worker's READ is refused and ends it, but others can still read" {
+  with_two_shards(() => {
+    expect send("desk", "JOIN bars\nCHECKPOINT bars 1 4") == "OK\nOK"
+    start_workers(["f", "g"])
+    set_disk_fault(:error)
+    expect last_reply("writer", "APPEND ohio 3", 2s) == "ERR down"
+    expect last_reply("h", "WORKER map h", 2s) == "ERR down"
+    expect last_reply("g", "READ map 3", 2s) == "ERR down"
+    expect send("reader", "READY bars") == "OK 1\n1 closed size=4 checkpoint=4"
+
+    set_disk_fault(:ok)
+    wait(1900ms)
+    expect map_workers().starts_with("OK 1\nf shards=2,3 ")
+  })
+}
+
+test "a freeze ends the one silent worker, and none of 100 prompt ones" {
+  with_split(() => {
+    expect send("desk", "JOIN bars") == "OK"
+    restart("--window 1h --worker-timeout 1s")
+    (_, listed) = tasks.all(
+      () => tasks.each_index(100, number => {
+        expect send("w{number}", "WORKER bars w{number}") == "OK"
+        for _ in 0..30 { expect send("w{number}", "READY bars").starts_with("OK") }
+      }),
+      () => {
+        wait(200ms)
+        expect send("mute", "WORKER bars mute") == "OK"
+        scenarios.main_host().pause(2s)
+        wait(4s)
+        send("later", "WORKERS bars")
+      },
+    )
+
+    expect listed.starts_with("OK 100\n") and not listed.contains("mute")
+  })
+}
 
 // Each chart is on shard 1, which is closed with four updates. Its workers all have one name, so it
 // has at most one, which is kept here as its connection.
@@ -952,8 +943,8 @@ test "a connection that read for a chart that has left can't move the next one's
   })
 }
 
-test "it's told so even while the disk fails or is full" {
-  with_reported_data(() => {
+test "an old chart's reader is told that it has ended, even while the disk fails or is full" {
+  with_split(() => {
     expect send("A", "JOIN bars\nREAD bars 1") == "OK\n{all_of_shard_1}"
     expect send("P", "LEAVE bars\nJOIN bars") == "OK\nOK"
     set_disk_fault(each(scenarios.DiskFault.error, :full))
