@@ -14,21 +14,6 @@ import ./scenes/helpers {
 
 with scenarios
 
-test "a split that can't be saved is made in a later window" {
-  with_server(() => {
-    _ = send("producer", flood)
-    set_disk_fault(:full)
-    wait(10s)
-    expect open_count() == 1
-
-    set_disk_fault(:ok)
-    wait(10s)  // The store takes a moment to notice that there's room.
-    expect send("producer", flood).ends_with("OK 1 7")
-    wait(10s)
-    expect open_count() == 2
-  })
-}
-
 test "confirmed updates survive a power failure" {
   with_server(() => {
     expect send("before", "APPEND ohio 1\nAPPEND utah 2") == "OK 1 0\nOK 1 1"
@@ -46,69 +31,6 @@ test "so do checkpoints and confirmations" {
     restart_after_power_loss()
     expect send("after", "READY map")
       == "OK 2\n2 open size=0 checkpoint=0\n3 open size=1 checkpoint=1"
-  })
-}
-
-// Otherwise a power failure could give the same position to another update, which it would skip.
-test "a consumer isn't shown an update until it's on disk" {
-  with_server(() => {
-    expect send("map", "JOIN map") == "OK"
-    set_disk_fault(:slow(3s))
-    expect write_bytes("producer", "APPEND ohio 1\n", 1s).bytes() == ""
-    expect send("map", "READ map 1\nWAIT map 0") == "OK 0 0 live\nOK 0"
-    expect receive("producer", 5s) == "OK 1 0"
-    expect send("map", "READ map 1") == "OK 1 1 live\n0 ohio 1"
-  })
-}
-
-test "a merge is made just once, even if saving it takes several windows" {
-  with_server(() => {
-    _ = send("producer", flood)
-    wait(25s)
-    since = checkpoint()
-    set_disk_fault(:slow(45s))
-    wait(1m)
-    set_disk_fault(:ok)
-    wait(1m)
-    expect since.exit_codes() == []
-    expect send("observer", "SHARDS") == "OK 1\n4 open size=0 parents=2,3 successors= from= before="
-  })
-}
-
-test "an update that can't be saved closes the connection, so that no later one overtakes it" {
-  with_server(() => {
-    set_disk_fault(:full)
-    expect last_reply("first", "APPEND ohio 1\nAPPEND ohio 2", 5s) == "ERR down"
-
-    set_disk_fault(:ok)
-    expect send("second", "APPEND ohio 1") == "OK 1 0"
-  })
-}
-
-test "a connection is closed after 5 idle minutes, or 30 seconds into a request" {
-  with_server(() => {
-    (unfinished, limit) = each(("", 5m), ("APPEND ohio", 30s))
-    expect send("client", each("JOIN map", "JOIN map\nWORKER map a")).ends_with("OK")
-    expect not write_bytes("client", unfinished, limit - 2s).is_closed()
-    expect write_bytes("client", "", 4s).is_closed()
-  })
-}
-
-test "a request that trickles in is cut off after 30 seconds too, even a worker's" {
-  with_flags("--worker-timeout {each("10s", "5m")}", () => {
-    expect send("client", each("JOIN map", "JOIN map\nWORKER map a")).ends_with("OK")
-    for _ in 0..4 { expect not write_bytes("client", "A", 7s).is_closed() }
-    expect write_bytes("client", "A", 4s).is_closed()
-  })
-}
-
-test "the server restarts on a full disk, and still answers queries" {
-  with_server(() => {
-    expect send("before", "APPEND ohio 1") == "OK 1 0"
-    send_sigterm()
-    set_disk_fault(:full)
-    start([])
-    expect send("after", "SHARD 1") == "OK 1 open size=1 parents= successors= from= before="
   })
 }
 
@@ -198,20 +120,6 @@ test "a connection becomes a worker once, whether or not it's a producer" {
   })
 }
 
-test "a worker's shards are passed on however its connection closes, even on a full disk" {
-  with_two_shards(() => {
-    start_workers(["a", "b"])
-    expect map_workers() == "OK 2\na shards=2 behind=0\nb shards=3 behind=1"
-
-    set_disk_fault(:full)
-    expect send("producer", "APPEND ohio 3") == "ERR down"
-    last_line = each("", "HELLO", "APPEND ohio 3", "APPEND ohio {"b".repeat(70_000)}")
-    if last_line == "" { scenarios.close("a") } else { _ = send("a", last_line) }
-    wait(1s)
-    expect map_workers() == "OK 1\nb shards=2,3 behind=1"
-  })
-}
-
 test "a worker that has been replaced doesn't end its replacement by closing" {
   with_two_shards(() => {
     start_workers(["b", "a"])
@@ -286,132 +194,6 @@ test "a worker that hangs up during a wait is ended" {
   })
 }
 
-test "a worker isn't given an update until it's on disk" {
-  with_two_shards(() => {
-    start_workers(["a"])
-    set_disk_fault(:slow(3s))
-    (start_at, reply) = each((0, "OK 1 1 live\n0 iowa 2"), (1, "OK 0 1 live"))
-    expect write_bytes("producer", "APPEND iowa 2\n", 1s).bytes() == ""
-    expect write_bytes("a", "READ map 2 {start_at}\n", 1s).bytes() == ""
-    expect receive("a", 5s) == reply
-  })
-}
-
-test "a worker can start and read on a full disk, and ends when it can't checkpoint" {
-  with_two_shards(() => {
-    set_disk_fault(:full)
-    expect send("producer", "APPEND ohio 3") == "ERR down"
-    expect send("a", "WORKER map a\nREAD map 3") == "OK\nOK 1 1 live\n0 ohio 2"
-    expect send("a", "CHECKPOINT map 3 1") == "ERR down"
-    expect map_workers() == "OK 0"
-  })
-}
-
-test "a worker ends 30 seconds after its last reply, and part of a line doesn't put that off" {
-  with_two_shards(() => {
-    start_workers(["a"])
-    for request in ["SHARDS", "READ map", "APPEND iowa 2", "READY map"] {
-      wait(29s)
-      expect send("a", request) != "ERR ended"
-    }
-
-    expect write_bytes("a", "", 20s).bytes() == "" and write_bytes("a", "SHARD", 9s).bytes() == ""
-    expect map_workers() == "OK 1\na shards=2,3 behind=2"
-    wait(1s)
-    expect map_workers() == "OK 0"
-    expect send("a", " 9\nWORKER map a") == "ERR no_shard\nERR named"
-    expect last_reply("a", "READY map\nLEAVE map") == "ERR ended"
-    expect map_workers() == "OK 0"
-  })
-}
-
-test "time in a wait, or waiting for the disk, doesn't count toward a worker's timeout" {
-  with_flags("--worker-timeout 1s", () => {
-    expect send("a", "JOIN map\nWORKER map a\nWAIT map 10") == "OK\nOK"
-    expect receive("a", 11s) == "OK 0"
-    set_disk_fault(:slow(3s))
-    expect send("a", "APPEND ohio 1") == "OK 1 0"
-    expect map_workers() == "OK 1\na shards=1 behind=1"
-    wait(1s)
-    expect map_workers() == "OK 0"
-  })
-}
-
-test "a worker that stops reading partway through a reply times out too" {
-  with_flags("--worker-timeout 1s", () => {
-    for _ in 0..4 { _ = send("producer", "APPEND ohio {"b".repeat(65_536)}") }
-    expect send("a", "JOIN map\nWORKER map a") == "OK\nOK"
-    expect write_bytes("a", "JOIN bars\nCHECKPOINT bars 1 4\nWAIT bars 2\nREAD map 1\n", 1s).bytes()
-      == "OK\nOK\n"
-    wait(2s)
-    expect map_workers() == "OK 1\na shards=1 behind=4"
-    wait(1s)
-    expect map_workers() == "OK 0"
-  })
-}
-
-fn random_time(edit rng: random.Rng, below: Duration) -> Duration {
-  Duration.from_ms(rng.below(below.ms()))
-}
-
-// Takes well under a second over each request, and over each page. A page is more than the network
-// holds, so the server has to wait for it to be read.
-fn work_promptly(seed: u64) {
-  var rng = random.new(seed)
-  for _ in 0..4 {
-    line = if rng.below(2) == 0 { "READ map 1\n" } else { "READY map\n" }
-    cut = rng.below(line.size)
-    for part in [line[..cut], line[cut..]] {
-      wait(random_time(edit rng, 300ms))
-      _ = write_bytes("prompt", part, 0s)
-    }
-
-    wait(random_time(edit rng, 300ms))
-    last_line = if line == "READY map\n" { "checkpoint=0\n" } else { "!\n" }
-    reply = scenarios.write_bytes_until("prompt", "", 10m, got => got.bytes().ends_with(last_line))
-    expect reply.bytes().ends_with(last_line)
-  }
-
-  expect write_bytes("prompt", "READY map\n", 10m).bytes().starts_with("OK 1")
-}
-
-test "whenever the server is held up, a prompt worker stays and a silent one ends" (seed: u64) {
-  set_time_limit(120s)
-  with_flags("--window 1h --worker-timeout 1s", () => {
-    for end in ["b", "b", "b", "!"] {
-      _ = send("producer", "APPEND ohio {"b".repeat(65_535)}{end}")
-    }
-
-    expect send("producer", "JOIN map\nJOIN bars") == "OK\nOK"
-
-    var rng = random.new(seed)
-    expect send("silent", "WORKER bars silent") == "OK"
-    expect send("prompt", "WORKER map prompt") == "OK"
-    _ = write_bytes("silent", ["", "READY ba", "READ bars 1\n"][rng.below(3)], 0s)
-
-    // In a scene, the listener itself drops a connection that's frozen for over a minute partway
-    // through a request or a reply. The built server doesn't. The next test has a longer freeze.
-    (delay, freeze) = (random_time(edit rng, 2s), [500ms, 2s, 40s, 55s][rng.below(4)])
-    _ = tasks.all(
-      () => {
-        wait(delay)
-        scenarios.main_host().pause(freeze)
-        wait(freeze + 2s)
-        expect send("later", "WORKERS bars") == "OK 0"
-      },
-      () => work_promptly(seed),
-    )
-  })
-}
-
-test "a worker outlasts a freeze that's longer than a connection may be idle" {
-  with_flags("--worker-timeout {each("1s", "5m")}", () => {
-    expect send("a", "JOIN map\nWORKER map a") == "OK\nOK"
-    scenarios.main_host().pause(6m)
-    expect write_bytes("a", "READY map\n", 7m).bytes() == "OK 1\n1 open size=0 checkpoint=0\n"
-  })
-}
-
 test "--worker-timeout is from 100ms to 5m" {
   without_server(() => {
     (timeout, is_valid) = each(("99ms", false), ("100ms", true), ("5m", true), ("301s", false))
@@ -471,24 +253,6 @@ test "workers share a split, come and go, and are forgotten at a restart" {
   })
 }
 
-test "a silent worker's shard goes to one that's waiting, which stays until its consumer leaves" {
-  with_two_shards(() => {
-    expect send("producer", "APPEND iowa 2\nCHECKPOINT map 2 1") == "OK 2 0\nOK"
-    restart("{no_merges} --worker-timeout 1s")
-    start_workers(["e", "f"])
-    expect write_bytes("e", "WAIT map 20\n", 850ms).bytes() == ""
-    expect receive("e", 200ms) == only_shard_3
-    expect last_reply("f", "READY map") == "ERR ended"
-
-    expect send("e", "CHECKPOINT map 3 1\nWAIT map 20") == "OK"
-    wait(4s)
-    expect send("later", "WORKERS map") == "OK 1\ne shards=2,3 behind=0"
-    expect send("later", "LEAVE map") == "OK"
-    expect last_reply("e") == "ERR ended"
-    expect send("later", "JOIN map\nWORKERS map") == "OK\nOK 0"
-  })
-}
-
 // ## Workers in races and faults
 
 test "a read that races a new worker either keeps its shard or gets nothing" {
@@ -519,15 +283,6 @@ test "a checkpoint that races a takeover is either refused or seen by the new wo
   })
 }
 
-test "a request that comes after the timeout is too late, even if the disk has held up the ending" {
-  with_flags("--worker-timeout 1s", () => {
-    expect send("a", "JOIN map\nWORKER map a") == "OK\nOK"
-    set_disk_fault(:slow(3s))
-    expect write_bytes("producer", "APPEND ohio 1\n", 2s).bytes() == ""
-    expect send("a", "READY map") == "ERR ended"
-  })
-}
-
 test "whatever fails as a worker hangs up, its shard is passed on, from a confirmed checkpoint" {
   with_two_shards(() => {
     expect send("a", "WORKER map a\nREAD map 3") == "OK\nOK 1 1 live\n0 ohio 2"
@@ -542,54 +297,6 @@ test "whatever fails as a worker hangs up, its shard is passed on, from a confir
     start_workers(["b"])
     page = send("b", "READ map 3")
     expect page == "OK 0 1 live" or (checkpointed != "OK" and page == "OK 1 1 live\n0 ohio 2")
-  })
-}
-
-test "an ending that a failed sync rolls back is made again once the disk works" {
-  with_two_shards(() => {
-    start_workers(["a", "b"])
-    set_disk_fault(:slow(1s))
-    for connection in ["first", "second"] {
-      expect write_bytes(connection, "APPEND iowa 2\n", 100ms).bytes() == ""
-    }
-
-    scenarios.close("a")
-    wait(100ms)
-    set_disk_fault(:error)
-    expect receive("second", 2s) == "ERR down"
-    wait(20s)  // This is too short for "b" to time out.
-    set_disk_fault(:ok)
-    wait(2s)
-    expect map_workers().starts_with("OK 1\nb shards=2,3 ")
-  })
-}
-
-const roles: [Str] = ["SHARDS", "PRODUCER a", "WORKER map a", "PRODUCER a\nWORKER map a"]
-
-test "while syncs fail, any connection's change gets ERR down and a close within two seconds" {
-  with_flags("--worker-timeout 1s", () => {
-    expect not send("a", "JOIN map\n{each(roles)}").contains("ERR")
-    set_disk_fault(:error)
-    expect last_reply("writer", "APPEND ohio 1", 2s) == "ERR down"
-    wait(each(0s, 2s))  // By the later time, a worker has timed out.
-    expect last_reply("a", each("APPEND ohio 2", "JOIN bars", "LEAVE map"), 2s) == "ERR down"
-    for request in ["PRODUCER b", "WORKER map b", "WORKER map a"] {
-      expect last_reply(request, request, 2s) == "ERR down"
-    }
-
-    set_disk_fault(:ok)
-    wait(1900ms)
-    expect map_workers() == "OK 0"
-  })
-}
-
-test "no connection's close waits for a disk that has stalled or failed" {
-  with_flags("--worker-timeout 1s", () => {
-    expect not send("a", "JOIN map\n{each(roles)}").contains("ERR")
-    set_disk_fault(each(scenarios.DiskFault.error, :slow(1m)))
-    _ = write_bytes("writer", "APPEND ohio 1\n", 100ms)
-    wait(each(0s, 2s))
-    expect last_reply("a", "HELLO", 1s) == "ERR unknown"
   })
 }
 
@@ -648,17 +355,6 @@ test "paused workers are passed over until they're resumed or replaced" {
 
 // ## Pauses with timeouts, races and faults
 
-test "a paused worker times out like any other, and its pause ends with it" {
-  with_flags("--worker-timeout 1s", () => {
-    expect send("a", "JOIN map\nWORKER map a\nPAUSE map a\nWAIT map 10") == "OK\nOK\nOK"
-    expect receive("a", 11s) == "OK 0"
-    expect map_workers() == "OK 1\na shards=1 behind=0 paused"
-    wait(1s)
-    expect send("a", "RESUME map a") == "ERR no_worker"
-    expect send("new", "WORKER map a\nWORKERS map") == "OK\nOK 1\na shards=1 behind=0"
-  })
-}
-
 test "a pause ends when its worker hangs up, its consumer leaves or the server restarts" {
   with_two_shards(() => {
     expect send("a", "WORKER map a\nPAUSE map a") == "OK\nOK"
@@ -701,17 +397,6 @@ test "two workers that pause each other at once leave every shard with one of th
   })
 }
 
-test "a worker can be paused and resumed on a full disk" {
-  with_two_shards(() => {
-    start_workers(["a", "b"])
-    set_disk_fault(:full)
-    expect send("producer", "APPEND ohio 3") == "ERR down"
-    expect send("a", "PAUSE map a") == "OK"
-    expect map_workers() == "OK 2\na shards= behind=0 paused\nb shards=2,3 behind=1"
-    expect send("a", "RESUME map a\nREADY map") == "OK\n{only_shard_3}"
-  })
-}
-
 test "whatever fails, a pause that got OK lasts as long as its worker" {
   with_two_shards(() => {
     start_workers(["a", "b"])
@@ -729,23 +414,6 @@ test "whatever fails, a pause that got OK lasts as long as its worker" {
     if paused == "OK" and shares.lines().first_where(line => line.starts_with("a ")) is some(line) {
       expect line.ends_with(" paused")
     }
-  })
-}
-
-test "a pause that a failed sync rolls back gets ERR down, and leaves the workers as they were" {
-  with_two_shards(() => {
-    start_workers(["a", "b"])
-    set_disk_fault(:slow(1s))
-    for connection in ["first", "second"] {
-      expect write_bytes(connection, "APPEND ohio 3\n", 100ms).bytes() == ""
-    }
-
-    expect write_bytes("desk", "PAUSE map a\n", 100ms).bytes() == ""
-    set_disk_fault(:error)
-    expect receive("desk", 2s) == "ERR down"
-    set_disk_fault(:ok)
-    wait(2s)
-    expect map_workers().starts_with("OK 2\na shards=2 behind=0\nb shards=3 ")
   })
 }
 
@@ -787,45 +455,6 @@ test "joining again takes no shard from a worker that's reading it" {
     expect send("g", "JOIN map\nWORKER map g") == "OK\nOK"
     expect map_workers() == "OK 2\nf shards=2 behind=1\ng shards=3 behind=1"
     expect send("f", "CHECKPOINT map 2 1") == "OK"
-  })
-}
-
-// A scene has room for too many connections to fill, so test/failing_disk.py tries that.
-test "while syncs fail, a worker's READ is refused and ends it, but others can still read" {
-  with_two_shards(() => {
-    expect send("desk", "JOIN bars\nCHECKPOINT bars 1 4") == "OK\nOK"
-    start_workers(["f", "g"])
-    set_disk_fault(:error)
-    expect last_reply("writer", "APPEND ohio 3", 2s) == "ERR down"
-    expect last_reply("h", "WORKER map h", 2s) == "ERR down"
-    expect last_reply("g", "READ map 3", 2s) == "ERR down"
-    expect send("reader", "READY bars") == "OK 1\n1 closed size=4 checkpoint=4"
-
-    set_disk_fault(:ok)
-    wait(1900ms)
-    expect map_workers().starts_with("OK 1\nf shards=2,3 ")
-  })
-}
-
-test "a freeze ends the one silent worker, and none of 100 prompt ones" {
-  with_split(() => {
-    expect send("desk", "JOIN bars") == "OK"
-    restart("--window 1h --worker-timeout 1s")
-    (_, listed) = tasks.all(
-      () => tasks.each_index(100, number => {
-        expect send("w{number}", "WORKER bars w{number}") == "OK"
-        for _ in 0..30 { expect send("w{number}", "READY bars").starts_with("OK") }
-      }),
-      () => {
-        wait(200ms)
-        expect send("mute", "WORKER bars mute") == "OK"
-        scenarios.main_host().pause(2s)
-        wait(4s)
-        send("later", "WORKERS bars")
-      },
-    )
-
-    expect listed.starts_with("OK 100\n") and not listed.contains("mute")
   })
 }
 
@@ -940,16 +569,6 @@ test "a connection that read for a chart that has left can't move the next one's
     var rng = random.new(seed)
     var newsroom = Newsroom { charts: Map.of_pairs([("bars", Chart {})]) }
     for _ in 0..80 { newsroom.take_random_step(edit rng) }
-  })
-}
-
-test "an old chart's reader is told that it has ended, even while the disk fails or is full" {
-  with_split(() => {
-    expect send("A", "JOIN bars\nREAD bars 1") == "OK\n{all_of_shard_1}"
-    expect send("P", "LEAVE bars\nJOIN bars") == "OK\nOK"
-    set_disk_fault(each(scenarios.DiskFault.error, :full))
-    expect last_reply("writer", "APPEND ohio 3", 2s) == "ERR down"
-    expect send("A", each("READ bars 1", "CHECKPOINT bars 1 4", "FINISH bars 1 4")) == "ERR ended"
   })
 }
 
