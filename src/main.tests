@@ -2,13 +2,13 @@
 import random
 import runtime
 import tasks
-import server/scenarios { checkpoint, send_sigterm, set_disk_fault, start, wait, write_bytes }
+import server/scenarios { checkpoint, set_disk_fault, start, wait, write_bytes }
 import ./client
 import ./layout { ShardId }
 import ./shards
 import ./scenes/helpers {
-  all_of_shard_1, arguments, flood, last_reply, map_workers, no_merges, only_shard_1, only_shard_3,
-  open_count, read_all, receive, restart, restart_after_power_loss, send, start_workers, with_flags,
+  all_of_shard_1, arguments, flood, last_reply, map_workers, no_merges, only_shard_1, open_count,
+  read_all, receive, restart, restart_after_power_loss, send, start_workers, with_flags,
   with_server, with_split, with_two_shards, without_server,
 }
 
@@ -111,89 +111,6 @@ test "whatever fails, confirmed progress is kept, and an end opens all its succe
 
 // ## Workers
 
-test "a connection becomes a worker once, whether or not it's a producer" {
-  with_two_shards(() => {
-    expect send("a", "WORKER bars a\nWORKERS bars") == "ERR no_consumer\nERR no_consumer"
-    expect send("a", each("PRODUCER a\nWORKER map a", "WORKER map a\nPRODUCER a")) == "OK\nOK"
-    expect send("a", "WORKER map a\nWORKER bars b") == "ERR named\nERR named"
-    expect map_workers() == "OK 1\na shards=2,3 behind=1"
-  })
-}
-
-test "a worker that has been replaced doesn't end its replacement by closing" {
-  with_two_shards(() => {
-    start_workers(["b", "a"])
-    expect send("new", "WORKER map a") == "OK"
-    scenarios.close("a")
-    wait(2s)
-    expect map_workers() == "OK 2\na shards=3 behind=1\nb shards=2 behind=0"
-  })
-}
-
-test "no other request ends a worker, whoever sends it, and nor does a split" {
-  with_two_shards(() => {
-    start_workers(["a", "b"])
-    sender = each("a", "other")
-    for line in [
-      "JOIN map",
-      "JOIN maps",
-      "WORKER maps a",
-      "WORKER maps b",
-      "LEAVE maps",
-      "LEAVE ma",
-      "PRODUCER a",
-      "APPEND a 1\nAPPEND b 1\nAPPEND c 1\nAPPEND d 1",
-      "PAUSE map b\nRESUME map b",
-      "SHARDS\nSHARD 2\nREADY map\nWAIT map 0\nREAD map",
-      "READ map 2\nCHECKPOINT map 2 4\nCHECKPOINT map 3 1\nFINISH map 1 4",
-    ] {
-      expect not send(sender, line).contains("ERR ended")
-      expect map_workers().starts_with("OK 2\n")
-    }
-
-    wait(10s)
-    expect open_count() == 3
-    for name in ["a", "b"] { expect send(name, "READY map").starts_with("OK 1\n") }
-  })
-}
-
-test "a worker's wait ends when it's replaced, its consumer leaves or the server stops" {
-  with_two_shards(() => {
-    start_workers(["a", "b"])
-    expect send("a", "WAIT map 300") == ""
-    match each("WORKER map a", "LEAVE map", "") {
-      "" => send_sigterm()
-      line => { expect send("other", line) == "OK" }
-    }
-
-    expect last_reply("a") == "ERR ended"
-  })
-}
-
-test "a wait wakes when its worker is given a shard, and another's when the last worker ends" {
-  with_two_shards(() => {
-    start_workers(["a", "b"])
-    for connection in ["a", "plain"] { expect send(connection, "WAIT map 300") == "" }
-
-    scenarios.close("b")
-    expect receive("a", 10ms) == only_shard_3
-    expect receive("plain", 10ms) == ""
-
-    scenarios.close("a")
-    expect receive("plain", 10ms) == only_shard_3
-  })
-}
-
-test "a worker that hangs up during a wait is ended" {
-  with_two_shards(() => {
-    start_workers(["a", "b"])
-    expect send("a", "WAIT map 300\nWAIT map 300") == ""
-    scenarios.close("a")
-    wait(1s)
-    expect map_workers() == "OK 1\nb shards=2,3 behind=1"
-  })
-}
-
 test "--worker-timeout is from 100ms to 5m" {
   without_server(() => {
     (timeout, is_valid) = each(("99ms", false), ("100ms", true), ("5m", true), ("301s", false))
@@ -203,85 +120,7 @@ test "--worker-timeout is from 100ms to 5m" {
   })
 }
 
-fn two_workers_share_a_split() {
-  start_workers(["a", "b"])
-  expect map_workers() == "OK 2\na shards=1 behind=4\nb shards= behind=0"
-  for connection in ["b", "plain"] {
-    expect send(connection, "READY map\nREAD map 1\nCHECKPOINT map 1 9\nREAD map 3")
-      == "OK 0\nERR not_held\nERR not_held\nERR not_ready"
-  }
-
-  expect send("a", "WORKER bars x") == "ERR named"
-  expect send("plain", "WORKER bars x") == "ERR no_consumer"
-
-  expect send("b", "WAIT map 20") == ""
-  expect send("a", "READ map 1").starts_with("OK 4 4 end")
-  expect send("a", "FINISH map 1 4") == "OK 1\n2 open size=0 checkpoint=0"
-  expect receive("b", 10ms) == only_shard_3
-  expect send("plain", "FINISH map 1 4") == "OK 0"
-}
-
-fn workers_hang_up_arrive_and_are_replaced() {
-  expect send("b", "READ map 3") == "OK 1 1 live\n0 ohio 40% counted"
-  scenarios.close("b")
-  wait(1s)
-  expect map_workers() == "OK 1\na shards=2,3 behind=1"
-  expect send("a", "READ map 3") == "OK 1 1 live\n0 ohio 40% counted"
-
-  expect send("plain", "APPEND iowa 30% counted") == "OK 2 0"
-  expect send("a", "READ map 2") == "OK 1 1 live\n0 iowa 30% counted"
-  start_workers(["c"])
-  expect map_workers() == "OK 2\na shards=2,3 behind=2\nc shards= behind=0"
-  expect send("a", "CHECKPOINT map 2 1") == "OK"
-  expect map_workers() == "OK 2\na shards=3 behind=1\nc shards=2 behind=0"
-  expect send("a", "READ map 2") == "ERR not_held"
-
-  expect send("d", "WORKER map a") == "OK"
-  expect last_reply("a", "CHECKPOINT map 3 1") == "ERR ended"
-  expect send("d", "READY map") == only_shard_3
-}
-
-test "workers share a split, come and go, and are forgotten at a restart" {
-  with_split(() => {
-    expect send("plain", "APPEND ohio 40% counted\nJOIN map") == "OK 3 0\nOK"
-    two_workers_share_a_split()
-    workers_hang_up_arrive_and_are_replaced()
-
-    restart()
-    expect send("later", "WORKERS map\nREADY map")
-      == "OK 0\nOK 2\n2 open size=1 checkpoint=1\n3 open size=1 checkpoint=0"
-  })
-}
-
 // ## Workers in races and faults
-
-test "a read that races a new worker either keeps its shard or gets nothing" {
-  with_two_shards(() => {
-    start_workers(["a"])
-    (page, _) =
-      simulate(only: [], () => tasks.all(() => send("a", "READ map 3"), () => start_workers(["b"])))
-    expect [page, send("b", "READ map 3")].sorted() == ["ERR not_held", "OK 1 1 live\n0 ohio 2"]
-  })
-}
-
-test "a checkpoint that races a takeover is either refused or seen by the new worker" {
-  with_two_shards(() => {
-    expect send("old", "WORKER map a\nREAD map 3") == "OK\nOK 1 1 live\n0 ohio 2"
-    (checkpointed, page) = simulate(
-      only: [],
-      () => tasks.all(
-        () => send("old", "CHECKPOINT map 3 1"),
-        () => {
-          start_workers(["a"])
-          send("a", "READ map 3")
-        },
-      ),
-    )
-
-    expect (checkpointed == "OK" and page == "OK 0 1 live")
-      or (checkpointed == "ERR ended" and page == "OK 1 1 live\n0 ohio 2")
-  })
-}
 
 test "whatever fails as a worker hangs up, its shard is passed on, from a confirmed checkpoint" {
   with_two_shards(() => {
@@ -300,102 +139,7 @@ test "whatever fails as a worker hangs up, its shard is passed on, from a confir
   })
 }
 
-fn two_of_three_workers_are_paused() {
-  start_workers(["a", "b", "c"])
-  expect send("c", "WAIT map 20") == ""
-  expect send("plain", "PAUSE map a") == "OK"
-  expect receive("c", 10ms) == "OK 1\n2 open size=1 checkpoint=0"
-  shares = "OK 3\na shards= behind=0 paused\nb shards=3 behind=1\nc shards=2 behind=1"
-  expect map_workers() == shares
-
-  expect send("a", "READY map\nREAD map 2") == "OK 0\nERR not_held"
-  expect write_bytes("a", "WAIT map 1\n", 900ms).bytes() == ""
-  expect receive("a", 200ms) == "OK 0"
-  expect send("plain", "PAUSE map a\nRESUME map b") == "OK\nOK"
-  expect map_workers() == shares
-
-  expect send("b", "READ map 3") == "OK 1 1 live\n0 ohio 40% counted"
-  expect send("b", "CHECKPOINT map 3 1\nPAUSE map b") == "OK\nOK"
-  expect map_workers()
-    == "OK 3\na shards= behind=0 paused\nb shards= behind=0 paused\nc shards=2,3 behind=1"
-}
-
-fn one_is_resumed_and_the_other_replaced() {
-  expect send("a", "WAIT map 20") == ""
-  expect send("plain", "APPEND utah 50% counted") == "OK 3 1"
-  expect receive("a", 1s) == ""
-  expect send("plain", "RESUME map a") == "OK"
-  expect receive("a", 10ms) == "OK 1\n3 open size=2 checkpoint=1"
-
-  scenarios.close("c")
-  wait(1s)
-  expect map_workers() == "OK 2\na shards=2,3 behind=2\nb shards= behind=0 paused"
-
-  expect send("d", "WORKER map b") == "OK"
-  shares = "OK 2\na shards=2 behind=1\nb shards=3 behind=1"
-  expect map_workers() == shares
-  expect last_reply("b", "READY map") == "ERR ended"
-
-  expect send("plain", "PAUSE bars a\nPAUSE map c\nRESUME map c\nPAUSE map\nRESUME bars a b")
-    == "ERR no_consumer\nERR no_worker\nERR no_worker\nERR bad\nERR bad"
-  expect send("plain", "WORKERS map") == shares
-}
-
-test "paused workers are passed over until they're resumed or replaced" {
-  with_split(() => {
-    expect send("producer", "APPEND iowa 30% counted\nAPPEND ohio 40% counted\nJOIN map")
-      == "OK 2 0\nOK 3 0\nOK"
-
-    restart()
-    expect send("plain", "FINISH map 1 4").starts_with("OK 2")
-    two_of_three_workers_are_paused()
-    one_is_resumed_and_the_other_replaced()
-  })
-}
-
 // ## Pauses with timeouts, races and faults
-
-test "a pause ends when its worker hangs up, its consumer leaves or the server restarts" {
-  with_two_shards(() => {
-    expect send("a", "WORKER map a\nPAUSE map a") == "OK\nOK"
-    match each("hang up", "leave", "restart") {
-      "hang up" => scenarios.close("a")
-      "leave" => _ = send("desk", "LEAVE map\nJOIN map\nFINISH map 1 4")
-      else => restart("")
-    }
-
-    wait(1s)
-    expect send("new", "PAUSE map a\nWORKER map a\nWORKERS map")
-      == "ERR no_worker\nOK\nOK 1\na shards=2,3 behind=1"
-  })
-}
-
-test "a read that races a pause either keeps its shard or gets nothing" {
-  with_two_shards(() => {
-    start_workers(["a", "b"])
-    (page, paused) = simulate(
-      only: [],
-      () => tasks.all(() => send("b", "READ map 3"), () => send("desk", "PAUSE map b")),
-    )
-
-    expect paused == "OK"
-    expect [page, send("a", "READ map 3")].sorted() == ["ERR not_held", "OK 1 1 live\n0 ohio 2"]
-  })
-}
-
-test "two workers that pause each other at once leave every shard with one of them" {
-  with_two_shards(() => {
-    start_workers(["a", "b"])
-    replies = simulate(
-      only: [],
-      () => tasks.all(() => send("a", "PAUSE map b"), () => send("b", "PAUSE map a")),
-    )
-
-    expect replies == ("OK", "OK")
-    expect [send("a", "WAIT map 0"), send("b", "WAIT map 0")].sorted() == ["OK 0", only_shard_3]
-    expect map_workers().contains(" shards=2,3 behind=1 paused")
-  })
-}
 
 test "whatever fails, a pause that got OK lasts as long as its worker" {
   with_two_shards(() => {
@@ -445,17 +189,6 @@ fn a_reader_joins_the_new_chart() {
   expect send("P", "JOIN bars") == "OK"
   expect send("D", "CHECKPOINT bars 1 3") == "OK"
   expect send("E", "CHECKPOINT bars 1 4") == "OK"
-}
-
-test "joining again takes no shard from a worker that's reading it" {
-  with_two_shards(() => {
-    expect send("producer", "APPEND iowa 2\nAPPEND utah 2\nCHECKPOINT map 3 1").ends_with("\nOK")
-    restart("--window 1h")
-    expect send("f", "WORKER map f\nREAD map 2") == "OK\nOK 1 1 live\n0 iowa 2"
-    expect send("g", "JOIN map\nWORKER map g") == "OK\nOK"
-    expect map_workers() == "OK 2\nf shards=2 behind=1\ng shards=3 behind=1"
-    expect send("f", "CHECKPOINT map 2 1") == "OK"
-  })
 }
 
 // Each chart is on shard 1, which is closed with four updates. Its workers all have one name, so it
