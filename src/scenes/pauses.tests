@@ -76,7 +76,7 @@ test "a pause ends when its worker hangs up, its consumer leaves or the server r
   })
 }
 
-// ## Races
+// ## Races and crashes
 
 test "a read that races a pause either keeps its shard or gets nothing" {
   with_two_shards(() => {
@@ -102,5 +102,25 @@ test "two workers that pause each other at once leave every shard with one of th
     expect replies == ("OK", "OK")
     expect [send("a", "WAIT map 0"), send("b", "WAIT map 0")].sorted() == ["OK 0", only_shard_3]
     expect map_workers().contains(" shards=2,3 behind=1 paused")
+  })
+}
+
+test "whatever fails, a pause that got OK lasts as long as its worker" {
+  with_two_shards(() => {
+    start_workers(["a", "b"])
+    (_, paused, _) = simulate(
+      () => tasks.all(
+        () => send("first", "APPEND iowa 2"),
+        () => send("desk", "PAUSE map a"),
+        () => send("second", "APPEND iowa 3"),
+      )
+    )
+
+    wait(2s)
+    shares = send("later", "WORKERS map")
+    expect shares.starts_with("OK")
+    if paused == "OK" and shares.lines().first_where(line => line.starts_with("a ")) is some(line) {
+      expect line.ends_with(" paused")
+    }
   })
 }

@@ -157,7 +157,7 @@ test "a wait wakes when its worker is given a shard, and another's when the last
   })
 }
 
-// ## Races
+// ## Races and crashes
 
 test "a read that races a new worker either keeps its shard or gets nothing" {
   with_two_shards(() => {
@@ -184,5 +184,22 @@ test "a checkpoint that races a takeover is either refused or seen by the new wo
 
     expect (checkpointed == "OK" and page == "OK 0 1 live")
       or (checkpointed == "ERR ended" and page == "OK 1 1 live\n0 ohio 2")
+  })
+}
+
+test "whatever fails as a worker hangs up, its shard is passed on, from a confirmed checkpoint" {
+  with_two_shards(() => {
+    expect send("a", "WORKER map a\nREAD map 3") == "OK\nOK 1 1 live\n0 ohio 2"
+    checkpointed = simulate(() => {
+      reply = send("a", "CHECKPOINT map 3 1")
+      _ = tasks.all(() => send("producer", "APPEND iowa 2"), () => scenarios.close("a"))
+      reply
+    })
+
+    wait(2s)
+    expect map_workers() == "OK 0"
+    start_workers(["b"])
+    page = send("b", "READ map 3")
+    expect page == "OK 0 1 live" or (checkpointed != "OK" and page == "OK 1 1 live\n0 ohio 2")
   })
 }
