@@ -18,3 +18,9 @@ test "the rules refuse a cursor that skips a parent, or the last of a shard's up
   expect not is_allowed(1, Cursor { checkpoint: 0, is_finished: true })
   expect not is_allowed(2, Cursor {})
 }
+
+// Has a consumer leave as if a crash had come before any of its history was forgotten.
+pub fn leave_without_forgetting(edit consumers: Consumers, name: Name) {
+  consumers.names.remove(name)
+  consumers.leaving.put(name, ())
+}

@@ -18,9 +18,7 @@ test "confirmed updates survive a power failure" {
 }
 
 test "so do checkpoints and confirmations" {
-  with_server(() => {
-    _ = send("producer", flood)
-    wait(10s)
+  with_split(() => {
     _ = send("before", "APPEND ohio 2\nJOIN map\nFINISH map 1 4")
     expect send("before", "CHECKPOINT map 3 1") == "OK"
     restart_after_power_loss()

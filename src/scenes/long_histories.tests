@@ -4,45 +4,54 @@ import server/rules
 import server/saved_state
 import server/saved_state_disk
 import server/scenarios { checkpoint, set_disk_fault, wait, write_bytes }
+import ../consumers
 import ../layout { ShardId }
 import ../main
 import ../shards
-import ../state { database }
-import ./helpers { receive, restart, send }
+import ../state { database, State }
+import ./helpers { arguments, receive, restart, send }
 
 with scenarios
 
-// Runs the server on a store where "map" and "maps" have each finished all but the last of 2,101
-// shards, which is more than two changes can forget. slow/long_history.py has 520,000.
-fn with_long_history(scenario: fn()) {
+// Runs the server on a store that `fill` has set up. Each start prints how many cursors are saved.
+fn with_store(fill: pure fn(edit State), scenario: fn()) {
   scenarios.run(
     () => {
-      make_history() catch e { panic("{e}") }
+      fill_and_count(fill) catch e { panic("{e}") }
       main.main()
     },
-    settings: ["--listen", "127.0.0.1:8090"],
+    settings: arguments("").map(word => word[..]),
     scenario,
   )
 }
 
-fn make_history() {
+fn fill_and_count(fill: pure fn(edit State)) {
   with saved_state.Store = saved_state_disk.open_in(database, "data") {
     database.change(rules.no_caller(), (state, _) => {
-      if state.shards.by_id.size() > 0 { return }
-      state.shards.ensure_first_shard()
-      for _ in 0..700 {
-        for step in [shards.Reshard.split("m"), :merge("m")] { state.shards.reshard(step) }
-      }
-
-      for name in ["map", "maps"] {
-        state.consumers.join(name)
-        for id in 1..=2_100 { state.consumers.finish(state.shards, name, ShardId(id), 0) }
-      }
+      if state.shards.by_id.size() == 0 { fill(edit state) }
     })
 
     Console.line("{database.state().consumers.cursors.size()} cursors")
     database.close()
   }
+}
+
+// Each round is a split and a merge, which close three shards. "map" and "maps" finish them all.
+fn make_history(edit state: State, rounds: Int) {
+  state.shards.ensure_first_shard()
+  for _ in 0..rounds {
+    for step in [shards.Reshard.split("m"), :merge("m")] { state.shards.reshard(step) }
+  }
+
+  for name in ["map", "maps"] {
+    state.consumers.join(name)
+    for id in 1..=3 * rounds { state.consumers.finish(state.shards, name, ShardId(id), 0) }
+  }
+}
+
+// 2,101 shards are more than two changes can forget. slow/long_history.py has 520,000.
+fn with_long_history(scenario: fn()) {
+  with_store(state => make_history(edit state, 700), scenario)
 }
 
 const caught_up = "OK 1\n2101 open size=0 checkpoint=0"
@@ -63,6 +72,14 @@ test "a long history is forgotten by the time that LEAVE answers, and no other c
   })
 }
 
+// Two clients join "map", while two others go on from its old place in this shard.
+fn race_to_join(open_shard: Int) {
+  lines = ["JOIN map", "JOIN map", "FINISH map {open_shard - 1} 0", "CHECKPOINT map {open_shard} 0"]
+  replies = simulate(only: [], () => tasks.map_index(4, i => send("client-{i}", lines[i])))
+  expect replies[..2] == ["OK", "OK"]
+  expect replies[2..].all(reply => reply is "ERR no_consumer" | "ERR not_ready")
+}
+
 test "a consumer that's being forgotten is gone, and its name is joined afresh" {
   with_long_history(() => {
     expect send("desk", "READY map") == caught_up
@@ -73,15 +90,33 @@ test "a consumer that's being forgotten is gone, and its name is joined afresh" 
     }
 
     set_disk_fault(:ok)
-    lines = ["JOIN map", "JOIN map", "FINISH map 2100 0", "CHECKPOINT map 2101 0"]
-    replies = simulate(only: [], () => tasks.map_index(4, i => send("client-{i}", lines[i])))
-    expect replies[..2] == ["OK", "OK"]
-    expect replies[2..].all(reply => reply is "ERR no_consumer" | "ERR not_ready")
+    race_to_join(2_101)
 
     expect receive("desk", 1s) == "OK"
     wait(2s)
     expect send("desk", "READY map") == at_the_start and has_cursors(2_102)
   })
+}
+
+// A history that's long enough to keep a LEAVE busy leaves the race above time for only a few
+// orders. This one is short, and it's the background task that's forgetting it.
+test "so it is in many more orders, when a crash has left a short history to be forgotten" {
+  with_store(
+    state => {
+      make_history(edit state, 1)
+      consumers.leave_without_forgetting(edit state.consumers, "map")
+    },
+    () => {
+      // The task begins after a second, while the clients' changes are being saved.
+      set_disk_fault(:slow(200ms))
+      wait(900ms)
+      race_to_join(4)
+
+      set_disk_fault(:ok)
+      expect send("desk", "READY map\nFINISH map 1 0")
+        == "{at_the_start}\nOK 2\n2 closed size=0 checkpoint=0\n3 closed size=0 checkpoint=0"
+    },
+  )
 }
 
 test "whatever fails while a consumer leaves, it's wholly there or gone, and its memory is freed" {

@@ -90,10 +90,12 @@ test "a restart measures afresh, and keeps the shards" {
 const districts: [Str] = ["iowa", "maine", "ohio", "utah"]
 
 test "producers and a consumer that work through a split keep each key in order" {
-  with_server(() => {
+  // The race begins just before the first window ends. A simulation tries fewer orders the more
+  // work a run takes, and the server's timers work every second, so the window is short.
+  with_flags("{low_limits} --window 3s", () => {
     _ = send("producer", flood)
     expect send("map", "JOIN map") == "OK"
-    wait(9500ms)
+    wait(2500ms)
 
     (_, early) = simulate(
       only: [],
@@ -112,8 +114,8 @@ test "producers and a consumer that work through a split keep each key in order"
       expect client.with_key(seen, district) == List.filled_by(6, i => "{district} {i + 1}")
     }
 
-    expect send("observer", "SHARDS").lines()[1..].all(line => not line.contains("size=0"))
-    expect open_count() == 2
+    listed = send("observer", "SHARDS")
+    expect listed.starts_with("OK 2\n") and not listed.contains("size=0")
   })
 }
 
