@@ -3,7 +3,7 @@ import ./consumers { Cursor, Name }
 import ./editions { Edition, Reader }
 import ./layout { ShardId }
 import ./producers { Turn }
-import ./protocol { Command, Query }
+import ./protocol { Query }
 import ./shards { Page, Place, Shard, Update }
 import ./state { State }
 import ./workers { Worker }
@@ -44,48 +44,61 @@ pub fn join(edit state: State, name: Name) -> Edition {
   state.editions.current(name)
 }
 
-pub fn run(edit state: State, caller: Worker?, reader: Reader, command: Command) -> Text {
-  claim if (old state).is_valid() and succeeds {
-    state.workers.is_valid(state.consumers)
-      and state.workers.follows((old state).workers, state.consumers)
+pub fn leave(edit state: State, name: Name) {
+  claim if (old state).is_valid() and succeeds { keeps_workers_valid(old state, state) }
+  claim removes_few_cursors(old state, state)
+
+  // A consumer that's still there keeps its place.
+  claim every who: Name, id: ShardId {
+    if state.consumers.has_joined(who) { keeps_cursor(old state, state, who, id) }
   }
 
-  claim (old state).consumers.cursors.size() - state.consumers.cursors.size()
-    <= consumers.max_removed_cursors
-
-  // **No skipped updates.** A connection that read for a chart that has left moves none of the new
-  // chart's checkpoints, and confirms none of its shards.
-  claim every name: Name, id: ShardId {
-    if is_outdated(old state, reader, name) and state.consumers.has_joined(name) {
-      state.consumers.cursors.row((name, id)) == (old state).consumers.cursors.row((name, id))
-    }
-  }
-
-  // **Workers stay.** No command ends a worker, except its own consumer's leaving.
+  // It ends its own consumer's workers, and no others.
   claim every worker: Worker {
-    has_left = succeeds and command == :leave(worker.consumer)
+    has_left = succeeds and worker.consumer == name
     state.workers.is_live(worker) == ((old state).workers.is_live(worker) and not has_left)
   }
 
-  // **A pause does no harm.** Pausing and resuming move no checkpoint either.
-  claim if command is :set_paused(_, _, _) { identical(state.consumers, (old state).consumers) }
+  state.consumers.leave(name)
+  state.editions.end(name)
+  state.workers.end_all(name)
+}
 
-  match command {
-    :leave(name) => {
-      state.consumers.leave(name)
-      state.editions.end(name)
-      state.workers.end_all(name)
-    }
-    :checkpoint(name, id, position) => checkpoint(edit state, caller, reader, name, id, position)
-    :finish(name, id, position) => {
-      successors = finish(edit state, caller, reader, name, id, position)
-      return cursor_listing(state, successors)
-    }
-    :set_paused(consumer, name, is_paused) =>
-      state.workers.set_paused(state.consumers, consumer, name, is_paused)
+pub fn set_paused(edit state: State, consumer: Name, name: Name, is_paused: Bool) {
+  claim if (old state).is_valid() and succeeds { keeps_workers_valid(old state, state) }
+
+  // **A pause does no harm.** Pausing and resuming end no worker, and move no checkpoint.
+  claim ends_no_worker(old state, state)
+  claim identical(state.consumers, (old state).consumers)
+
+  state.workers.set_paused(state.consumers, consumer, name, is_paused)
+}
+
+spec fn keeps_workers_valid(before: State, after: State) -> Bool {
+  after.workers.is_valid(after.consumers) and after.workers.follows(before.workers, after.consumers)
+}
+
+// **Workers stay.** No request ends a worker, except a takeover or its own consumer's leaving.
+spec fn ends_no_worker(before: State, after: State) -> Bool {
+  every worker: Worker {
+    after.workers.is_live(worker) == before.workers.is_live(worker)
   }
+}
 
-  "OK\n"
+spec fn removes_few_cursors(before: State, after: State) -> Bool {
+  before.consumers.cursors.size() - after.consumers.cursors.size() <= consumers.max_removed_cursors
+}
+
+spec fn keeps_cursor(before: State, after: State, name: Name, id: ShardId) -> Bool {
+  after.consumers.cursors.row((name, id)) == before.consumers.cursors.row((name, id))
+}
+
+// **No skipped updates.** A connection that read for a chart that has left moves none of the new
+// chart's checkpoints, and confirms none of its shards.
+spec fn skips_no_updates(before: State, after: State, reader: Reader) -> Bool {
+  every name: Name, id: ShardId {
+    if is_outdated(before, reader, name) { keeps_cursor(before, after, name, id) }
+  }
 }
 
 spec fn is_outdated(state: State, reader: Reader, name: Name) -> Bool {
@@ -147,9 +160,7 @@ pub fn give_page(
         or state.workers.has_given(worker, id, result.start + result.updates.size))
   }
 
-  claim every other: Worker {
-    state.workers.is_live(other) == (old state).workers.is_live(other)
-  }
+  claim ends_no_worker(old state, state)
 
   check_may_use(state, worker, reader, worker.consumer, id)
   page = state.consumers.read(state.shards, worker.consumer, id, start)
@@ -157,7 +168,7 @@ pub fn give_page(
   page
 }
 
-fn checkpoint(
+pub fn checkpoint(
   edit state: State,
   caller: Worker?,
   reader: Reader,
@@ -174,6 +185,10 @@ fn checkpoint(
   }
 
   claim if (old state).is_valid() { state.is_valid() }
+  claim if (old state).is_valid() and succeeds { keeps_workers_valid(old state, state) }
+  claim ends_no_worker(old state, state)
+  claim removes_few_cursors(old state, state)
+  claim skips_no_updates(old state, state, reader)
 
   check_may_use(state, caller, reader, name, id)
   state.consumers.checkpoint(state.shards, name, id, position)
@@ -181,7 +196,7 @@ fn checkpoint(
 }
 
 // Returns the shard's successors that the caller may now read.
-fn finish(
+pub fn finish(
   edit state: State,
   caller: Worker?,
   reader: Reader,
@@ -210,6 +225,11 @@ fn finish(
         next => state.shards.has_parent(next, id) and may_read(state, caller, reader, name, next),
       )
   }
+
+  claim if (old state).is_valid() and succeeds { keeps_workers_valid(old state, state) }
+  claim ends_no_worker(old state, state)
+  claim removes_few_cursors(old state, state)
+  claim skips_no_updates(old state, state, reader)
 
   check_may_use(state, caller, reader, name, id)
   state.consumers.finish(state.shards, name, id, position)
@@ -287,7 +307,7 @@ fn worker_line(state: State, consumer: Name, name: Name) -> Text {
   "{name} shards={id_list(cursors.map(each => each.0))} behind={behind}{mark}"
 }
 
-fn cursor_listing(state: State, cursors: [(ShardId, Cursor)]) -> Text {
+pub fn cursor_listing(state: State, cursors: [(ShardId, Cursor)]) -> Text {
   listing(cursors.map(((id, cursor)) => {
     shard = state.shards.at(id)
     "{id} {status(shard)} size={shard.size} checkpoint={cursor.checkpoint}"

@@ -24,7 +24,22 @@ fn State.send_as(edit self, caller: Worker?, line: Str) -> Text {
     }
     :append(update) => appended(append(edit draft, none, [update])[0])
     :query(query) => answer(draft, caller, query)
-    :command(command) => run(edit draft, caller, reader, command)
+    :leave(name) => {
+      leave(edit draft, name)
+      "OK"
+    }
+    :checkpoint(name, id, position) => {
+      checkpoint(edit draft, caller, reader, name, id, position)
+      "OK"
+    }
+    :finish(name, id, position) => {
+      successors = finish(edit draft, caller, reader, name, id, position)
+      cursor_listing(draft, successors)
+    }
+    :set_paused(consumer, name, is_paused) => {
+      set_paused(edit draft, consumer, name, is_paused)
+      "OK"
+    }
     :read(name, id, start) => page_listing(match workers.worker_for(caller, name) {
       some(worker) => give_page(edit draft, worker, reader, id, start)
       none => read_page(draft, reader, name, id, start)

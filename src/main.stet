@@ -24,7 +24,7 @@ import ./workers
 claim never uses Endings.add except [shifts.end, talk.end_turn]
 claim never uses workers.Workers.end except [endings.make]
 claim never uses workers.Workers.begin except [shifts.begin]
-claim never uses workers.Workers.end_all except [commands.run]
+claim never uses workers.Workers.end_all except [commands.leave]
 
 // A limit has to stay under the number of keys that a window counts, or it might never be reached.
 type Limit = Int where 0 <= it <= 100_000

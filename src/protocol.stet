@@ -12,20 +12,17 @@ const max_wait_seconds = 300
 pub type Request =
   | producer(Name)
   | worker(consumer: Name, name: Name)
-  | join(Name)
   | append(Update)
-  | query(Query)
-  | command(Command)
-  | read(name: Name, shard: ShardId, start: Size?)
-  | wait(name: Name, limit: Duration)
-
-pub type Query = shards | shard(ShardId) | workers(Name) | ready(Name)
-
-pub type Command =
+  | join(Name)
   | leave(Name)
   | checkpoint(name: Name, shard: ShardId, position: Size)
   | finish(name: Name, shard: ShardId, position: Size)
   | set_paused(consumer: Name, name: Name, is_paused: Bool)
+  | query(Query)
+  | read(name: Name, shard: ShardId, start: Size?)
+  | wait(name: Name, limit: Duration)
+
+pub type Query = shards | shard(ShardId) | workers(Name) | ready(Name)
 
 pub fn parse(line: [u8]) -> Request {
   // An update is exactly what the producer sent.
@@ -43,20 +40,19 @@ pub fn parse(line: [u8]) -> Request {
     ["PRODUCER", name] => :producer(parse_name(name))
     ["WORKER", consumer, name] => :worker(parse_name(consumer), parse_name(name))
     ["WORKERS", name] => :query(:workers(parse_name(name)))
-    ["PAUSE", consumer, name] => :command(:set_paused(parse_name(consumer), parse_name(name), true))
-    ["RESUME", consumer, name] =>
-      :command(:set_paused(parse_name(consumer), parse_name(name), false))
+    ["PAUSE", consumer, name] => :set_paused(parse_name(consumer), parse_name(name), true)
+    ["RESUME", consumer, name] => :set_paused(parse_name(consumer), parse_name(name), false)
     ["SHARDS"] => :query(:shards)
     ["SHARD", id] => :query(:shard(parse_shard(id)))
     ["READY", name] => :query(:ready(parse_name(name)))
     ["READ", name, id] => :read(parse_name(name), parse_shard(id), none)
     ["READ", name, id, start] => :read(parse_name(name), parse_shard(id), parse_number(start))
     ["JOIN", name] => :join(parse_name(name))
-    ["LEAVE", name] => :command(:leave(parse_name(name)))
+    ["LEAVE", name] => :leave(parse_name(name))
     ["CHECKPOINT", name, id, position] =>
-      :command(:checkpoint(parse_name(name), parse_shard(id), parse_number(position)))
+      :checkpoint(parse_name(name), parse_shard(id), parse_number(position))
     ["FINISH", name, id, position] =>
-      :command(:finish(parse_name(name), parse_shard(id), parse_number(position)))
+      :finish(parse_name(name), parse_shard(id), parse_number(position))
     ["WAIT", name, seconds] => :wait(parse_name(name), parse_wait(seconds))
     else => fail Rejection.bad
   }

@@ -124,15 +124,18 @@ fn respond(
     :append(update) => append(session.turn, [update] + take_arrived_updates(edit connection))
     :query(query) =>
       store.read_state(database.state(), state => commands.answer(state, caller, query))
-    :command(command) => {
-      reply = queue_if_worker(caller, () => run_command(caller, session.reader, command))
-
-      // The consumer has left even if this fails, and the background task then finishes it.
-      if command is :leave(name) and database.state().consumers.is_leaving(name) {
-        forgetting.forget(name) catch _ {}
-      }
-
-      reply
+    :leave(name) => {
+      leave(caller, name)
+      "OK\n"
+    }
+    :checkpoint(name, id, position) => {
+      checkpoint(caller, session.reader, name, id, position)
+      "OK\n"
+    }
+    :finish(name, id, position) => finish(caller, session.reader, name, id, position)
+    :set_paused(consumer, name, is_paused) => {
+      set_paused(caller, consumer, name, is_paused)
+      "OK\n"
     }
     :read(name, id, start) =>
       queue_if_worker(caller, () => read_updates(caller, edit session.reader, name, id, start))
@@ -159,25 +162,44 @@ fn join(caller: Worker?, name: Name) -> Edition {
   }
 }
 
-fn run_command(caller: Worker?, reader: Reader, command: protocol.Command) -> Text {
-  // The change checks this too, but while syncs fail, the store refuses it without running it.
-  if command is :checkpoint(name, _, _) | :finish(name, _, _) {
-    saved = database.state()
-    reader.check_current(saved.editions, saved.consumers, name)
-  }
+fn leave(caller: Worker?, name: Name) {
+  queue_if_worker(caller, () => spare.change((state, _) => commands.leave(edit state, name)))
 
-  // What a FINISH adds is kept until its consumer leaves. The others only pass shards on.
-  if command is :finish(_, _, _) {
-    return database.change(
-      rules.no_caller(),
-      (state, _) => commands.run(edit state, caller, reader, command),
-    )
+  // The consumer has left even if this fails, and the background task then finishes it.
+  if database.state().consumers.is_leaving(name) {
+    forgetting.forget(name) catch _ {}
   }
+}
 
-  spare.change((state, tx) => {
-    if command is :set_paused(_, _, _) { tx.allow_when_full() }  // It writes nothing to the disk.
-    commands.run(edit state, caller, reader, command)
+fn checkpoint(caller: Worker?, reader: Reader, name: Name, id: ShardId, position: Size) {
+  queue_if_worker(caller, () => {
+    check_chart_first(reader, name)
+    spare.change((state, _) => commands.checkpoint(edit state, caller, reader, name, id, position))
   })
+}
+
+// What a FINISH adds is kept until its consumer leaves, so it gets no spare memory.
+fn finish(caller: Worker?, reader: Reader, name: Name, id: ShardId, position: Size) -> Text {
+  queue_if_worker(caller, () => {
+    check_chart_first(reader, name)
+    database.change(rules.no_caller(), (state, _) => {
+      successors = commands.finish(edit state, caller, reader, name, id, position)
+      commands.cursor_listing(state, successors)
+    })
+  })
+}
+
+// The change checks this too, but while syncs fail, the store refuses it without running it.
+fn check_chart_first(reader: Reader, name: Name) {
+  saved = database.state()
+  reader.check_current(saved.editions, saved.consumers, name)
+}
+
+fn set_paused(caller: Worker?, consumer: Name, name: Name, is_paused: Bool) {
+  queue_if_worker(caller, () => spare.change((state, tx) => {
+    tx.allow_when_full()  // It writes nothing to the disk.
+    commands.set_paused(edit state, consumer, name, is_paused)
+  }))
 }
 
 fn begin_turn(name: Name) -> Turn {
