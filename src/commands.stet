@@ -1,26 +1,12 @@
-// Carries out requests on the State, and words their replies. Nothing here waits.
+// Carries out requests on the State. The proofs reach as far as the pages and lists that these
+// return, and replies.stet turns those into text. Nothing here waits.
 import ./consumers { Cursor, Name }
 import ./editions { Edition, Reader }
 import ./layout { ShardId }
 import ./producers { Turn }
-import ./protocol { Query }
-import ./shards { Page, Place, Shard, Update }
+import ./shards { Page, Place, Update }
 import ./state { State }
 import ./workers { Worker }
-
-// `caller` is none for a connection that hasn't become a worker.
-pub fn answer(state: State, caller: Worker?, query: Query) -> Text {
-  match query {
-    :shards =>
-      listing(state.shards.layout.open.map(open => shard_line(open.id, state.shards.at(open.id))))
-    :shard(id) => "OK {shard_line(id, state.shards.get(id))}\n"
-    :workers(consumer) => {
-      state.consumers.check_joined(consumer)
-      listing(state.workers.names(consumer).map(name => worker_line(state, consumer, name)))
-    }
-    :ready(name) => cursor_listing(state, state.workers.ready(state.consumers, caller, name))
-  }
-}
 
 // `turn` is none for a connection that hasn't named its producer.
 pub fn append(edit state: State, turn: Turn?, updates: [Update]) -> List<Place> {
@@ -242,7 +228,7 @@ spec fn is_news(state: State, caller: Worker?, name: Name, id: ShardId) -> Bool 
   state.consumers.is_pending(state.shards, name, id) and state.workers.admits(caller, name, id)
 }
 
-fn pending(state: State, caller: Worker?, name: Name) -> List<(ShardId, Cursor)> {
+pub fn pending(state: State, caller: Worker?, name: Name) -> List<(ShardId, Cursor)> {
   claim if state.is_valid() {
     succeeds == (state.consumers.has_joined(name) and not state.workers.is_ended(caller, name))
   }
@@ -278,47 +264,4 @@ pub fn has_news(state: State, caller: Worker?, name: Name) -> Bool {
 
   listed = pending(state, caller, name) catch _ { return true }
   not listed.is_empty()
-}
-
-pub fn news(state: State, caller: Worker?, name: Name) -> Text {
-  cursor_listing(state, pending(state, caller, name))
-}
-
-pub fn appended(place: Place) -> Text { "OK {place.shard} {place.position}\n" }
-
-fn listing(lines: [Text]) -> Text { "OK {lines.size}\n" + lines.map(line => "{line}\n").join("") }
-
-fn status(shard: Shard) -> Str {
-  if shard.is_open() { "open" } else { "closed" }
-}
-
-fn id_list(ids: [ShardId]) -> Text { ids.map(id => "{id}").join(",") }
-
-fn shard_line(id: ShardId, shard: Shard) -> Text {
-  ancestry = "parents={id_list(shard.parents)} successors={id_list(shard.successors)}"
-  range = "from={shard.range.low} before={shard.range.high else ""}"
-  "{id} {status(shard)} size={shard.size} {ancestry} {range}"
-}
-
-fn worker_line(state: State, consumer: Name, name: Name) -> Text {
-  cursors = state.workers.cursors(state.consumers, consumer, name)
-  behind = cursors.sum(((id, cursor)) => state.shards.at(id).size - cursor.checkpoint)
-  mark = if state.workers.is_paused(consumer, name) { " paused" } else { "" }
-  "{name} shards={id_list(cursors.map(each => each.0))} behind={behind}{mark}"
-}
-
-pub fn cursor_listing(state: State, cursors: [(ShardId, Cursor)]) -> Text {
-  listing(cursors.map(((id, cursor)) => {
-    shard = state.shards.at(id)
-    "{id} {status(shard)} size={shard.size} checkpoint={cursor.checkpoint}"
-  }))
-}
-
-pub fn page_listing(page: Page) -> Text {
-  var reply = "OK {page.updates.size} {page.start + page.updates.size} {page.rest.name}\n"
-  for index, update in page.updates {
-    reply.add("{page.start + index} {update.key} {update.body}\n")
-  }
-
-  reply
 }

@@ -2,7 +2,9 @@ import random
 import ./client
 import ./keys { Key }
 import ./rejection { Rejection }
+import ./replies
 import ./shards { Body }
+import ./protocol
 
 fn new_state() -> State {
   var state = State {}
@@ -20,31 +22,31 @@ fn State.send_as(edit self, caller: Worker?, line: Str) -> Text {
     :producer(_) | :worker(_, _) => panic("only a connection can name itself")
     :join(name) => {
       _ = join(edit draft, name)
-      "OK"
+      replies.ok
     }
-    :append(update) => appended(append(edit draft, none, [update])[0])
-    :query(query) => answer(draft, caller, query)
+    :append(update) => replies.appended(append(edit draft, none, [update]))
+    :query(query) => replies.answer(draft, caller, query)
     :leave(name) => {
       leave(edit draft, name)
-      "OK"
+      replies.ok
     }
     :checkpoint(name, id, position) => {
       checkpoint(edit draft, caller, reader, name, id, position)
-      "OK"
+      replies.ok
     }
     :finish(name, id, position) => {
       successors = finish(edit draft, caller, reader, name, id, position)
-      cursor_listing(draft, successors)
+      replies.cursor_listing(draft, successors)
     }
     :set_paused(consumer, name, is_paused) => {
       set_paused(edit draft, consumer, name, is_paused)
-      "OK"
+      replies.ok
     }
-    :read(name, id, start) => page_listing(match workers.worker_for(caller, name) {
+    :read(name, id, start) => replies.page_listing(match workers.worker_for(caller, name) {
       some(worker) => give_page(edit draft, worker, reader, id, start)
       none => read_page(draft, reader, name, id, start)
     })
-    :wait(name, _) => news(draft, caller, name)
+    :wait(name, _) => replies.cursor_listing(draft, pending(draft, caller, name))
   } catch Rejection(reason) {
     return "ERR {reason.name}"
   }
@@ -96,7 +98,7 @@ test "a consumer reads from its own checkpoint, or from where it says" {
 fn check_round_trip(key: Key, body: Body) {
   var state = state_after(["JOIN map"])
   expect state.send("APPEND {key} {body}") == "OK 1 0"
-  expect page_listing(read_page(state, Reader.new(), "map", ShardId(1), none))
+  expect replies.page_listing(read_page(state, Reader.new(), "map", ShardId(1), none))
     == "OK 1 1 live\n0 {key} {body}\n"
 }
 

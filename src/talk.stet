@@ -17,6 +17,7 @@ import ./layout { ShardId }
 import ./producers { Turn }
 import ./protocol
 import ./rejection { Rejection }
+import ./replies
 import ./shards { Update }
 import ./shifts { Shift }
 import ./spare
@@ -75,7 +76,7 @@ fn answer_requests(edit connection: listener.Connection, edit session: Session) 
         Rejection(:unknown) => return send_now(edit connection, edit session, "ERR unknown\n")
         Rejection(:replaced) => return send_now(edit connection, edit session, "ERR replaced\n")
         Rejection(:ended) => return send_now(edit connection, edit session, "ERR ended\n")
-        Rejection(reason) => "ERR {reason.name}\n"
+        Rejection(reason) => replies.rejected(reason)
         listener.EndReason(reason) => fail reason
 
         // Updates that were sent after a failed one mustn't overtake it, so this closes too.
@@ -108,34 +109,34 @@ fn respond(
     :producer(name) => {
       if session.turn is not none { fail Rejection.named }
       session.turn = begin_turn(name)
-      "OK\n"
+      replies.ok
     }
     :worker(consumer, name) => {
       if session.shift is not none { fail Rejection.named }
       (shift, edition) = shifts.begin(consumer, name, session.worker_timeout)
       session.shift = shift
       session.reader.record_join(consumer, edition)
-      "OK\n"
+      replies.ok
     }
     :join(name) => {
       session.reader.record_join(name, join(caller, name))
-      "OK\n"
+      replies.ok
     }
     :append(update) => append(session.turn, [update] + take_arrived_updates(edit connection))
     :query(query) =>
-      store.read_state(database.state(), state => commands.answer(state, caller, query))
+      store.read_state(database.state(), state => replies.answer(state, caller, query))
     :leave(name) => {
       leave(caller, name)
-      "OK\n"
+      replies.ok
     }
     :checkpoint(name, id, position) => {
       checkpoint(caller, session.reader, name, id, position)
-      "OK\n"
+      replies.ok
     }
     :finish(name, id, position) => finish(caller, session.reader, name, id, position)
     :set_paused(consumer, name, is_paused) => {
       set_paused(caller, consumer, name, is_paused)
-      "OK\n"
+      replies.ok
     }
     :read(name, id, start) =>
       queue_if_worker(caller, () => read_updates(caller, edit session.reader, name, id, start))
@@ -184,7 +185,7 @@ fn finish(caller: Worker?, reader: Reader, name: Name, id: ShardId, position: Si
     check_chart_first(reader, name)
     database.change(rules.no_caller(), (state, _) => {
       successors = commands.finish(edit state, caller, reader, name, id, position)
-      commands.cursor_listing(state, successors)
+      replies.cursor_listing(state, successors)
     })
   })
 }
@@ -236,7 +237,7 @@ fn append(turn: Turn?, updates: [Update]) -> Text {
   places =
     database.change(rules.no_caller(), (state, _) => commands.append(edit state, turn, updates))
   for update in updates { Meter.record(update.key) }
-  places.map(place => commands.appended(place)).join("")
+  replies.appended(places)
 }
 
 // The page and its edition come from one state, since the chart may be started afresh at any time.
@@ -259,7 +260,7 @@ fn read_updates(
   }
 
   reader.record_read(name, edition)
-  commands.page_listing(page)
+  replies.page_listing(page)
 }
 
 fn wait_for_news(
@@ -280,7 +281,7 @@ fn wait_for_news(
     is_over = left <= 0s or listener.is_draining() or session.has_hung_up
     reply: Text? = store.read_state(database.state(), state => {
       if is_over or commands.has_news(state, caller, name) {
-        some(commands.news(state, caller, name))
+        some(replies.cursor_listing(state, commands.pending(state, caller, name)))
       } else {
         none
       }
