@@ -8,6 +8,13 @@ import ./shards { Page, Place, Update }
 import ./state { State }
 import ./workers { Worker }
 
+// Who is asking: the worker that a connection became, if any, and the charts that it has read for.
+pub data Caller { worker: Worker?, reader: read Reader }
+
+pub fn Caller.works_for(self, consumer: Name) -> Bool {
+  workers.worker_for(@worker, consumer) is not none
+}
+
 // `turn` is none for a connection that hasn't named its producer.
 pub fn append(edit state: State, turn: Turn?, updates: [Update]) -> List<Place> {
   // **No late updates.** A connection that has been replaced adds nothing, and no other is refused.
@@ -81,26 +88,32 @@ spec fn keeps_cursor(before: State, after: State, name: Name, id: ShardId) -> Bo
 
 // **No skipped updates.** A connection that read for a chart that has left moves none of the new
 // chart's checkpoints, and confirms none of its shards.
-spec fn skips_no_updates(before: State, after: State, reader: Reader) -> Bool {
+spec fn skips_no_updates(before: State, after: State, caller: Caller) -> Bool {
   every name: Name, id: ShardId {
-    if is_outdated(before, reader, name) { keeps_cursor(before, after, name, id) }
+    if is_outdated(before, caller, name) { keeps_cursor(before, after, name, id) }
   }
 }
 
-spec fn is_outdated(state: State, reader: Reader, name: Name) -> Bool {
-  reader.is_outdated(state.editions, state.consumers, name)
+spec fn is_outdated(state: State, caller: Caller, name: Name) -> Bool {
+  caller.reader.is_outdated(state.editions, state.consumers, name)
 }
 
 // Whether a shard is ready, and is the caller's to use.
-spec fn may_read(state: State, caller: Worker?, reader: Reader, name: Name, id: ShardId) -> Bool {
+spec fn may_read(state: State, caller: Caller, name: Name, id: ShardId) -> Bool {
   state.consumers.is_ready(state.shards, name, id)
-    and state.workers.admits(caller, name, id)
-    and not is_outdated(state, reader, name)
+    and state.workers.admits(caller.worker, name, id)
+    and not is_outdated(state, caller, name)
 }
 
-fn check_may_use(state: State, caller: Worker?, reader: Reader, name: Name, id: ShardId) {
-  reader.check_current(state.editions, state.consumers, name)
-  state.workers.check_may_use(caller, name, id)
+// Refuses a caller that read for an earlier chart with this name.
+pub fn check_chart(state: State, caller: Caller, name: Name) {
+  caller.reader.check_current(state.editions, state.consumers, name)
+}
+
+// Makes every refusal that depends on who is asking.
+fn check_caller(state: State, caller: Caller, name: Name, id: ShardId) {
+  check_chart(state, caller, name)
+  state.workers.check_may_use(caller.worker, name, id)
 }
 
 // Whether this is the page from `start`, or else from the checkpoint.
@@ -114,57 +127,45 @@ spec fn is_within(state: State, id: ShardId, position: Size?) -> Bool {
 }
 
 // For a connection that never became one of this consumer's workers.
-pub fn read_page(state: State, reader: Reader, name: Name, id: ShardId, start: Size?) -> Page {
+pub fn read_page(state: State, caller: Caller, name: Name, id: ShardId, start: Size?) -> Page {
+  proved require not caller.works_for(name)
   claim if state.is_valid() {
-    succeeds == (may_read(state, none, reader, name, id) and is_within(state, id, start))
+    succeeds == (may_read(state, caller, name, id) and is_within(state, id, start))
   }
 
   claim if state.is_valid() and succeeds { is_page(state, name, id, start, result) }
 
-  check_may_use(state, none, reader, name, id)
+  check_caller(state, caller, name, id)
   state.consumers.read(state.shards, name, id, start)
 }
 
 // A worker's read is a change, so that its shard can't be passed on between reading the page and
 // recording that it was given.
-pub fn give_page(
-  edit state: State,
-  worker: Worker,
-  reader: Reader,
-  id: ShardId,
-  start: Size?,
-) -> Page {
+pub fn give_page(edit state: State, caller: Caller, name: Name, id: ShardId, start: Size?) -> Page {
+  proved require caller.works_for(name)
   claim if (old state).is_valid() {
-    succeeds
-      == (may_read(old state, worker, reader, worker.consumer, id)
-        and is_within(old state, id, start))
+    succeeds == (may_read(old state, caller, name, id) and is_within(old state, id, start))
   }
 
   claim if (old state).is_valid() and succeeds {
-    is_page(state, worker.consumer, id, start, result)
+    is_page(state, name, id, start, result)
       and (result.updates.is_empty()
-        or state.workers.has_given(worker, id, result.start + result.updates.size))
+        or (caller.worker is some(worker)
+          and state.workers.has_given(worker, id, result.start + result.updates.size)))
   }
 
   claim ends_no_worker(old state, state)
 
-  check_may_use(state, worker, reader, worker.consumer, id)
-  page = state.consumers.read(state.shards, worker.consumer, id, start)
-  state.workers.record_given(worker.consumer, id, page)
+  check_caller(state, caller, name, id)
+  page = state.consumers.read(state.shards, name, id, start)
+  state.workers.record_given(name, id, page)
   page
 }
 
-pub fn checkpoint(
-  edit state: State,
-  caller: Worker?,
-  reader: Reader,
-  name: Name,
-  id: ShardId,
-  position: Size,
-) {
+pub fn checkpoint(edit state: State, caller: Caller, name: Name, id: ShardId, position: Size) {
   claim if (old state).is_valid() {
     succeeds
-      == (may_read(old state, caller, reader, name, id)
+      == (may_read(old state, caller, name, id)
         and is_within(old state, id, position)
         and (old state).consumers.cursors.row((name, id)) is some(was)
         and was.checkpoint <= position)
@@ -174,9 +175,9 @@ pub fn checkpoint(
   claim if (old state).is_valid() and succeeds { keeps_workers_valid(old state, state) }
   claim ends_no_worker(old state, state)
   claim removes_few_cursors(old state, state)
-  claim skips_no_updates(old state, state, reader)
+  claim skips_no_updates(old state, state, caller)
 
-  check_may_use(state, caller, reader, name, id)
+  check_caller(state, caller, name, id)
   state.consumers.checkpoint(state.shards, name, id, position)
   state.workers.even_out(state.consumers, name)
 }
@@ -184,8 +185,7 @@ pub fn checkpoint(
 // Returns the shard's successors that the caller may now read.
 pub fn finish(
   edit state: State,
-  caller: Worker?,
-  reader: Reader,
+  caller: Caller,
   name: Name,
   id: ShardId,
   position: Size,
@@ -194,10 +194,10 @@ pub fn finish(
   claim if (old state).is_valid() {
     is_repeat = (old state).consumers.has_joined(name)
       and (old state).consumers.has_confirmed(name, id)
-      and not (old state).workers.is_ended(caller, name)
-      and not is_outdated(old state, reader, name)
+      and not (old state).workers.is_ended(caller.worker, name)
+      and not is_outdated(old state, caller, name)
     succeeds
-      == ((may_read(old state, caller, reader, name, id) or is_repeat)
+      == ((may_read(old state, caller, name, id) or is_repeat)
         and state.shards.by_id.row(id) is some(shard)
         and not shard.is_open()
         and position == shard.size)
@@ -208,36 +208,38 @@ pub fn finish(
       and state.consumers.lists(
         name,
         result,
-        next => state.shards.has_parent(next, id) and may_read(state, caller, reader, name, next),
+        next => state.shards.has_parent(next, id) and may_read(state, caller, name, next),
       )
   }
 
   claim if (old state).is_valid() and succeeds { keeps_workers_valid(old state, state) }
   claim ends_no_worker(old state, state)
   claim removes_few_cursors(old state, state)
-  claim skips_no_updates(old state, state, reader)
+  claim skips_no_updates(old state, state, caller)
 
-  check_may_use(state, caller, reader, name, id)
+  check_caller(state, caller, name, id)
   state.consumers.finish(state.shards, name, id, position)
   successors = state.consumers.ready_after(state.shards, name, id)
   state.workers.release(state.consumers, name, id, successors.map(each => each.0))
-  successors.filter(((successor, _)) => state.workers.may_use(caller, name, successor))
+  successors.filter(((successor, _)) => state.workers.may_use(caller.worker, name, successor))
 }
 
-spec fn is_news(state: State, caller: Worker?, name: Name, id: ShardId) -> Bool {
-  state.consumers.is_pending(state.shards, name, id) and state.workers.admits(caller, name, id)
+spec fn is_news(state: State, caller: Caller, name: Name, id: ShardId) -> Bool {
+  state.consumers.is_pending(state.shards, name, id)
+    and state.workers.admits(caller.worker, name, id)
 }
 
-pub fn pending(state: State, caller: Worker?, name: Name) -> List<(ShardId, Cursor)> {
+pub fn pending(state: State, caller: Caller, name: Name) -> List<(ShardId, Cursor)> {
   claim if state.is_valid() {
-    succeeds == (state.consumers.has_joined(name) and not state.workers.is_ended(caller, name))
+    succeeds
+      == (state.consumers.has_joined(name) and not state.workers.is_ended(caller.worker, name))
   }
 
   claim if state.is_valid() and succeeds {
     state.consumers.lists(name, result, id => is_news(state, caller, name, id))
   }
 
-  ready = state.workers.ready(state.consumers, caller, name)
+  ready = state.workers.ready(state.consumers, caller.worker, name)
 
   // Each shard that has news is there for the filter to keep.
   prove every id: ShardId {
@@ -254,11 +256,11 @@ pub fn pending(state: State, caller: Worker?, name: Name) -> List<(ShardId, Curs
 
 // A wait is over when there's something to tell the caller, even that it has ended or that its
 // consumer no longer exists.
-pub fn has_news(state: State, caller: Worker?, name: Name) -> Bool {
+pub fn has_news(state: State, caller: Caller, name: Name) -> Bool {
   claim if state.is_valid() {
     result
       == (not state.consumers.has_joined(name)
-        or state.workers.is_ended(caller, name)
+        or state.workers.is_ended(caller.worker, name)
         or any id: ShardId { is_news(state, caller, name, id) })
   }
 

@@ -15,9 +15,10 @@ fn new_state() -> State {
 fn State.send(edit self, line: Str) -> Text { @send_as(none, line) }
 
 // Returns the reply to a line. As in the store, a rejected request's edits are discarded.
-fn State.send_as(edit self, caller: Worker?, line: Str) -> Text {
+fn State.send_as(edit self, worker: Worker?, line: Str) -> Text {
   var draft = copy self
   reader = Reader.new()
+  caller = Caller { worker, reader }
   reply = match protocol.parse(line) {
     :producer(_) | :worker(_, _) => panic("only a connection can name itself")
     :join(name) => {
@@ -31,21 +32,24 @@ fn State.send_as(edit self, caller: Worker?, line: Str) -> Text {
       replies.ok
     }
     :checkpoint(name, id, position) => {
-      checkpoint(edit draft, caller, reader, name, id, position)
+      checkpoint(edit draft, caller, name, id, position)
       replies.ok
     }
     :finish(name, id, position) => {
-      successors = finish(edit draft, caller, reader, name, id, position)
+      successors = finish(edit draft, caller, name, id, position)
       replies.cursor_listing(draft, successors)
     }
     :set_paused(consumer, name, is_paused) => {
       set_paused(edit draft, consumer, name, is_paused)
       replies.ok
     }
-    :read(name, id, start) => replies.page_listing(match workers.worker_for(caller, name) {
-      some(worker) => give_page(edit draft, worker, reader, id, start)
-      none => read_page(draft, reader, name, id, start)
-    })
+    :read(name, id, start) => replies.page_listing(
+      if caller.works_for(name) {
+        give_page(edit draft, caller, name, id, start)
+      } else {
+        read_page(draft, caller, name, id, start)
+      }
+    )
     :wait(name, _) => replies.cursor_listing(draft, pending(draft, caller, name))
   } catch Rejection(reason) {
     return "ERR {reason.name}"
@@ -98,7 +102,8 @@ test "a consumer reads from its own checkpoint, or from where it says" {
 fn check_round_trip(key: Key, body: Body) {
   var state = state_after(["JOIN map"])
   expect state.send("APPEND {key} {body}") == "OK 1 0"
-  expect replies.page_listing(read_page(state, Reader.new(), "map", ShardId(1), none))
+  caller = Caller { worker: none, reader: Reader.new() }
+  expect replies.page_listing(read_page(state, caller, "map", ShardId(1), none))
     == "OK 1 1 live\n0 {key} {body}\n"
 }
 

@@ -1,11 +1,11 @@
 // The text of replies, as README.md gives it. This is only tested.
+import ./commands { Caller }
 import ./consumers { Cursor, Name }
 import ./layout { ShardId }
 import ./protocol { Query }
 import ./rejection { Rejection }
 import ./shards { Page, Place, Shard }
 import ./state { State }
-import ./workers { Worker }
 
 pub const ok = "OK\n"
 
@@ -15,7 +15,7 @@ pub fn appended(places: [Place]) -> Text {
   places.map(place => "OK {place.shard} {place.position}\n").join("")
 }
 
-pub fn answer(state: State, caller: Worker?, query: Query) -> Text {
+pub fn answer(state: State, caller: Caller, query: Query) -> Text {
   match query {
     :shards =>
       listing(state.shards.layout.open.map(open => shard_line(open.id, state.shards.at(open.id))))
@@ -24,7 +24,7 @@ pub fn answer(state: State, caller: Worker?, query: Query) -> Text {
       state.consumers.check_joined(consumer)
       listing(state.workers.names(consumer).map(name => worker_line(state, consumer, name)))
     }
-    :ready(name) => cursor_listing(state, state.workers.ready(state.consumers, caller, name))
+    :ready(name) => cursor_listing(state, state.workers.ready(state.consumers, caller.worker, name))
   }
 }
 

@@ -26,7 +26,7 @@ fn Shift.time_out(edit self) {
 
 // After a timeout, this has an id that no live worker has. So its requests are refused from then
 // on, even if the disk holds up the ending.
-pub fn Shift.caller(self) -> Worker {
+pub fn Shift.sender(self) -> Worker {
   if @has_timed_out { Worker { ..@worker, id: "" } } else { @worker }
 }
 

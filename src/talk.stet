@@ -8,7 +8,7 @@ import server/listener
 import server/rules
 import server/saved_state
 import server/store
-import ./commands
+import ./commands { Caller }
 import ./consumers { Name }
 import ./editions { Edition, Reader }
 import ./endings { Endings }
@@ -18,12 +18,11 @@ import ./producers { Turn }
 import ./protocol
 import ./rejection { Rejection }
 import ./replies
-import ./shards { Update }
+import ./shards { Page, Update }
 import ./shifts { Shift }
 import ./spare
 import ./state { database }
 import ./traffic { Meter }
-import ./workers { Worker }
 
 const max_batch_size = 1_000
 
@@ -50,7 +49,7 @@ data Session {
   has_hung_up: Bool = false,
 }
 
-fn Session.caller(self) -> Worker? { @shift?.caller() }
+fn Session.caller(self) -> Caller { Caller { worker: @shift?.sender(), reader: @reader } }
 
 pub fn handle_connection(edit connection: listener.Connection, worker_timeout: Duration) {
   // Only a request may wait for the store. A connection that's idle or over never does, or it would
@@ -104,7 +103,6 @@ fn respond(
   edit session: Session,
   request: protocol.Request,
 ) -> Text {
-  caller = session.caller()
   match request {
     :producer(name) => {
       if session.turn is not none { fail Rejection.named }
@@ -119,39 +117,43 @@ fn respond(
       replies.ok
     }
     :join(name) => {
-      session.reader.record_join(name, join(caller, name))
+      edition = join(session.caller(), name)
+      session.reader.record_join(name, edition)
       replies.ok
     }
     :append(update) => append(session.turn, [update] + take_arrived_updates(edit connection))
     :query(query) =>
-      store.read_state(database.state(), state => replies.answer(state, caller, query))
+      store.read_state(database.state(), state => replies.answer(state, session.caller(), query))
     :leave(name) => {
-      leave(caller, name)
+      leave(session.caller(), name)
       replies.ok
     }
     :checkpoint(name, id, position) => {
-      checkpoint(caller, session.reader, name, id, position)
+      checkpoint(session.caller(), name, id, position)
       replies.ok
     }
-    :finish(name, id, position) => finish(caller, session.reader, name, id, position)
+    :finish(name, id, position) => finish(session.caller(), name, id, position)
     :set_paused(consumer, name, is_paused) => {
-      set_paused(caller, consumer, name, is_paused)
+      set_paused(session.caller(), consumer, name, is_paused)
       replies.ok
     }
-    :read(name, id, start) =>
-      queue_if_worker(caller, () => read_updates(caller, edit session.reader, name, id, start))
+    :read(name, id, start) => {
+      (page, edition) = read_page(session.caller(), name, id, start)
+      session.reader.record_read(name, edition)
+      replies.page_listing(page)
+    }
     :wait(name, limit) => wait_for_news(edit connection, edit session, name, limit)
   }
 }
 
-fn queue_if_worker<R, E>(caller: Worker?, answer: fn() -> R fails E) -> R {
-  if caller is none { return answer() }
+fn queue_if_worker<R, E>(caller: Caller, answer: fn() -> R fails E) -> R {
+  if caller.worker is none { return answer() }
   semaphore.with_permit(WorkerQueue, () => answer()) catch tasks.CancelReason(_) {
     fail listener.EndReason.aborted
   }
 }
 
-fn join(caller: Worker?, name: Name) -> Edition {
+fn join(caller: Caller, name: Name) -> Edition {
   loop {
     return queue_if_worker(
       caller,
@@ -163,7 +165,7 @@ fn join(caller: Worker?, name: Name) -> Edition {
   }
 }
 
-fn leave(caller: Worker?, name: Name) {
+fn leave(caller: Caller, name: Name) {
   queue_if_worker(caller, () => spare.change((state, _) => commands.leave(edit state, name)))
 
   // The consumer has left even if this fails, and the background task then finishes it.
@@ -172,31 +174,30 @@ fn leave(caller: Worker?, name: Name) {
   }
 }
 
-fn checkpoint(caller: Worker?, reader: Reader, name: Name, id: ShardId, position: Size) {
+fn checkpoint(caller: Caller, name: Name, id: ShardId, position: Size) {
   queue_if_worker(caller, () => {
-    check_chart_first(reader, name)
-    spare.change((state, _) => commands.checkpoint(edit state, caller, reader, name, id, position))
+    check_chart_first(caller, name)
+    spare.change((state, _) => commands.checkpoint(edit state, caller, name, id, position))
   })
 }
 
 // What a FINISH adds is kept until its consumer leaves, so it gets no spare memory.
-fn finish(caller: Worker?, reader: Reader, name: Name, id: ShardId, position: Size) -> Text {
+fn finish(caller: Caller, name: Name, id: ShardId, position: Size) -> Text {
   queue_if_worker(caller, () => {
-    check_chart_first(reader, name)
+    check_chart_first(caller, name)
     database.change(rules.no_caller(), (state, _) => {
-      successors = commands.finish(edit state, caller, reader, name, id, position)
+      successors = commands.finish(edit state, caller, name, id, position)
       replies.cursor_listing(state, successors)
     })
   })
 }
 
 // The change checks this too, but while syncs fail, the store refuses it without running it.
-fn check_chart_first(reader: Reader, name: Name) {
-  saved = database.state()
-  reader.check_current(saved.editions, saved.consumers, name)
+fn check_chart_first(caller: Caller, name: Name) {
+  commands.check_chart(database.state(), caller, name)
 }
 
-fn set_paused(caller: Worker?, consumer: Name, name: Name, is_paused: Bool) {
+fn set_paused(caller: Caller, consumer: Name, name: Name, is_paused: Bool) {
   queue_if_worker(caller, () => spare.change((state, tx) => {
     tx.allow_when_full()  // It writes nothing to the disk.
     commands.set_paused(edit state, consumer, name, is_paused)
@@ -241,26 +242,19 @@ fn append(turn: Turn?, updates: [Update]) -> Text {
 }
 
 // The page and its edition come from one state, since the chart may be started afresh at any time.
-fn read_updates(
-  caller: Worker?,
-  edit reader: Reader,
-  name: Name,
-  id: ShardId,
-  start: Size?,
-) -> Text {
-  (page, edition) = if workers.worker_for(caller, name) is some(worker) {
-    database.change(rules.no_caller(), (state, tx) => {
-      tx.allow_when_full()  // Any other read works when memory is short, too.
-      (commands.give_page(edit state, worker, reader, id, start), state.editions.current(name))
-    })
-  } else {
-    store.read_state(database.state(), state => {
-      (commands.read_page(state, reader, name, id, start), state.editions.current(name))
-    })
-  }
-
-  reader.record_read(name, edition)
-  replies.page_listing(page)
+fn read_page(caller: Caller, name: Name, id: ShardId, start: Size?) -> (Page, Edition) {
+  queue_if_worker(caller, () => {
+    if caller.works_for(name) {
+      database.change(rules.no_caller(), (state, tx) => {
+        tx.allow_when_full()  // Any other read works when memory is short, too.
+        (commands.give_page(edit state, caller, name, id, start), state.editions.current(name))
+      })
+    } else {
+      store.read_state(database.state(), state => {
+        (commands.read_page(state, caller, name, id, start), state.editions.current(name))
+      })
+    }
+  })
 }
 
 fn wait_for_news(
@@ -269,12 +263,10 @@ fn wait_for_news(
   name: Name,
   limit: Duration,
 ) -> Text {
-  caller = session.caller()
   deadline = Clock.monotonic() + limit
   loop {
-    if listener.is_draining() and workers.worker_for(caller, name) is not none {
-      fail Rejection.ended
-    }
+    caller = session.caller()
+    if listener.is_draining() and caller.works_for(name) { fail Rejection.ended }
 
     // One read both finds the news and words it, since a shard can be passed on between two.
     left = deadline - Clock.monotonic()

@@ -176,20 +176,20 @@ pub fn Workers.cursors(
 }
 
 // ## Who may use a shard
-// A `caller` is the worker that a connection became, if it has become one.
+// A `sender` is the worker that a request's connection became, if it has become one.
 
 // To every consumer but its own, a worker is an ordinary connection.
-pub fn worker_for(caller: Worker?, consumer: Name) -> Worker? {
-  if caller?.consumer == consumer { caller } else { none }
+pub fn worker_for(sender: Worker?, consumer: Name) -> Worker? {
+  if sender?.consumer == consumer { sender } else { none }
 }
 
-pub spec fn Workers.is_ended(self, caller: Worker?, consumer: Name) -> Bool {
-  caller is some(worker) and worker.consumer == consumer and not @is_live(worker)
+pub spec fn Workers.is_ended(self, sender: Worker?, consumer: Name) -> Bool {
+  sender is some(worker) and worker.consumer == consumer and not @is_live(worker)
 }
 
-// Whether a ready shard is the caller's to use.
-pub spec fn Workers.admits(self, caller: Worker?, consumer: Name, id: ShardId) -> Bool {
-  if caller is some(worker) and worker.consumer == consumer {
+// Whether a ready shard is the sender's to use.
+pub spec fn Workers.admits(self, sender: Worker?, consumer: Name, id: ShardId) -> Bool {
+  if sender is some(worker) and worker.consumer == consumer {
     @is_holder(worker, id)
   } else {
     not @has_any(consumer)
@@ -197,43 +197,43 @@ pub spec fn Workers.admits(self, caller: Worker?, consumer: Name, id: ShardId) -
 }
 
 // **One holder.** While a consumer has workers, each shard that it may read admits one of them,
-// and no other caller.
+// and no other sender.
 pub proof fn one_worker_holds(workers: Workers, consumers: Consumers, consumer: Name, id: ShardId) {
   require workers.is_valid(consumers) and workers.has_any(consumer)
   require consumers.is_unfinished(consumer, id)
   claim workers.holds.row((consumer, id)) is some(hold)
     and workers.members.row((consumer, hold.holder)) is some(member)
-    and every caller: Worker? {
-      workers.admits(caller, consumer, id)
-        == (caller == Worker { consumer, name: hold.holder, id: member.id })
+    and every sender: Worker? {
+      workers.admits(sender, consumer, id)
+        == (sender == Worker { consumer, name: hold.holder, id: member.id })
     }
 }
 
-fn Workers.check_not_ended(self, caller: Worker?, consumer: Name) {
-  if worker_for(caller, consumer) is some(worker) and @has_ended(worker) { fail Rejection.ended }
+fn Workers.check_not_ended(self, sender: Worker?, consumer: Name) {
+  if worker_for(sender, consumer) is some(worker) and @has_ended(worker) { fail Rejection.ended }
 }
 
 // A shard that nobody holds is left to the consumer's own rules.
-pub fn Workers.may_use(self, caller: Worker?, consumer: Name, id: ShardId) -> Bool {
+pub fn Workers.may_use(self, sender: Worker?, consumer: Name, id: ShardId) -> Bool {
   hold = @holds.get((consumer, id)) else return true
-  worker_for(caller, consumer)?.name == hold.holder
+  worker_for(sender, consumer)?.name == hold.holder
 }
 
-pub fn Workers.check_may_use(self, caller: Worker?, consumer: Name, id: ShardId) {
-  @check_not_ended(caller, consumer)
-  if not @may_use(caller, consumer, id) { fail Rejection.not_held }
+pub fn Workers.check_may_use(self, sender: Worker?, consumer: Name, id: ShardId) {
+  @check_not_ended(sender, consumer)
+  if not @may_use(sender, consumer, id) { fail Rejection.not_held }
 }
 
-// Returns those of a consumer's ready shards that the caller may use, oldest first. It doesn't look
+// Returns those of a consumer's ready shards that the sender may use, oldest first. It doesn't look
 // at other workers' shards, so that their traffic doesn't wake a WAIT.
 pub fn Workers.ready(
   self,
   consumers: Consumers,
-  caller: Worker?,
+  sender: Worker?,
   consumer: Name,
 ) -> List<(ShardId, Cursor)> {
   claim if @is_valid(consumers) {
-    succeeds == (consumers.has_joined(consumer) and not @is_ended(caller, consumer))
+    succeeds == (consumers.has_joined(consumer) and not @is_ended(sender, consumer))
   }
 
   claim every shards: Shards {
@@ -241,13 +241,13 @@ pub fn Workers.ready(
       consumers.lists(
         consumer,
         result,
-        id => consumers.is_ready(shards, consumer, id) and @admits(caller, consumer, id),
+        id => consumers.is_ready(shards, consumer, id) and @admits(sender, consumer, id),
       )
     }
   }
 
-  @check_not_ended(caller, consumer)
-  if worker_for(caller, consumer) is some(worker) {
+  @check_not_ended(sender, consumer)
+  if worker_for(sender, consumer) is some(worker) {
     return @cursors(consumers, consumer, worker.name)
   }
 
