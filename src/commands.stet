@@ -3,7 +3,7 @@
 import ./consumers { Cursor, Name }
 import ./editions { Edition, Reader }
 import ./layout { ShardId }
-import ./producers { Turn }
+import ./producers { Producer }
 import ./shards { Page, Place, Update }
 import ./state { State }
 import ./workers { Worker }
@@ -15,14 +15,14 @@ pub fn Caller.works_for(self, consumer: Name) -> Bool {
   workers.worker_for(@worker, consumer) is not none
 }
 
-// `turn` is none for a connection that hasn't named its producer.
-pub fn append(edit state: State, turn: Turn?, updates: [Update]) -> List<Place> {
+// `producer` is none for a connection that hasn't named its producer.
+pub fn append(edit state: State, producer: Producer?, updates: [Update]) -> List<Place> {
   // **No late updates.** A connection that has been replaced adds nothing, and no other is refused.
-  claim succeeds == (turn is not some(held) or (old state).producers.is_current(held))
+  claim succeeds == (producer is not some(named) or (old state).producers.is_current(named))
   claim succeeds or identical(state, old state)
   claim identical(state.workers, (old state).workers)
 
-  if turn is some(held) { state.producers.check_current(held) }
+  if producer is some(named) { state.producers.check_current(named) }
   updates.map(update => state.shards.append(update))
 }
 

@@ -2,7 +2,7 @@
 // a connection that did it for itself would keep its place for as long as the disk didn't work.
 import tasks
 import server/listener
-import ./producers { Turn }
+import ./producers { Producer }
 import ./spare
 import ./workers { Worker }
 
@@ -13,7 +13,7 @@ const max_at_once = 256
 
 const added = tasks.Notify.new()
 
-pub type Ending = worker(Worker) | turn(Turn)
+pub type Ending = worker(Worker) | producer(Producer)
 
 pub data Backlog { waiting: Deque<Ending> = Deque() }
 
@@ -39,7 +39,7 @@ fn make(ending: Ending) {
       tx.allow_when_full()
       match ending {
         :worker(worker) => state.workers.end(state.consumers, worker)
-        :turn(turn) => state.producers.end(turn)
+        :producer(producer) => state.producers.end(producer)
       }
     })) catch _ {
       if tasks.sleep(retry_delay) is :woke { continue }

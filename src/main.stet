@@ -18,10 +18,11 @@ import ./spare
 import ./state { database }
 import ./talk { WorkerQueue }
 import ./traffic { Meter, Traffic }
+import ./turns
 import ./workers
 
 // **A worker ends only as README.md says:** with its shift, by a takeover or by a LEAVE.
-claim never uses Endings.add except [shifts.end, talk.end_turn]
+claim never uses Endings.add except [shifts.end, turns.end]
 claim never uses workers.Workers.end except [endings.make]
 claim never uses workers.Workers.begin except [shifts.begin]
 claim never uses workers.Workers.end_all except [commands.leave]

@@ -5,8 +5,8 @@ import server/store
 import ./keys { Key }
 import ./rejection { Rejection }
 
-// One connection's right to append as a producer. No two turns have the same id.
-pub data Turn { name: Key, id: Text }
+// One connection's turn as a producer. No two have the same id.
+pub data Producer { name: Key, id: Text }
 
 // A restart ends every connection, so the turns aren't saved.
 pub type Producers { turn_ids: store.Table<Key, Text, store.Unsaved> = store.Table() }
@@ -15,31 +15,35 @@ pub Producers is store.Tables
 
 pub fn Producers.new() -> Producers { Producers {} }
 
-pub spec fn Producers.is_current(self, turn: Turn) -> Bool {
-  @turn_ids.row(turn.name) == some(turn.id)
+pub spec fn Producers.is_current(self, producer: Producer) -> Bool {
+  @turn_ids.row(producer.name) == some(producer.id)
 }
 
-pub fn Producers.begin(edit self, turn: Turn) {
+pub fn Producers.begin(edit self, producer: Producer) {
   // This ends the same producer's earlier turns, and nobody else's.
-  claim every other: Turn {
+  claim every other: Producer {
     @is_current(other)
-      == if other.name == turn.name { other.id == turn.id } else { (old self).is_current(other) }
+      == if other.name == producer.name {
+        other.id == producer.id
+      } else {
+        (old self).is_current(other)
+      }
   }
 
-  @turn_ids.put(turn.name, turn.id)
+  @turn_ids.put(producer.name, producer.id)
 }
 
-pub fn Producers.end(edit self, turn: Turn) {
+pub fn Producers.end(edit self, producer: Producer) {
   // This neither ends a later turn nor brings back an earlier one.
-  claim every other: Turn {
-    @is_current(other) == ((old self).is_current(other) and other != turn)
+  claim every other: Producer {
+    @is_current(other) == ((old self).is_current(other) and other != producer)
   }
 
-  if @turn_ids.get(turn.name) == turn.id { @turn_ids.remove(turn.name) }
+  if @turn_ids.get(producer.name) == producer.id { @turn_ids.remove(producer.name) }
 }
 
-pub fn Producers.check_current(self, turn: Turn) {
-  claim succeeds == @is_current(turn)
+pub fn Producers.check_current(self, producer: Producer) {
+  claim succeeds == @is_current(producer)
 
-  if @turn_ids.get(turn.name) != turn.id { fail Rejection.replaced }
+  if @turn_ids.get(producer.name) != producer.id { fail Rejection.replaced }
 }

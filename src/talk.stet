@@ -11,10 +11,9 @@ import server/store
 import ./commands { Caller }
 import ./consumers { Name }
 import ./editions { Edition, Reader }
-import ./endings { Endings }
 import ./forgetting
 import ./layout { ShardId }
-import ./producers { Turn }
+import ./producers { Producer }
 import ./protocol
 import ./rejection { Rejection }
 import ./replies
@@ -23,6 +22,7 @@ import ./shifts { Shift }
 import ./spare
 import ./state { database }
 import ./traffic { Meter }
+import ./turns { Turn }
 
 const max_batch_size = 1_000
 
@@ -40,7 +40,7 @@ pub const options: listener.Options = listener.Options {
   memory_per_connection: 4 * shards.full_page_size,
 }
 
-// What the server remembers about one connection.
+// What the server remembers about one connection. Dropping it ends its turn and its shift.
 data Session {
   worker_timeout: Duration,
   turn: Turn? = none,
@@ -57,15 +57,6 @@ pub fn handle_connection(edit connection: listener.Connection, worker_timeout: D
   claim never uses saved_state.Store except [respond]
 
   var session = Session { worker_timeout }
-  answer_requests(edit connection, edit session) catch reason {
-    end_turn(session)
-    fail reason
-  }
-
-  end_turn(session)
-}
-
-fn answer_requests(edit connection: listener.Connection, edit session: Session) {
   loop {
     connection.mark_idle()  // A shutdown doesn't wait for a connection that is between requests.
     line = shifts.read_request(edit connection, edit session.shift)
@@ -106,7 +97,7 @@ fn respond(
   match request {
     :producer(name) => {
       if session.turn is not none { fail Rejection.named }
-      session.turn = begin_turn(name)
+      session.turn = turns.begin(name)
       replies.ok
     }
     :worker(consumer, name) => {
@@ -121,7 +112,8 @@ fn respond(
       session.reader.record_join(name, edition)
       replies.ok
     }
-    :append(update) => append(session.turn, [update] + take_arrived_updates(edit connection))
+    :append(update) =>
+      append(session.turn?.producer, [update] + take_arrived_updates(edit connection))
     :query(query) =>
       store.read_state(database.state(), state => replies.answer(state, session.caller(), query))
     :leave(name) => {
@@ -204,20 +196,6 @@ fn set_paused(caller: Caller, consumer: Name, name: Name, is_paused: Bool) {
   }))
 }
 
-fn begin_turn(name: Name) -> Turn {
-  spare.change((state, tx) => {
-    tx.allow_when_full()
-    turn = Turn { name, id: tx.new_id() }
-    state.producers.begin(turn)
-    turn
-  })
-}
-
-// This only frees memory.
-fn end_turn(session: Session) {
-  if session.turn is some(turn) { Endings.add(:turn(turn)) }
-}
-
 // Takes the APPEND requests that have already arrived, up to the first line that's anything else.
 // Saving them together costs one sync of the disk, which is what lets a producer keep up in a
 // flood.
@@ -234,9 +212,9 @@ fn take_arrived_updates(edit connection: listener.Connection) -> List<Update> {
   updates
 }
 
-fn append(turn: Turn?, updates: [Update]) -> Text {
+fn append(producer: Producer?, updates: [Update]) -> Text {
   places =
-    database.change(rules.no_caller(), (state, _) => commands.append(edit state, turn, updates))
+    database.change(rules.no_caller(), (state, _) => commands.append(edit state, producer, updates))
   for update in updates { Meter.record(update.key) }
   replies.appended(places)
 }
