@@ -12,11 +12,12 @@ import ./balancing { Policy }
 import ./commands
 import ./endings { Backlog, Endings }
 import ./forgetting
+import ./requests { WorkerQueue }
 import ./resharding
 import ./shifts
 import ./spare
 import ./state { database }
-import ./talk { WorkerQueue }
+import ./talk
 import ./traffic { Meter, Traffic }
 import ./turns
 import ./workers
@@ -91,7 +92,7 @@ fn main() {
   with saved_state.Store = saved_state_disk.open_in(database, folder),
       Meter = Traffic {},
       Endings = Backlog {},
-      WorkerQueue = semaphore.Semaphore.new(talk.max_workers_at_store) {
+      WorkerQueue = semaphore.Semaphore.new(requests.max_workers_at_store) {
     database.change(rules.no_caller(), (state, _) => state.shards.ensure_first_shard())
     spare.refill()
     database.upkeep()

@@ -8,6 +8,9 @@ import ./shards { Page, Place, Shard }
 import ./state { State }
 
 pub const ok = "OK\n"
+pub const down = "ERR down\n"
+pub const busy = "ERR busy\n"
+pub const too_long = "ERR too_long\n"
 
 pub fn rejected(reason: Rejection) -> Text { "ERR {reason.name}\n" }
 
