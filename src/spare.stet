@@ -11,9 +11,12 @@ import ./state { database, State }
 
 // These are in bytes.
 const full_size = 2_000_000
-const row_size = 16_000
 const large_step = 256_000
 const small_step = 250
+
+// Every start fills the rows, and so does every run of a simulation. With thousands of small ones,
+// that took so long that the races in scenes/ were tried in far fewer orders.
+const row_size = 16_000
 
 // Its rows have the keys from 0 up, and all but the last are full.
 pub type Spare { rows: store.Table<Int, Text, store.Unsaved> = store.Table() }
@@ -29,33 +32,59 @@ fn Spare.size(self) -> Int {
 
 fn missing() -> Int { full_size - database.state().spare.size() }
 
-// Sets aside up to this many more bytes, or gives them up if it's negative.
-fn Spare.grow(edit self, bytes: Int) {
-  if bytes == 0 { return }
-  (size, wanted) = (@size(), (@size() + bytes).clamp(0, full_size))
+fn Spare.resize(edit self, wanted: Int) {
+  size = @size()
   for key in min(size, wanted) / row_size..max(size, wanted).ceil_div(row_size) {
     length = min(wanted - key * row_size, row_size)
     if length > 0 { @rows.put(key, " ".repeat(length)) } else { @rows.remove(key) }
   }
 }
 
+// What one try of a change does with the spare memory, in bytes.
+pub type Trade = set_aside(Int) | give_up(Int)
+
+pub fn Spare.trade(edit self, trade: Trade) {
+  match trade {
+    :set_aside(0) | :give_up(0) => {}
+    :set_aside(bytes) => @resize(min(@size() + bytes, full_size))
+    :give_up(bytes) => @resize(max(@size() - bytes, 0))
+  }
+}
+
+// The first trade to try in a change that frees memory. While memory is short, that change is the
+// only one with room to set any aside again.
+pub fn reclaim() -> Trade { :set_aside(min(missing(), large_step)) }
+
+// Returns the trade to try once the store has refused this one, which leaves the change more room.
+// There's none after all the spare memory has been offered.
+pub fn Trade.next(self) -> Trade? {
+  match self {
+    :set_aside(bytes) if bytes > small_step => :set_aside(bytes - step_from(bytes))
+    :set_aside(bytes) => :give_up(small_step - bytes)
+    :give_up(bytes) if bytes < full_size => :give_up(bytes + step_from(bytes))
+    :give_up(_) => none
+  }
+}
+
+// Only the store knows what a change costs, so that's found by trying. Each try runs the whole
+// change, and what it gives up beyond its need may be lost to consumers. Steps of an eighth keep
+// that loss to an eighth, and still get from nothing to `full_size` in under 70 tries.
+fn step_from(bytes: Int) -> Int { max(bytes / 8, small_step) }
+
 // Makes a change, and gives up spare memory in it if the store would otherwise refuse it. It's only
 // for what lasts no longer than a connection, or that would never come back.
-//
-// While memory is short, it comes back only in the change that makes room for it, which should
-// pass `frees_memory`. Only the store knows what a change costs, so this asks for less at each try.
 pub inline fn change<T: Copy + Owned, E: Copy + Owned>(
   frees_memory: Bool = false,
   f: Edit<State, T, E>,
 ) -> T {
-  var growth = if frees_memory { min(missing(), large_step) } else { 0 }
+  var trade = if frees_memory { reclaim() } else { Trade.give_up(0) }
   loop {
     return database.change(rules.no_caller(), (state, tx) => {
-      state.spare.grow(growth)
+      state.spare.trade(trade)
       f(edit state, edit tx)
     }) catch error.Error(failure) {
-      if failure.cause is not :no_memory or growth <= -full_size { fail failure }
-      growth -= max(growth.abs() / 8, small_step)
+      if failure.cause is not :no_memory { fail failure }
+      trade = trade.next() else fail failure
       continue
     }
   }
@@ -68,7 +97,7 @@ pub fn refill() {
     while missing() > 0 {
       database.change(rules.no_caller(), (state, tx) => {
         tx.allow_when_full()
-        state.spare.grow(step)
+        state.spare.trade(:set_aside(step))
       }) catch _ {
         break
       }
