@@ -2,8 +2,8 @@
 // a connection that did it for itself would keep its place for as long as the disk didn't work.
 import tasks
 import server/listener
+import ./changes
 import ./producers { Producer }
-import ./spare
 import ./workers { Worker }
 
 const retry_delay = 200ms
@@ -35,13 +35,12 @@ pub fn run() {
 // for lack of memory. A shutdown ends everything without it.
 fn make(ending: Ending) {
   while not listener.is_draining() {
-    tasks.isolated(() => spare.change(frees_memory: ending is :worker(_), (state, tx) => {
-      tx.allow_when_full()
-      match ending {
-        :worker(worker) => state.workers.end(state.consumers, worker)
-        :producer(producer) => state.producers.end(producer)
-      }
-    })) catch _ {
+    tasks.isolated(() => match ending {
+      :worker(worker) =>
+        changes.make(:end_worker, (state, _) => state.workers.end(state.consumers, worker))
+      :producer(producer) =>
+        changes.make(:end_producer, (state, _) => state.producers.end(producer))
+    }) catch _ {
       if tasks.sleep(retry_delay) is :woke { continue }
     }
 

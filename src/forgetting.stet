@@ -1,15 +1,14 @@
 // Frees the memory of consumers that have left. A long history takes many changes, so a consumer is
 // gone after the first, and the rest only remove what nobody can see.
 import tasks
-import server/rules
+import ./changes
 import ./consumers { Name }
 import ./state { database }
 
 // Several callers may do this at once, and it leaves alone a consumer that has joined since.
 pub fn forget(name: Name) {
   loop {
-    is_done = database.change(rules.no_caller(), (state, tx) => {
-      tx.allow_when_full()
+    is_done = changes.make(:forget, (state, _) => {
       state.consumers.forget_some(name)
       not state.consumers.is_leaving(name)
     })

@@ -5,10 +5,10 @@ import semaphore
 import system
 import tasks
 import server/listener
-import server/rules
 import server/saved_state
 import server/saved_state_disk
 import ./balancing { Policy }
+import ./changes
 import ./commands
 import ./endings { Backlog, Endings }
 import ./forgetting
@@ -27,6 +27,9 @@ claim never uses Endings.add except [shifts.end, turns.end]
 claim never uses workers.Workers.end except [endings.make]
 claim never uses workers.Workers.begin except [shifts.begin]
 claim never uses workers.Workers.end_all except [commands.leave]
+
+// No change goes around the table of what each may use when memory is full.
+claim never uses saved_state.Database.change except [changes.make]
 
 // A limit has to stay under the number of keys that a window counts, or it might never be reached.
 type Limit = Int where 0 <= it <= 100_000
@@ -93,7 +96,7 @@ fn main() {
       Meter = Traffic {},
       Endings = Backlog {},
       WorkerQueue = semaphore.Semaphore.new(requests.max_workers_at_store) {
-    database.change(rules.no_caller(), (state, _) => state.shards.ensure_first_shard())
+    changes.make(:reshard, (state, _) => state.shards.ensure_first_shard())
     spare.refill()
     database.upkeep()
       .run(() => serve(options.listen, options.window, options.worker_timeout, policy))

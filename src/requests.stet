@@ -3,8 +3,8 @@
 import semaphore
 import tasks
 import server/listener
-import server/rules
 import server/store
+import ./changes
 import ./commands { Caller }
 import ./consumers { Name }
 import ./editions { Edition, Reader }
@@ -16,7 +16,6 @@ import ./rejection { Rejection }
 import ./replies
 import ./shards { Page, Update }
 import ./shifts { Shift }
-import ./spare
 import ./state { database }
 import ./traffic { Meter }
 import ./turns { Turn }
@@ -100,7 +99,7 @@ fn join(caller: Caller, name: Name) -> Edition {
   loop {
     return queue_if_worker(
       caller,
-      () => database.change(rules.no_caller(), (state, _) => commands.join(edit state, name)),
+      () => changes.make(:join, (state, _) => commands.join(edit state, name)),
     ) catch consumers.StillLeaving(_) {
       forgetting.forget(name)
       continue
@@ -109,7 +108,10 @@ fn join(caller: Caller, name: Name) -> Edition {
 }
 
 fn leave(caller: Caller, name: Name) {
-  queue_if_worker(caller, () => spare.change((state, _) => commands.leave(edit state, name)))
+  queue_if_worker(
+    caller,
+    () => changes.make(:leave, (state, _) => commands.leave(edit state, name)),
+  )
 
   // The consumer has left even if this fails, and the background task then finishes it.
   if database.state().consumers.is_leaving(name) {
@@ -120,15 +122,17 @@ fn leave(caller: Caller, name: Name) {
 fn checkpoint(caller: Caller, name: Name, id: ShardId, position: Size) {
   queue_if_worker(caller, () => {
     check_chart_first(caller, name)
-    spare.change((state, _) => commands.checkpoint(edit state, caller, name, id, position))
+    changes.make(
+      :checkpoint,
+      (state, _) => commands.checkpoint(edit state, caller, name, id, position),
+    )
   })
 }
 
-// What a FINISH adds is kept until its consumer leaves, so it gets no spare memory.
 fn finish(caller: Caller, name: Name, id: ShardId, position: Size) -> Text {
   queue_if_worker(caller, () => {
     check_chart_first(caller, name)
-    database.change(rules.no_caller(), (state, _) => {
+    changes.make(:finish, (state, _) => {
       successors = commands.finish(edit state, caller, name, id, position)
       replies.cursor_listing(state, successors)
     })
@@ -141,8 +145,7 @@ fn check_chart_first(caller: Caller, name: Name) {
 }
 
 fn set_paused(caller: Caller, consumer: Name, name: Name, is_paused: Bool) {
-  queue_if_worker(caller, () => spare.change((state, tx) => {
-    tx.allow_when_full()  // It writes nothing to the disk.
+  queue_if_worker(caller, () => changes.make(:set_paused, (state, _) => {
     commands.set_paused(edit state, consumer, name, is_paused)
   }))
 }
@@ -164,8 +167,7 @@ fn take_arrived_updates(edit connection: listener.Connection) -> List<Update> {
 }
 
 fn append(producer: Producer?, updates: [Update]) -> Text {
-  places =
-    database.change(rules.no_caller(), (state, _) => commands.append(edit state, producer, updates))
+  places = changes.make(:append, (state, _) => commands.append(edit state, producer, updates))
   for update in updates { Meter.record(update.key) }
   replies.appended(places)
 }
@@ -174,8 +176,7 @@ fn append(producer: Producer?, updates: [Update]) -> Text {
 fn read_page(caller: Caller, name: Name, id: ShardId, start: Size?) -> (Page, Edition) {
   queue_if_worker(caller, () => {
     if caller.works_for(name) {
-      database.change(rules.no_caller(), (state, tx) => {
-        tx.allow_when_full()  // Any other read works when memory is short, too.
+      changes.make(:give_page, (state, _) => {
         (commands.give_page(edit state, caller, name, id, start), state.editions.current(name))
       })
     } else {

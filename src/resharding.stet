@@ -1,7 +1,7 @@
 // The background task that splits and merges shards.
 import tasks
-import server/rules
 import ./balancing { Balancer, Policy }
+import ./changes
 import ./layout { Layout }
 import ./shards { Reshard, Shards }
 import ./state { database }
@@ -15,10 +15,7 @@ pub fn run(window: Duration, policy: Policy) {
     steps = balancer.plan(layout, Meter.end_window())
     if steps.is_empty() { continue }
 
-    database.change(
-      rules.no_caller(),
-      (state, _) => carry_out(edit state.shards, steps, layout),
-    ) catch e {
+    changes.make(:reshard, (state, _) => carry_out(edit state.shards, steps, layout)) catch e {
       Log.line("couldn't split or merge, and will look again after the next window: {e}")
       continue
     }

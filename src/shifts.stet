@@ -3,11 +3,11 @@ import codec
 import error
 import tasks
 import server/listener
+import ./changes
 import ./consumers { Name }
 import ./editions { Edition }
 import ./endings { Endings }
 import ./protocol
-import ./spare
 import ./workers { Worker }
 
 const sleep_steps = 20
@@ -36,8 +36,7 @@ pub fn begin(consumer: Name, name: Name, timeout: Duration) -> (Shift, Edition) 
 
   // This comes first, since a change that fails or is stopped may still have taken effect.
   shift = Shift { worker, timeout }
-  edition = spare.change((state, tx) => {
-    tx.allow_when_full()
+  edition = changes.make(:begin_worker, (state, _) => {
     state.workers.begin(state.consumers, worker)
     state.editions.current(consumer)
   }) catch error.Error(failure) {

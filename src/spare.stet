@@ -2,12 +2,11 @@
 // the rest. `allow_when_full` isn't enough for that. It only lets a change add about a kilobyte,
 // and only until a few thousand appends have used the store's own reserve. But the store always
 // takes a change that removes as much as it adds, so these rows are there to be removed.
-import error
+// changes.stet says which changes may do that.
 import tasks
-import server/rules
-import server/saved_state { Edit }
 import server/store
-import ./state { database, State }
+import ./changes
+import ./state { database }
 
 // These are in bytes.
 const full_size = 2_000_000
@@ -71,34 +70,12 @@ pub fn Trade.next(self) -> Trade? {
 // that loss to an eighth, and still get from nothing to `full_size` in under 70 tries.
 fn step_from(bytes: Int) -> Int { max(bytes / 8, small_step) }
 
-// Makes a change, and gives up spare memory in it if the store would otherwise refuse it. It's only
-// for what lasts no longer than a connection, or that would never come back.
-pub inline fn change<T: Copy + Owned, E: Copy + Owned>(
-  frees_memory: Bool = false,
-  f: Edit<State, T, E>,
-) -> T {
-  var trade = if frees_memory { reclaim() } else { Trade.give_up(0) }
-  loop {
-    return database.change(rules.no_caller(), (state, tx) => {
-      state.spare.trade(trade)
-      f(edit state, edit tx)
-    }) catch error.Error(failure) {
-      if failure.cause is not :no_memory { fail failure }
-      trade = trade.next() else fail failure
-      continue
-    }
-  }
-}
-
 // Sets aside as much as the store allows. It takes small steps when memory is short, and so
 // still gets some that consumers are refused.
 pub fn refill() {
   for step in [large_step, small_step] {
     while missing() > 0 {
-      database.change(rules.no_caller(), (state, tx) => {
-        tx.allow_when_full()
-        state.spare.trade(:set_aside(step))
-      }) catch _ {
+      changes.make(:refill_spare, (state, _) => state.spare.trade(:set_aside(step))) catch _ {
         break
       }
     }

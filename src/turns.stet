@@ -1,8 +1,8 @@
 // Ties a producer to its connection, as shifts.stet does a worker.
+import ./changes
 import ./consumers { Name }
 import ./endings { Endings }
 import ./producers { Producer }
-import ./spare
 
 // The producer ends when this is dropped, even by a panic or a limit. That only frees memory.
 pub unique type Turn { pub readonly producer: Producer } cleanup end(producer)
@@ -10,8 +10,7 @@ pub unique type Turn { pub readonly producer: Producer } cleanup end(producer)
 fn end(producer: Producer) { Endings.add(:producer(producer)) }
 
 pub fn begin(name: Name) -> Turn {
-  producer = spare.change((state, tx) => {
-    tx.allow_when_full()
+  producer = changes.make(:begin_producer, (state, tx) => {
     named = Producer { name, id: tx.new_id() }
     state.producers.begin(named)
     named
