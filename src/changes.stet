@@ -10,8 +10,8 @@ import ./state { database, State }
 // may too, but first tries to set aside again whatever it frees.
 pub type SpareUse = unused | draws | reclaims
 
-// A change that `is_allowed_when_full` may use the store's own small reserve, and is tried even on a
-// full disk. That's for those that write nothing to the disk, or only remove from it.
+// A change that `is_allowed_when_full` may use the store's own small reserve, and is tried even on
+// a full disk. That's for those that write nothing to the disk, or only remove from it.
 pub table Kind   | spare_use: SpareUse | is_allowed_when_full: Bool {
   // What these add is kept, so they're the first to be refused.
   append         | :unused             | false

@@ -179,7 +179,7 @@ pub fn checkpoint(edit state: State, caller: Caller, name: Name, id: ShardId, po
 
   check_caller(state, caller, name, id)
   state.consumers.checkpoint(state.shards, name, id, position)
-  state.workers.even_out(state.consumers, name)
+  state.workers.share(state.consumers, name)
 }
 
 // Returns the shard's successors that the caller may now read.

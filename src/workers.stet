@@ -23,6 +23,9 @@ MemberIndexes is store.Indexes<(Name, Name), Member> {
 // `given` is the position after the last update that the holder has been given, or else 0.
 data Hold { holder: Name, given: Size = 0 }
 
+// A shard is idle once all that its holder was given is behind the checkpoint.
+fn Hold.is_idle(self, cursor: Cursor) -> Bool { @given <= cursor.checkpoint }
+
 data HoldIndexes { holder: store.Index<(Name, Name)> }
 
 HoldIndexes is store.Indexes<(Name, ShardId), Hold> {
@@ -85,6 +88,12 @@ spec fn Workers.is_shared(
       @holds.row((consumer, id)) is not none
     }
   }
+}
+
+spec fn Workers.is_idle(self, consumers: Consumers, consumer: Name, id: ShardId) -> Bool {
+  @holds.row((consumer, id)) is some(hold)
+    and consumers.cursors.row((consumer, id)) is some(cursor)
+    and hold.given <= cursor.checkpoint
 }
 
 // Whether a worker is paused while another of its consumer's isn't.
@@ -150,8 +159,9 @@ pub fn Workers.is_paused(self, consumer: Name, name: Name) -> Bool {
   @members.get((consumer, name))?.is_paused == true
 }
 
-fn Workers.has_ended(self, worker: Worker) -> Bool {
-  @members.get((worker.consumer, worker.name))?.id != worker.id
+// Whether a worker has begun, and hasn't ended.
+fn Workers.is_member(self, worker: Worker) -> Bool {
+  @members.get((worker.consumer, worker.name))?.id == worker.id
 }
 
 // Returns a worker's shards, oldest first.
@@ -210,7 +220,9 @@ pub proof fn one_worker_holds(workers: Workers, consumers: Consumers, consumer: 
 }
 
 fn Workers.check_not_ended(self, sender: Worker?, consumer: Name) {
-  if worker_for(sender, consumer) is some(worker) and @has_ended(worker) { fail Rejection.ended }
+  if worker_for(sender, consumer) is some(worker) and not @is_member(worker) {
+    fail Rejection.ended
+  }
 }
 
 // A shard that nobody holds is left to the consumer's own rules.
@@ -270,7 +282,7 @@ pub fn Workers.begin(edit self, consumers: Consumers, worker: Worker) {
   claim if succeeds { not @is_paused(worker.consumer, worker.name) }
 
   consumers.check_joined(worker.consumer)
-  if not @has_ended(worker) { panic("a worker begins only once") }
+  if @is_member(worker) { panic("a worker begins only once") }
   @members.put((worker.consumer, worker.name), Member { id: worker.id })
   for id in @held_by(worker.consumer, worker.name) {
     invariant every who: Name, other: ShardId {
@@ -301,7 +313,7 @@ pub fn Workers.end(edit self, consumers: Consumers, worker: Worker) {
 
   claim if (old self).is_valid(consumers) { @is_valid(consumers) and @follows(old self, consumers) }
 
-  if @has_ended(worker) { return }
+  if not @is_member(worker) { return }
   @members.remove((worker.consumer, worker.name))
   held = @held_by(worker.consumer, worker.name)
   for id in held { @holds.remove((worker.consumer, id)) }
@@ -356,45 +368,7 @@ pub fn Workers.set_paused(
   member = @members.get((consumer, name)) else fail Rejection.no_worker
   if member.is_paused == is_paused { return }
   @members.put((consumer, name), Member { ..member, is_paused })
-  @even_out(consumers, consumer)
-}
-
-fn Workers.held_by_paused(self, consumer: Name) -> List<ShardId> {
-  claim every id: ShardId {
-    result.has(id)
-      == (@holds.row((consumer, id)) is some(hold)
-        and @members.row((consumer, hold.holder))?.is_paused == true)
-  }
-
-  names = @members.all_with_key(it => it.paused, consumer).keys().map(key => key.1)
-  var held = List<ShardId>()
-  for done, name in names {
-    invariant every id: ShardId {
-      held.has(id) == (@holds.row((consumer, id)) is some(hold) and names[..done].has(hold.holder))
-    }
-
-    held += @held_by(consumer, name)
-  }
-
-  held
-}
-
-// Returns the idle shards that paused workers hold, oldest first.
-fn Workers.idle_of_paused(self, consumers: Consumers, consumer: Name) -> List<ShardId> {
-  claim every id: ShardId {
-    result.has(id)
-      == (@is_idle(consumers, consumer, id)
-        and @holds.row((consumer, id)) is some(hold)
-        and @members.row((consumer, hold.holder))?.is_paused == true)
-  }
-
-  var idle = @held_by_paused(consumer).filter(id => {
-    @holds.get((consumer, id)) is some(hold)
-      and hold.given <= consumers.cursor_at(consumer, id).checkpoint
-  })
-
-  idle.sort()
-  idle
+  @share(consumers, consumer)
 }
 
 // ## Sharing
@@ -452,8 +426,8 @@ spec fn Workers.only_shared(self, before: Workers, consumers: Consumers) -> Bool
   }
 }
 
-// Hands out those of these shards that nobody holds, in their order, and then evens out the shares.
-fn Workers.share(edit self, consumers: Consumers, consumer: Name, ids: [ShardId]) {
+// Takes README.md's two steps. `ids` has any shards that may lack a holder, oldest first.
+pub fn Workers.share(edit self, consumers: Consumers, consumer: Name, ids: [ShardId] = []) {
   spec are_ready = every id in ids { consumers.is_unfinished(consumer, id) }
   claim identical(@members, old @members)
   claim if are_ready { @only_shared(old self, consumers) }
@@ -464,90 +438,149 @@ fn Workers.share(edit self, consumers: Consumers, consumer: Name, ids: [ShardId]
     @is_valid(consumers)
   }
 
-  // Each shard needs a holder, even if every worker is paused.
+  unheld = ids.filter(id => not @holds.has((consumer, id)))
   unpaused = @unpaused_names(consumer)
-  names = if unpaused.is_empty() { @names(consumer) } else { unpaused }
-  var counts = @counts(consumer, names)
-  for done, id in ids {
-    invariant if are_ready { @only_shared(old self, consumers) }
-    invariant every earlier in ids[..done] { @holds.row((consumer, earlier)) is not none }
-
-    if @holds.has((consumer, id)) { continue }
-    taker = find_fewest(counts) else return
-    @holds.put((consumer, id), Hold { holder: names[taker] })
-    counts[taker] += 1
+  if unpaused.is_empty() {
+    // If every worker is paused, they keep what they have, but each shard still needs a holder.
+    if unheld.is_empty() { return }
+    var paused = @tally(consumer, @names(consumer))
+    if not paused.names.is_empty() { @hand_out(edit paused, unheld) }
+    return
   }
 
-  @even_out(consumers, consumer)
+  // After any one change, at most one of these two lists has shards, so the oldest still go first.
+  var tally = @tally(consumer, unpaused)
+  @hand_out(edit tally, unheld + @idle_of_paused(consumers, consumer))
+  @even_out(consumers, edit tally)
 }
 
-// Returns how many shards each of these workers holds.
-fn Workers.counts(self, consumer: Name, names: [Name]) -> List<Int> {
-  names.map(name => @holds.count_by(it => it.holder, (consumer, name)))
+// The workers that may be given a consumer's shards, in name order, and how many each holds.
+data Tally { consumer: Name, names: List<Name>, counts: List<Int> }
+
+fn Workers.tally(self, consumer: Name, take names: List<Name>) -> Tally {
+  counts = names.map(name => @holds.count_by(it => it.holder, (consumer, name)))
+  Tally { consumer, names, counts }
 }
 
-// Counts are in the order of the workers' names, so the first wins a tie.
-fn find_fewest(counts: [Int]) -> Size? { counts.find_min_by(count => count) }
+spec fn Tally.has_workers_of(self, other: Tally) -> Bool {
+  @consumer == other.consumer and @names == other.names
+}
 
-// Passes idle shards to the unpaused workers with the fewest, first from the paused workers, and
-// then from those with the most.
-pub fn Workers.even_out(edit self, consumers: Consumers, consumer: Name) {
-  claim @only_shared(old self, consumers)
-  claim if (old self).has_no_leftovers(consumers)
-      and (old self).is_shared(consumers, (_, _) => true)
-      and (old self).respects_pauses(consumers, who => who != consumer) {
-    @is_valid(consumers)
+spec fn Workers.is_held_within(self, tally: Tally, id: ShardId) -> Bool {
+  @holds.row((tally.consumer, id)) is some(hold) and tally.names.has(hold.holder)
+}
+
+// The first name wins a tie.
+fn Tally.find_fewest(self) -> Size {
+  @counts.find_min_by(count => count) else panic("there's a worker to give to")
+}
+
+fn Workers.give_to_fewest(edit self, edit tally: Tally, id: ShardId) {
+  taker = tally.find_fewest()
+  @holds.put((tally.consumer, id), Hold { holder: tally.names[taker] })
+  tally.counts[taker] += 1
+}
+
+// **Step 1.** Each of these shards in turn goes to the worker with the fewest.
+fn Workers.hand_out(edit self, edit tally: Tally, ids: [ShardId]) {
+  claim identical(@members, old @members) and tally.has_workers_of(old tally)
+  claim every who: Name, id: ShardId {
+    if who == tally.consumer and ids.has(id) {
+      @is_held_within(tally, id)
+    } else {
+      @holds.row((who, id)) == (old @holds).row((who, id))
+    }
   }
 
-  names = @unpaused_names(consumer)
-  if names.is_empty() { return }
-  var counts = @counts(consumer, names)
-  given_up = @idle_of_paused(consumers, consumer)
-  for done, id in given_up {
-    invariant @only_shared(old self, consumers)
-    invariant every earlier in given_up[..done] {
-      @holds.row((consumer, earlier)) is some(hold) and names.has(hold.holder)
+  for done, given in ids {
+    invariant tally.has_workers_of(old tally)
+    invariant every who: Name, id: ShardId {
+      if who == tally.consumer and ids[..done].has(id) {
+        @is_held_within(tally, id)
+      } else {
+        @holds.row((who, id)) == (old @holds).row((who, id))
+      }
     }
 
-    taker = find_fewest(counts) else panic("some worker isn't paused")
-    @holds.put((consumer, id), Hold { holder: names[taker] })
-    counts[taker] += 1
-  }
-
-  while find_fewest(counts) is some(taker) {
-    invariant @only_shared(old self, consumers)
-    invariant @respects_pauses(consumers, who => who == consumer)
-
-    (giver, id) = @next_to_give(consumers, consumer, names, counts, counts[taker]) else return
-    @holds.put((consumer, id), Hold { holder: names[taker] })
-    counts[giver] -= 1
-    counts[taker] += 1
+    @give_to_fewest(edit tally, given)
   }
 }
 
-// Returns the index of the worker that should give up a shard, and which shard.
-fn Workers.next_to_give(
-  self,
-  consumers: Consumers,
-  consumer: Name,
-  names: [Name],
-  counts: [Int],
-  fewest: Int,
-) -> (Int, ShardId)? {
-  claim if result is some((_, id)) { @is_idle(consumers, consumer, id) }
+fn Workers.held_by_paused(self, consumer: Name) -> List<ShardId> {
+  claim every id: ShardId {
+    result.has(id)
+      == (@holds.row((consumer, id)) is some(hold)
+        and @members.row((consumer, hold.holder))?.is_paused == true)
+  }
 
+  names = @members.all_with_key(it => it.paused, consumer).keys().map(key => key.1)
+  var held = List<ShardId>()
+  for done, name in names {
+    invariant every id: ShardId {
+      held.has(id) == (@holds.row((consumer, id)) is some(hold) and names[..done].has(hold.holder))
+    }
+
+    held += @held_by(consumer, name)
+  }
+
+  held
+}
+
+// Returns the idle shards that paused workers hold, oldest first.
+fn Workers.idle_of_paused(self, consumers: Consumers, consumer: Name) -> List<ShardId> {
+  claim every id: ShardId {
+    result.has(id)
+      == (@is_idle(consumers, consumer, id)
+        and @holds.row((consumer, id)) is some(hold)
+        and @members.row((consumer, hold.holder))?.is_paused == true)
+  }
+
+  var idle = @held_by_paused(consumer).filter(id => {
+    @holds.get((consumer, id)) is some(hold) and hold.is_idle(consumers.cursor_at(consumer, id))
+  })
+
+  idle.sort()
+  idle
+}
+
+// **Step 2.** Idle shards go from the workers with the most to the one with the fewest.
+fn Workers.even_out(edit self, consumers: Consumers, edit tally: Tally) {
+  claim @only_moved_idle(old self, consumers, old tally)
+
+  while @next_to_give(consumers, tally) is some((giver, id)) {
+    invariant tally.has_workers_of(old tally)
+    invariant @only_moved_idle(old self, consumers, old tally)
+
+    @give_to_fewest(edit tally, id)
+    tally.counts[giver] -= 1
+  }
+}
+
+// All that has changed is that idle shards were given to workers in this tally.
+spec fn Workers.only_moved_idle(self, before: Workers, consumers: Consumers, tally: Tally) -> Bool {
+  identical(@members, before.members) and every who: Name, id: ShardId {
+    @holds.row((who, id)) == before.holds.row((who, id))
+      or (who == tally.consumer
+        and before.is_idle(consumers, who, id)
+        and @is_held_within(tally, id))
+  }
+}
+
+// Of the workers that have an idle shard and at least two more than the fewest, returns the index
+// of the one with the most, and its newest idle shard.
+fn Workers.next_to_give(self, consumers: Consumers, tally: Tally) -> (Int, ShardId)? {
+  claim if result is some((_, id)) { @is_idle(consumers, tally.consumer, id) }
+
+  counts = tally.counts
+  fewest = counts[tally.find_fewest()]
   givers = List.filled_by(counts.size, i => i).filter(i => counts[i] - fewest >= 2)
   for giver in givers.sorted_by(i => -counts[i]) {
-    if @newest_idle(consumers, consumer, names[giver]) is some(id) { return (giver, id) }
+    if @newest_idle(consumers, tally.consumer, tally.names[giver]) is some(id) {
+      return (giver, id)
+    }
   }
 
   none
-}
-
-spec fn Workers.is_idle(self, consumers: Consumers, consumer: Name, id: ShardId) -> Bool {
-  @holds.row((consumer, id)) is some(hold)
-    and consumers.cursors.row((consumer, id)) is some(cursor)
-    and hold.given <= cursor.checkpoint
 }
 
 fn Workers.newest_idle(self, consumers: Consumers, consumer: Name, name: Name) -> ShardId? {
@@ -555,7 +588,7 @@ fn Workers.newest_idle(self, consumers: Consumers, consumer: Name, name: Name) -
 
   for row in @holds.all_with_key(it => it.holder, (consumer, name)).reversed() {
     id = row.key().1
-    if row.value().given <= consumers.cursor_at(consumer, id).checkpoint { return id }
+    if row.value().is_idle(consumers.cursor_at(consumer, id)) { return id }
   }
 
   none
