@@ -32,13 +32,13 @@ pub type Consumers {
   pub readonly cursors: store.Table<(Name, ShardId), Cursor, store.InMemory, CursorIndexes> =
     store.Table(),
   names: store.Table<Name, ()> = store.Table(max_rows: max_consumers),
-  leaving: store.Table<Name, ()> = store.Table(),  // These have left, but still have cursors.
+  to_forget: store.Table<Name, ()> = store.Table(),  // These have left, but still have cursors.
 }
 
 // A name can't be joined until its last consumer has been forgotten.
-pub data StillLeaving {}
+pub data NotYetForgotten {}
 
-pub Consumers is store.Tables
+pub Consumers is store.Tables { to_forget as "leaving" }
 
 pub fn Consumers.new() -> Consumers { Consumers {} }
 
@@ -81,7 +81,7 @@ pub spec fn Consumers.has_joined(self, name: Name) -> Bool { @names.row(name) is
 // confirmed is a closed shard's real end. Any other cursors are listed to be forgotten.
 pub spec fn Consumers.is_valid(self, shards: Shards) -> Bool {
   every name: Name, id: ShardId {
-    if @is_leaving(name) {
+    if @is_being_forgotten(name) {
       not @has_joined(name)
     } else {
       (@cursors.row((name, id)) is not none) == @has_reached(shards, name, id)
@@ -214,7 +214,7 @@ pub proof fn stays_valid(consumers: Consumers, before: Shards, after: Shards) {
 pub fn Consumers.join(edit self, name: Name) {
   claim succeeds
     == ((old self).has_joined(name)
-      or ((old @names).size() < max_consumers and not (old self).is_leaving(name)))
+      or ((old @names).size() < max_consumers and not (old self).is_being_forgotten(name)))
   claim if succeeds { @has_joined(name) }
   claim every who: Name {
     who == name or @has_joined(who) == (old self).has_joined(who)
@@ -231,7 +231,7 @@ pub fn Consumers.join(edit self, name: Name) {
 
   if @names.has(name) { return }
   if @names.size() >= max_consumers { fail Rejection.too_many }
-  if @is_leaving(name) { fail StillLeaving {} }
+  if @is_being_forgotten(name) { fail NotYetForgotten {} }
   @names.insert(name, ())
   @cursors.insert((name, first_shard), Cursor {})
 
@@ -266,37 +266,38 @@ pub fn Consumers.leave(edit self, name: Name) {
 
   @check_joined(name)
   @names.remove(name)
-  @leaving.put(name, ())
+  @to_forget.put(name, ())
   @forget_some(name)
 }
 
-pub fn Consumers.is_leaving(self, name: Name) -> Bool { @leaving.has(name) }
+pub fn Consumers.is_being_forgotten(self, name: Name) -> Bool { @to_forget.has(name) }
 
-pub fn Consumers.leaving_names(self) -> List<Name> { @leaving.all().keys() }
+pub fn Consumers.names_to_forget(self) -> List<Name> { @to_forget.all().keys() }
 
 pub fn Consumers.forget_some(edit self, name: Name) {
   // It removes only cursors of this name, and only if its consumer has left.
   claim identical(@names, old @names)
   claim every who: Name, id: ShardId {
-    (who == name and (old self).is_leaving(name))
+    (who == name and (old self).is_being_forgotten(name))
       or @cursors.row((who, id)) == (old @cursors).row((who, id))
   }
 
   // The name stays listed until the last of them has gone.
   claim every who: Name {
-    who == name or @is_leaving(who) == (old self).is_leaving(who)
+    who == name or @is_being_forgotten(who) == (old self).is_being_forgotten(who)
   }
 
-  claim @is_leaving(name)
-    == ((old self).is_leaving(name) and any id: ShardId { @cursors.row((name, id)) is not none })
+  claim @is_being_forgotten(name)
+    == ((old self).is_being_forgotten(name)
+      and any id: ShardId { @cursors.row((name, id)) is not none })
   claim (old @cursors).size() - @cursors.size() <= max_removed_cursors
   claim every shards: Shards {
     if shards.is_valid() and (old self).is_valid(shards) { @is_valid(shards) }
   }
 
-  if not @is_leaving(name) { return }
+  if not @is_being_forgotten(name) { return }
   for key in @cursors.all().under(name).limit(max_removed_cursors).keys() { @cursors.remove(key) }
-  if @cursors.count_under(name) == 0 { @leaving.remove(name) }
+  if @cursors.count_under(name) == 0 { @to_forget.remove(name) }
 }
 
 pub fn Consumers.has(self, name: Name) -> Bool { @names.has(name) }

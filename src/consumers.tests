@@ -22,5 +22,5 @@ test "the rules refuse a cursor that skips a parent, or the last of a shard's up
 // Has a consumer leave as if a crash had come before any of its history was forgotten.
 pub fn leave_without_forgetting(edit consumers: Consumers, name: Name) {
   consumers.names.remove(name)
-  consumers.leaving.put(name, ())
+  consumers.to_forget.put(name, ())
 }

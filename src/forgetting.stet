@@ -10,7 +10,7 @@ pub fn forget(name: Name) {
   loop {
     is_done = changes.make(:forget, (state, _) => {
       state.consumers.forget_some(name)
-      not state.consumers.is_leaving(name)
+      not state.consumers.is_being_forgotten(name)
     })
 
     if is_done { return }
@@ -20,7 +20,7 @@ pub fn forget(name: Name) {
 // Finishes what a crash or a failed disk has cut short. Runs until it's canceled.
 pub fn run() {
   while tasks.sleep(1s) is :woke {
-    for name in database.state().consumers.leaving_names() {
+    for name in database.state().consumers.names_to_forget() {
       forget(name) catch _ {}
     }
   }

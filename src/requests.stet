@@ -100,7 +100,7 @@ fn join(caller: Caller, name: Name) -> Edition {
     return queue_if_worker(
       caller,
       () => changes.make(:join, (state, _) => commands.join(edit state, name)),
-    ) catch consumers.StillLeaving(_) {
+    ) catch consumers.NotYetForgotten(_) {
       forgetting.forget(name)
       continue
     }
@@ -114,7 +114,7 @@ fn leave(caller: Caller, name: Name) {
   )
 
   // The consumer has left even if this fails, and the background task then finishes it.
-  if database.state().consumers.is_leaving(name) {
+  if database.state().consumers.is_being_forgotten(name) {
     forgetting.forget(name) catch _ {}
   }
 }
