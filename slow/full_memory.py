@@ -3,62 +3,14 @@
 
 It takes over a minute. Run it in an empty folder, with PROGRAM and PORT set.
 """
-import os
 import socket
-import subprocess
+import sys
 import time
 from concurrent.futures import ThreadPoolExecutor
-from contextlib import closing
+from pathlib import Path
 
-ADDRESS = ("127.0.0.1", int(os.environ["PORT"]))
-SHARDS = 256
-KEYS = [f"district-{number:04}" for number in range(2_000)]
-
-
-class Client:
-    def __init__(self):
-        self.socket = socket.create_connection(ADDRESS, timeout=60)
-        self.input = self.socket.makefile(encoding="utf-8")
-
-    def close(self):
-        self.input.close()
-        self.socket.close()
-
-    def send(self, *requests):
-        self.socket.sendall("".join(f"{request}\n" for request in requests).encode())
-
-    def ok(self):
-        reply = self.input.readline().split()
-        assert reply[:1] == ["OK"], reply
-        return reply[1:]
-
-    def ask(self, request):
-        self.send(request)
-        return self.ok()
-
-    def listing(self, request):
-        return [self.input.readline().split() for _ in range(int(self.ask(request)[0]))]
-
-
-def start(*flags, **variables):
-    command = [os.environ["PROGRAM"], "--listen", "%s:%d" % ADDRESS, *flags]
-    server = subprocess.Popen(command, stdout=subprocess.PIPE, env=os.environ | variables)
-    assert server.stdout.readline().startswith(b"listening on")
-    return server
-
-
-def append_round(client):
-    for first in range(0, len(KEYS), 250):
-        client.send(*(f"APPEND {key} 1" for key in KEYS[first:first + 250]))
-        for _ in range(250):
-            client.ok()
-
-
-def split():
-    client, deadline = Client(), time.monotonic() + 60
-    while len(client.listing("SHARDS")) < SHARDS:
-        assert time.monotonic() < deadline, "the flood didn't split enough shards"
-        append_round(client)
+sys.path.insert(0, str(Path(__file__).resolve().parent.parent / "test"))
+from harness import MAX_SHARDS, Client, Server, append_to_each_district, save_max_shards
 
 
 def name(number):
@@ -68,11 +20,12 @@ def name(number):
 
 def fill_memory():
     """Catches consumers up until one gets ERR down. Several at a time share the syncs."""
-    with closing(Client()) as client:
-        sizes = [client.ask(f"SHARD {shard}")[2].removeprefix("size=") for shard in range(1, SHARDS)]
+    with Client() as client:
+        closed = [client.ask(f"SHARD {shard}") for shard in range(1, MAX_SHARDS)]
+    sizes = [words[2].removeprefix("size=") for words in closed]
 
     def catch_up(chart):
-        with closing(Client()) as client:
+        with Client() as client:
             ends = (f"FINISH {chart} {shard} {size}" for shard, size in enumerate(sizes, 1))
             client.send(f"JOIN {chart}", *ends)
             client.socket.shutdown(socket.SHUT_WR)
@@ -90,15 +43,20 @@ def fill_memory():
 def reconnect(chart, worker_name):
     """Begins as README.md tells a producer and a worker to."""
     producer, worker = Client(), Client()
-    producer.ask("PRODUCER ap")
+    producer.tell("PRODUCER ap")
     shard, position = producer.ask("APPEND ohio 2")
 
-    worker.ask(f"JOIN {chart}")
-    worker.ask(f"WORKER {chart} {worker_name}")
-    assert len(worker.listing(f"READY {chart}")) == SHARDS
-    assert worker.listing(f"READ {chart} {shard} {position}") == [[position, "ohio", "2"]]
-    worker.ask(f"CHECKPOINT {chart} {shard} {int(position) + 1}")
+    worker.tell(f"WORKER {chart} {worker_name}")
+    assert len(worker.listing(f"READY {chart}")) == MAX_SHARDS
+    assert worker.read(chart, shard, position)[0] == [[position, "ohio", "2"]]
+    worker.tell(f"CHECKPOINT {chart} {shard} {int(position) + 1}")
     return producer, worker
+
+
+def join_again(chart):
+    """A JOIN adds nothing if the chart is there already, so it needs no room."""
+    with Client() as client:
+        client.tell(f"JOIN {chart}")
 
 
 def wait_for_no_workers(client, chart):
@@ -108,14 +66,8 @@ def wait_for_no_workers(client, chart):
         time.sleep(0.01)
 
 
-server = start("--window", "100ms", "--busy-above", "2", "--quiet-up-to", "1",
-               "--calm-windows", "1000000")
-try:
-    split()
-    server.kill()
-    server.wait()
-
-    server = start("--window", "1h", STET_MEMORY="64M")
+save_max_shards()
+with Server("--window 1h", STET_MEMORY="64M"):
     fill_memory()
 
     # Appends go on taking memory, which uses up the store's own reserve.
@@ -123,10 +75,12 @@ try:
     for _ in range(10):
         for chart in name(0), name(1):
             for worker_name in "a", "w" * 128:
-                for client in *reconnect(chart, worker_name), *reconnect(chart, worker_name):
+                clients = []
+                for _ in range(2):  # The second pair takes over from the first.
+                    join_again(chart)
+                    clients += reconnect(chart, worker_name)
+                for client in clients:
                     client.close()
                 wait_for_no_workers(desk, chart)
-        append_round(desk)
-    desk.ask(f"LEAVE {name(1)}")
-finally:
-    server.kill()
+        append_to_each_district(desk)
+    desk.tell(f"LEAVE {name(1)}")

@@ -3,115 +3,99 @@
 
 It takes several minutes. Run it in an empty folder, with PROGRAM and PORT set.
 """
-import os
+import contextlib
 import shutil
-import socket
-import subprocess
-import threading
+import sys
 import time
+from concurrent.futures import ThreadPoolExecutor
+from pathlib import Path
 
-ADDRESS = ("127.0.0.1", int(os.environ["PORT"]))
+sys.path.insert(0, str(Path(__file__).resolve().parent.parent / "test"))
+from harness import DISTRICTS, Client, Server
+
 SHARDS, NAME = 520_000, "n" * 128
-APPENDS = [f"APPEND district-{number:03} 1" for number in range(1_000)]
+CHURN = "--window 10ms --busy-above 2 --quiet-up-to 1 --calm-windows 1 --max-shards 4096"
 
 
-class Client:
-    def __init__(self):
-        self.socket = socket.create_connection(ADDRESS, timeout=120)
-        self.input = self.socket.makefile(encoding="utf-8")
-
-    def send(self, *requests):
-        self.socket.sendall("".join(f"{request}\n" for request in requests).encode())
-
-    def reply(self):
-        return self.input.readline().rstrip()
-
-    def ask(self, request):
-        self.send(request)
-        return self.reply()
-
-    def lines(self):
-        word, count = self.reply().split()
-        assert word == "OK", count
-        return [self.reply() for _ in range(int(count))]
-
-    def ready(self):
-        self.send(f"READY {NAME}")
-        return self.lines()
+@contextlib.contextmanager
+def connected(flags="--window 1h"):
+    """Starts the server and yields a client. The server is killed with that still connected."""
+    with Server(flags):
+        client = Client(timeout=120)
+        yield client
+    client.close()
 
 
-def restart(*flags, copy=None):
-    """Kills any server that's running, and may then copy one folder over another."""
-    global server
-    if server:
-        server.kill()
-        server.wait()
-    if copy:
-        shutil.rmtree(copy[1], ignore_errors=True)
-        shutil.copytree(*copy)
-    command = [os.environ["PROGRAM"], "--listen", "%s:%d" % ADDRESS, *(flags or ["--window", "1h"])]
-    server = subprocess.Popen(command, stdout=subprocess.PIPE)
-    assert server.stdout.readline().startswith(b"listening on")
-    return Client()
+def ready(client):
+    return client.listing(f"READY {NAME}")
 
 
 def make_shards(client):
-    while client.ask(f"SHARD {SHARDS}") == "ERR no_shard":
+    while client.reply(f"SHARD {SHARDS}") == "ERR no_shard":
         for _ in range(12):
-            client.send(*APPENDS, *APPENDS)
-            assert all(client.reply().startswith("OK") for _ in 2 * APPENDS)
+            client.append(2 * DISTRICTS[:1_000], 1)
         time.sleep(0.12)
 
 
+def finish_request(line):
+    shard, _, size, _ = line
+    return f"FINISH {NAME} {shard} {size.removeprefix('size=')}"
+
+
 def finish_closed_shards(client):
-    assert client.ask(f"JOIN {NAME}") == "OK"
-    while closed := [line.split() for line in client.ready() if " closed " in line]:
-        client.send(*(f"FINISH {NAME} {shard} {size[5:]}" for shard, _, size, _ in closed))
+    client.tell(f"JOIN {NAME}")
+    while closed := [line for line in ready(client) if line[1] == "closed"]:
+        client.send(*map(finish_request, closed))
         for _ in closed:
-            client.lines()
+            (count,) = client.ok()
+            client.lines(count)
 
 
 def expect_fresh_start(client):
-    assert client.ask(f"READY {NAME}") == "ERR no_consumer"
-    assert client.ask(f"JOIN {NAME}") == "OK"
-    (only,) = client.ready()
-    assert only.startswith("1 closed ") and only.endswith(" checkpoint=0"), only
-    client.send(f"FINISH {NAME} 1 {only.split()[2][5:]}")
-    assert [line.split()[0] for line in client.lines()] == ["2", "3"]
+    assert client.reply(f"READY {NAME}") == "ERR no_consumer"
+    client.tell(f"JOIN {NAME}")
+    (only,) = ready(client)
+    assert only[:2] == ["1", "closed"] and only[3] == "checkpoint=0", only
+    assert [line[0] for line in client.listing(finish_request(only))] == ["2", "3"]
 
 
 def leave_beside_appends(client):
-    replies = []
-    leaving = threading.Thread(target=lambda: replies.append(client.ask(f"LEAVE {NAME}")))
-    producer, slowest = Client(), 0
-    leaving.start()
-    while leaving.is_alive():
-        began = time.monotonic()
-        assert producer.ask("APPEND ohio 1").startswith("OK")
-        slowest = max(slowest, time.monotonic() - began)
-    assert replies == ["OK"], replies
-    assert client.ask(f"READY {NAME}") == "ERR no_consumer"
+    producer, slowest = Client(timeout=120), 0
+    with ThreadPoolExecutor(1) as pool:
+        leaving = pool.submit(client.tell, f"LEAVE {NAME}")
+        while not leaving.done():
+            began = time.monotonic()
+            producer.ask("APPEND ohio 1")
+            slowest = max(slowest, time.monotonic() - began)
+        leaving.result()
+    assert client.reply(f"READY {NAME}") == "ERR no_consumer"
     print(f"the slowest append beside the LEAVE took {slowest:.2f} s")
 
 
-server = None
-try:
-    make_shards(restart("--window", "10ms", "--busy-above", "2", "--quiet-up-to", "1",
-                        "--calm-windows", "1", "--max-shards", "4096"))
-    finish_closed_shards(restart())
+def copy_folder(source, target):
+    shutil.rmtree(target, ignore_errors=True)
+    shutil.copytree(source, target)
 
-    client = restart(copy=("data", "caught-up"))
-    place = client.ready()
+
+with connected(CHURN) as client:
+    make_shards(client)
+with connected() as client:
+    finish_closed_shards(client)
+copy_folder("data", "caught-up")
+
+with connected() as client:
+    place = ready(client)
     leave_beside_appends(client)
-    expect_fresh_start(restart())
+with connected() as client:
+    expect_fresh_start(client)
 
-    for delay in 0, 0.1, 1:
-        restart(copy=("caught-up", "data")).send(f"LEAVE {NAME}")
+for delay in 0, 0.1, 1:
+    copy_folder("caught-up", "data")
+    with connected() as client:
+        client.send(f"LEAVE {NAME}")
         time.sleep(delay)
-        client = restart()
-        if client.ask(f"WORKERS {NAME}") == "OK 0":
-            assert client.ready() == place
+    with connected() as client:
+        if client.reply(f"WORKERS {NAME}") == "OK 0":
+            assert ready(client) == place
         else:
             expect_fresh_start(client)
-finally:
-    server.kill()
