@@ -1,14 +1,113 @@
 # Splitting News Event Shards
 
-A TCP log server that splits busy ranges of keys and merges quiet ones. Producers append updates by
-key. Each goes to a *shard*, which is a log for one range of keys. A split or a merge closes shards
-and opens their *successors*, and the server leads each consumer through that ancestry, so that it
-gets every key's updates in order.
+This is a TCP log server for a newspaper's graphics desk, which has a trickle of data on most days
+and a flood on election night. It stores each district's results as they come in, and hands them in
+order to the programs that draw the charts. When traffic is heavy it divides the log, so that several
+processes can share the reading, and it joins the parts again when things calm down.
+
+## How it works
+A *producer* sends *updates*. Each has a *key*, such as a district's name, and a line of text that's
+called its *body*. The server adds it to a *shard*, which is the log for one range of keys. An update's
+*position* is its place in that shard, counting from 0. At first, shard 1 covers every key.
+
+The server counts the traffic over a stretch of time that's called a *window*. When a window ends, it
+splits each busy shard in two, and merges neighbors that have stayed quiet. A shard that's split or
+merged is *closed*, and takes no more updates. It's a *parent* of the *open* shards that replace it,
+which are its *successors*.
+
+A *consumer* is a named reader of the whole log. The desk has one for each chart, so this page also
+calls it a *chart*, and calls a program that reads for it a *chart builder*. The server remembers the
+consumer's *checkpoint* in each shard, which is the position of the next update that it needs. A
+consumer may read a shard only once it has *finished* all that shard's parents, by confirming that it
+has reached their ends. That's what keeps each key's updates in order through every split and merge.
+
+## Trying it
+Build the server, and start it on an empty folder. These flags make four updates enough for a split,
+and put off the merge.
+
+```sh
+stet build
+tmp/main --listen 127.0.0.1:7000 --data "$(mktemp -d)" --window 1s --busy-above 2 --quiet-up-to 1 --calm-windows 3600
+```
+
+Once it says that it's listening, save this as example.py and run `python3 example.py` in another
+terminal. It acts first as a producer, and then as the builder of a chart that's called `map`.
+
+```python
+import socket, time
+
+server = socket.create_connection(("127.0.0.1", 7000))
+replies = server.makefile()
+
+def ask(*requests):
+    """Sends the requests together, and returns each with its reply."""
+    server.sendall("".join(f"{request}\n" for request in requests).encode())
+    text = ""
+    for request in requests:
+        reply = replies.readline()
+        if reply.startswith("OK") and request.startswith(("SHARDS", "WAIT", "READ", "FINISH")):
+            reply += "".join(replies.readline() for _ in range(int(reply.split()[1])))
+        text += f"> {request}\n{reply}"
+    return text
+
+print(ask("APPEND iowa 12% counted", "APPEND maine 8% counted",
+          "APPEND ohio 3% counted", "APPEND utah 5% counted"))
+while " open " in ask("SHARD 1"):  # It's split when the window ends.
+    time.sleep(0.1)
+print(ask("SHARDS", "APPEND ohio 40% counted"))
+print(ask("JOIN map", "READ map 3", "WAIT map 60", "READ map 1", "FINISH map 1 4"))
+print(ask("READ map 3", "CHECKPOINT map 3 1"), end="")
+```
+
+It prints this:
+
+```text
+> APPEND iowa 12% counted
+OK 1 0
+> APPEND maine 8% counted
+OK 1 1
+> APPEND ohio 3% counted
+OK 1 2
+> APPEND utah 5% counted
+OK 1 3
+
+> SHARDS
+OK 2
+2 open size=0 parents=1 successors= from= before=ohio
+3 open size=0 parents=1 successors= from=ohio before=
+> APPEND ohio 40% counted
+OK 3 0
+
+> JOIN map
+OK
+> READ map 3
+ERR not_ready
+> WAIT map 60
+OK 1
+1 closed size=4 checkpoint=0
+> READ map 1
+OK 4 4 end
+0 iowa 12% counted
+1 maine 8% counted
+2 ohio 3% counted
+3 utah 5% counted
+> FINISH map 1 4
+OK 2
+2 open size=0 checkpoint=0
+3 open size=1 checkpoint=0
+
+> READ map 3
+OK 1 1 live
+0 ohio 40% counted
+> CHECKPOINT map 3 1
+OK
+```
+
+Ohio's second update went to shard 3, and `map` couldn't read it until it had finished shard 1, which
+has the first. Stop the server with Ctrl-C.
 
 ## Running it
-
-    stet build
-    tmp/main --listen 127.0.0.1:7000
+Only `--listen` is required, and it gives the address that clients connect to. These are the other flags:
 
 | Flag | Default | Meaning |
 |-|-|-|
@@ -18,10 +117,18 @@ gets every key's updates in order.
 | `--quiet-up-to` | 100 | A shard is quiet if it takes at most this many. It can be up to half of `--busy-above` |
 | `--calm-windows` | 6 | Two neighbors are merged once both have been quiet for this many windows in a row |
 | `--max-shards` | 256 | The most shards that may be open |
-| `--worker-timeout` | `30s` | A worker ends if it sends no request for this long after its last reply. From `100ms` to `5m` |
+| `--worker-timeout` | `30s` | A worker (see Workers) ends if it sends no request for this long after its last reply. It can be from `100ms` to `5m` |
 
-There's no sign-in or encryption, so listen only where every client is trusted. Updates and closed
-shards are kept forever: updates on disk, and shards and consumers' places in memory too.
+A shard's busiest key doesn't count toward its being busy, because a key can't be divided. So two keys
+that are each just under the limit stay in one shard, and so does a key with 100,000 updates a window
+along with 1,000 others that have one each.
+
+**There's no sign-in or encryption.** Anyone who can reach the port may append, and may act under any
+name, so listen only where every client is trusted.
+
+**Updates and closed shards are kept forever.** Updates are on disk, and shards are in memory too. So is
+a consumer's place in each shard, until it leaves, and 3,000 consumers of 500 shards take about 35 MB.
+NOTES.md says what happens when the memory or the disk is full, and has the server's other limits.
 
 **A large log needs a high limit on open files** (`ulimit -Hn`), or `APPEND` gets `ERR down` with disk and
 memory to spare. With 1,024 and every connection in use, that came at 12 GB.
@@ -30,50 +137,10 @@ memory to spare. With 1,024 and every connection in use, that came at 12 GB.
 each chart there with `ERR down` until the file is restored. To make a backup, stop the server and copy
 the whole data folder. Putting that copy back loses what came after it.
 
-To see a split, start it with `--busy-above 2 --quiet-up-to 1`, connect with any line client, and send
-the lines marked `>`:
-
-    > APPEND iowa 12% counted
-    OK 1 0
-    > APPEND maine 8% counted
-    OK 1 1
-    > APPEND ohio 3% counted
-    OK 1 2
-    > APPEND utah 5% counted
-    OK 1 3
-
-If all four were in the same window, the shard is split when that ends, within ten seconds. Then:
-
-    > SHARDS
-    OK 2
-    2 open size=0 parents=1 successors= from= before=ohio
-    3 open size=0 parents=1 successors= from=ohio before=
-    > APPEND ohio 40% counted
-    OK 3 0
-    > JOIN map
-    OK
-    > READ map 3
-    ERR not_ready
-    > READ map 1
-    OK 4 4 end
-    0 iowa 12% counted
-    1 maine 8% counted
-    2 ohio 3% counted
-    3 utah 5% counted
-    > FINISH map 1 4
-    OK 2
-    2 open size=0 checkpoint=0
-    3 open size=1 checkpoint=0
-    > READ map 3
-    OK 1 1 live
-    0 ohio 40% counted
-
 ## The protocol
-A request is one line of UTF-8. Requests may be sent without waiting, and are answered in order.
-Updates that arrive together are saved together, which is much faster. But read the replies as you go,
-say after each 1,000 updates, since the server stops reading from a client that lets them pile up. A
-reply is `ERR word` (src/rejection.stet explains the words) or `OK …`. Where the table has `OK n`, n
-lines follow.
+A request is one line of UTF-8, and its reply begins with `OK` or with `ERR` and a word that's explained
+under Errors. Where the table has `OK n`, n lines follow. Requests may be sent without waiting, and are
+answered in order.
 
 | Request | Reply |
 |-|-|
@@ -83,7 +150,7 @@ lines follow.
 | `SHARD shard` | `OK` and, on the same line, that shard, open or closed |
 | `JOIN name` | `OK`. A new consumer starts at shard 1, and an old one keeps its place |
 | `LEAVE name` | `OK`. The consumer's place is forgotten, which takes seconds if it has finished very many shards |
-| `WORKER consumer name` | `OK`. This connection is now one of that consumer's workers. It can do this once |
+| `WORKER consumer name` | `OK`. This connection is now one of the processes that share that consumer's reading. Workers, below, explains this request and the next three |
 | `WORKERS consumer` | `OK n`, and its workers in name order, as `a shards=2,3 behind=120`. `behind` totals those shards' updates that aren't behind the checkpoints. A paused worker's line ends with ` paused` |
 | `PAUSE consumer name` | `OK`, once that worker is paused and its idle shards have gone to any that aren't |
 | `RESUME consumer name` | `OK`, once the pause is lifted and the shares are evened out |
@@ -95,10 +162,55 @@ lines follow.
 
 A key or a name is 1 to 128 bytes with no spaces or ASCII control characters, and keys are ordered
 byte by byte. A body is the rest of the line, 1 to 65,536 bytes with none below a space but tab.
-There's room for 10,000 consumers. A `READ` stops at 1,000 updates or once it has 256 KiB. Its `rest`
-is `more` if there's more already, `live` if there may be later, and `end` if there never will be.
+There's room for 10,000 consumers. What a `READ` returns is a *page*, which stops at 1,000 updates or
+once it has 256 KiB. Its `next` is the position after the page. Its `rest` is `more` if there's more
+already, `live` if there may be later, and `end` if there never will be.
 
-**A chart builder** joins, and then repeats this: `WAIT`, `READ` each shard that's listed, use the
+### Errors
+After any of these, nothing has changed and the connection stays open:
+
+| Word | Meaning |
+|-|-|
+| `bad` | An argument is missing, extra, malformed or out of range |
+| `named` | This connection has already named its producer, or its worker. It can do each only once |
+| `no_shard` | No shard has that number |
+| `no_consumer` | No consumer has joined under that name, or it has left |
+| `no_worker` | The consumer has no worker of that name now |
+| `too_many` | There's no room for another consumer |
+| `not_ready` | The consumer hasn't finished all of the shard's parents |
+| `finished` | The consumer has already finished the shard |
+| `not_held` | The consumer has workers, and another connection holds the shard |
+| `ahead` | The position is past the shard's size |
+| `behind` | The new checkpoint is before the last one |
+| `open` | The shard can't be finished, because it's still open |
+| `unread` | The shard can't be finished, because it has more updates from that position on |
+
+These close the connection:
+
+| Word | Meaning |
+|-|-|
+| `unknown` | The line isn't a command |
+| `too_long` | The line is longer than the longest `APPEND` |
+| `busy` | The server has too many connections |
+| `replaced` | This is an `APPEND`, and a later connection has named the same producer |
+| `ended` | This connection's worker has ended, or the chart that it read for has been started afresh |
+| `down` | The disk has failed, or the disk or the memory is full |
+
+After `down` or a lost connection, the unanswered writes may or may not have been saved.
+
+### Writing a producer
+A producer begins each connection with `PRODUCER` and a name that it alone uses, and waits for the
+`OK`. Then it sends its unanswered updates again, in order. One of those may be added twice, which can
+make a chart step back for a moment, so a body is best written as a total and not as a difference. A
+connection may append without a name. But then nothing stops what's left on it from being saved after
+the next connection's updates, which leaves a key at an old total.
+
+Updates that arrive together are saved together, which is much faster. But read the replies as you go,
+say after each 1,000 updates, since the server stops reading from a client that lets them pile up. A
+backlog of 100,000 short updates has worked without that, but one of 400,000 stalled and was cut off.
+
+### Writing a chart builder
+A chart builder joins, and then repeats this: `WAIT`, `READ` each shard that's listed, use the
 updates, and send `FINISH` with `next` if the read said `end`, or else `CHECKPOINT`. A merged shard is
 listed only after both its parents are finished. After a crash it gets the updates since its last
 checkpoint again. `JOIN`, `CHECKPOINT` and `FINISH` are safe to repeat.
@@ -112,16 +224,6 @@ an ended worker stays ended. But a connection that hasn't read is taken at its w
 - Send only positions that it got from a `READ` on the same connection, since its last `JOIN`. After a
   lost connection, it reads again from the checkpoint.
 
-**Six errors close the connection:** `unknown` (not a command), `too_long`, `busy` (too many
-connections), `replaced` (by the same producer's next connection), `ended` (as a worker, or as a reader of
-a chart that has left) and `down` (the disk failed, or it or memory is full). After `down` or a lost
-connection, the unanswered writes may or may not have been saved.
-
-**A producer** begins each connection with `PRODUCER` and a name that it alone uses, and waits for the
-`OK`. Then it sends its unanswered updates again, in order, so a body is best written as a total and
-not as a difference. A connection may append without a name. But then nothing stops what's left on
-it from being saved after the next connection's updates, which leaves a key at an old total.
-
 ## Workers
 Several processes can share one consumer's reading. Each is a *worker*, with a name that it alone uses:
 
@@ -133,10 +235,8 @@ Several processes can share one consumer's reading. Each is a *worker*, with a n
 
 | On | Do this |
 |-|-|
-| `ERR not_held` | The shard has gone to another worker, and nothing was changed. Skip it and go on |
-| `ERR finished` | The same. The other worker has already finished it |
-| `ERR ended` | Stop using the updates in hand, since the next holder gets them again. Go back to 1, unless another process has taken over the name |
-| `ERR down`, or a lost connection | The same |
+| `ERR not_held` or `ERR finished` | The shard has gone to another worker. Skip it and go on |
+| `ERR ended`, `ERR down` or a lost connection | Stop using the updates in hand, since the next holder gets them again. Go back to 1, unless another process has taken over the name |
 | `ERR named` | This connection has already been a worker, so use a new one |
 | `ERR no_consumer` | The consumer hasn't joined, or was retired with `LEAVE`. Stop, or try again later |
 
@@ -169,22 +269,26 @@ backlog of requests, such as 1 MB behind a `WAIT`, until the server has answered
 **Pausing.** A slow worker holds back every key in its shards. `PAUSE map name`, on any connection, sets
 it aside, and `RESUME map name` brings it back. It stays connected and is still a worker, so its loop
 needs no change: its `WAIT` waits as usual, and it ends in the same ways. The pause ends with it, so a
-new connection that gives the same two names isn't paused.
+new connection that gives the same two names isn't paused, even if the old one timed out for being slow.
 
 A paused worker still holds shards, and uses them as before, in two cases:
 - **A shard that isn't idle** stays until the worker checkpoints all that it was given, finishes the
   shard or ends, so that no update is used twice. In the loop above, that's the page that it has in hand.
+  A worker that always reads ahead of its checkpoint keeps the shard until it catches up.
 - **If every worker is paused,** they keep their shards, so pausing never stops a chart. A shard that
   nobody holds goes to the one with the fewest, and nothing is evened out until one is resumed or starts.
+  So when the last unpaused worker goes, the paused ones get its shards.
 
 Pausing a paused worker, or resuming one that isn't paused, answers `OK` and changes nothing. Both
 commands answer `ERR bad` for a missing, extra or malformed argument, then `ERR no_consumer`, and then
 `ERR no_worker` if the consumer has no worker of that name now. These leave the connection open.
 
 ## What's proved
-The proofs assume that the store's tables work as documented. They're about calls that return, so
-they don't rule out a panic. And where a request is "accepted" or "isn't refused" below, the store
-may still fail it with `ERR down`.
+`stet prove` proves these rules for every input. The proofs assume that the tables of Stet's *store*,
+which holds the data, work as documented. They're about calls that return, so they don't rule out a
+panic. They cover the pages and lists that replies are made from, and not the replies' text. And where
+a request is "accepted" or "isn't refused" below, the store may still fail it with `ERR down`. A
+*change* is one write to the store, which is saved whole or not at all.
 
 **Shards,** in every state that the server can save:
 - Exactly one open shard covers each key. An update is added at the end of that shard, which is newer
@@ -193,7 +297,7 @@ may still fail it with `ERR down`.
 - No change alters or removes an update, or alters a closed shard.
 
 **Producers:** `PRODUCER` replaces just the earlier connections with that name, and a connection that
-has been replaced adds no update. That each connection is told apart from the others is only tested.
+has been replaced adds no update. An update's key and body are exactly the bytes of its line.
 
 **Consumers,** in every state that the server can save. If one has workers, each of them gets only
 its own share of this, and a connection that's on an old chart is refused (see below for both):
@@ -213,7 +317,7 @@ its own share of this, and a connection that's on an old chart is refused (see b
   consumer leaves.
 - No change removes more than 1,000 of the consumers' places in shards, however long a history is. One
   that has left has places only while it's listed to be forgotten, and its name can't be joined until
-  they've all gone. That they do go, even after a crash, is only tested.
+  they've all gone.
 - `READY` lists exactly the shards that may be read, `WAIT` those of them with updates past the
   checkpoint or an end to confirm, and `FINISH` those of them that succeed its shard. Each list is
   oldest first, and has the saved checkpoints.
@@ -222,8 +326,7 @@ its own share of this, and a connection that's on an old chart is refused (see b
 
 **Charts that are started afresh:** a new chart is never taken for an earlier one with the same name.
 A connection that's on record as reading an earlier one is refused `READ`, `CHECKPOINT` and `FINISH`,
-and moves none of the new chart's checkpoints. That each connection's reads and joins are recorded is
-only tested.
+and moves none of the new chart's checkpoints.
 
 **Workers,** after every change:
 - While a consumer has workers, each shard that it may read is held by exactly one of them. A `READ`,
@@ -242,17 +345,8 @@ only tested.
 - While a consumer has a worker that isn't paused, no paused one holds a shard that the server counts
   as idle.
 
-Only tested, for workers:
-- That a shard counts as idle as soon as all that its worker was given is behind the checkpoint. The
-  proof is just that it never does sooner.
-- That a close or a timeout ends a worker, and that the server never takes a prompt one for silent.
-- That a pause lasts until `RESUME` or its worker's end, and that a consumer with no paused worker is
-  answered as if there were no pausing.
-- Which worker gets which shard, that the shares are even, and the reply to `WORKERS`.
-- That workers who follow the loop get each update exactly once. test/many_workers.py tries that with
-  100 of them, pausing some as they read.
-
-**Splits and merges,** given a window's counts and the limits:
+**Splits and merges.** Counting an update adds one to its own key, until the window has as many keys as
+it can count (see NOTES.md). Given a window's counts and the limits:
 - A shard is split only if it's over `--busy-above` without its busiest key. So traffic on one key
   splits nothing, unless the other keys together pass that limit.
 - No other boundary would divide its traffic more evenly, and each half gets more than half of that limit.
@@ -260,29 +354,37 @@ Only tested, for workers:
   room, and then no shard with less traffic is split.
 - Two neighbors are merged only if both have been quiet for `--calm-windows` windows in a row. Then
   they are, unless the left one is merged with its other neighbor.
-- No two of a window's steps close the same shard. Each fits the layout when its turn comes, and
-  together they change just the boundaries that were planned.
+- No two of a window's splits and merges close the same shard. Each fits the open shards when its
+  turn comes, and together they change just the boundaries that were planned.
 
 **Connections** use the store only to answer a request, so one that's idle or over never waits for it.
 
-**Where the proofs stop.** They cover the pages and lists that replies are made from, and not the
-replies' text. Of the parser, they show only that an update's key and body are the bytes of its line.
-Counting an update is proved to add one to its own key, until the window has seen 250,000 keys. That
-every update gets counted is only tested.
+**Two things are also checked as the server runs.** A window's splits and merges are saved only if the
+open shards are still those that they were planned for. And every change is checked against the rules
+for shards and consumers, and isn't saved if it breaks one.
 
-**Checked as it runs.** A window's steps are saved only if the layout is still the one that they were
-planned for. Every change is also checked against the rules in src/shards.stet and src/consumers.stet,
-and isn't saved if it breaks one.
+## What's only tested
+`stet test --thorough --scripts` tests the rest. It compares the server with simple models, runs it on
+a simulated network and disk with races and faults (src/scenes/), and runs the built server (test/).
+The two scripts in slow/ take minutes, and are run by hand.
 
-**Only tested:**
-- That a consumer gets each key's updates in order, from end to end. That's tried against a model, in
-  simulated races and faults, and on the built server by test/election_night.py.
-- That a connection's updates are all saved, in the order that it sent them.
-- That nothing is shown before it's on disk, and that confirmed writes survive crashes, power
-  failures and disk faults.
-- That producers and workers can connect again when memory is full. slow/full_memory.py tries that on
-  the built server, and slow/long_history.py has a consumer leave after 520,000 shards.
-- The rest of parsing, that each request reaches the right function, and which error a refused one gets.
-- The text of replies and when they're sent, the size of a page, and when a `WAIT` wakes.
-- That flags take effect, that each window's splits and merges are planned and carried out, which of
-  two equal splits is chosen, and that steady traffic settles.
+- **Order.** A consumer gets each key's updates in order, from end to end. A connection's updates are
+  all saved, in the order that it sent them.
+- **Saving.** Nothing is shown before it's on disk, and confirmed writes survive crashes, power failures
+  and disk faults.
+- **Requests.** Each is parsed correctly, reaches the right function, and gets the right error if it's
+  refused. The text of replies, when they're sent, the size of a page and when a `WAIT` wakes are as
+  this page says.
+- **Connections.** Each producer's connections are told apart, and each connection's reads and joins
+  are recorded.
+- **Workers' endings.** A close or a timeout ends a worker, and a prompt one is never taken for silent.
+  A pause lasts until `RESUME` or its worker's end.
+- **Sharing.** Each shard goes to the worker that the two steps name, the shares are even, and `WORKERS`
+  reports them. A shard counts as idle as soon as all that its worker was given is behind the checkpoint,
+  where the proof says only that it never does sooner. Workers who follow the loop get each update
+  exactly once, which is tried with 100 of them, pausing some as they read.
+- **Memory.** Producers and workers can connect again when memory is full. A consumer that has left is
+  wholly forgotten, even after a crash or with 520,000 shards behind it.
+- **Splits and merges.** The flags take effect, every update is counted, and each window's splits and
+  merges are planned and carried out. The earlier of two equal splits is chosen, and steady traffic
+  settles.
