@@ -19,62 +19,48 @@ None.
 9. A shard that isn't idle leaves its worker only by being finished, or by that worker's ending. So
    unless one ends, workers that follow the loop get each update exactly once between them, and each
    key's in order.
-10. Pausing and resuming end no worker, and move no checkpoint.
-11. While a consumer has a worker that isn't paused, no paused one holds an idle shard.
-12. A consumer with no paused worker is answered as if there were no pausing.
-13. A connection that read for a chart that has left can't move the new chart's place, until it joins
+10. A worker ends only in the ways that README.md lists, so never by being paused or resumed.
+11. While a consumer has a worker that isn't paused, no paused one holds an idle shard. Pausing and
+    resuming move no checkpoint.
+12. A connection that read for a chart that has left can't move the new chart's place, until it joins
     that one itself.
-14. A worker ends only in the ways that README.md lists.
 
 ## Other rules
 - Shards are numbered from 1 in the order that they're made, and a split's left half comes first.
 - Of two equally even splits, the one at the earlier key is chosen.
-- A shard is split or merged at most once a window. Calm neighbors are paired from the left, and a
-  new shard has to be quiet for the whole `--calm-windows` before it's merged.
-- When `--max-shards` leaves room for only some splits, the shards with the most traffic get them.
-  Restarting with a lower limit stops further splits, but forces no merges.
+- Calm neighbors are paired from the left, and a new shard has to be quiet for the whole
+  `--calm-windows` before it's merged.
+- Restarting with a lower `--max-shards` stops further splits, but forces no merges.
 - Traffic and quiet streaks aren't saved, so a restart measures afresh.
-- A window stops counting once it has seen 250,000 different keys. Its splits go by what it had
-  counted, and no shard counts as quiet in it.
 - A split or a merge that can't be saved is dropped, and is decided again after the next window.
-- A connection can name its producer only once. One that's replaced finds out at its next `APPEND`.
-  Producers' names have nothing to do with consumers'.
+- Producers' names have nothing to do with consumers'.
 - While a consumer has no workers, several connections may act as it, and share its checkpoints.
   Nothing then stops two of them from reading the same shard.
-- A `WORKER` that's refused doesn't use up the connection's one chance. To every consumer but its
-  own, a worker is an ordinary connection, even after it has ended.
-- A `READ` that returns no updates counts as having read for a chart. A connection's `JOIN` is for the
-  chart that has the name then, so if that one leaves too, the connection has to join the next.
+- A `WORKER` that's refused doesn't use up the connection's one chance.
+- To every consumer but its own, a worker is an ordinary connection, even after it has ended. One that
+  has ended may still send `PAUSE`, `RESUME` and `WORKERS` for its own.
+- A `READ` that returns no updates leaves its shard idle, wherever it starts, but counts as having read
+  for a chart. One that's refused doesn't.
+- A connection's `JOIN` is for the chart that has the name then, so if that one leaves too, the
+  connection has to join the next.
 - A consumer with a long history is gone as soon as its `LEAVE` begins, and the `OK` comes once its
   memory is free. A `JOIN` of that name waits for the same. If the disk fails partway, the reply is
   still `OK`, and the rest is freed once the disk works, or after a restart.
-- A pause ends with its worker, so a takeover, a timeout, a `LEAVE` or a restart lifts it.
-- A worker that has ended may still send `PAUSE` and `RESUME`, as it may `WORKERS`.
 - At most 16 workers' requests wait for the store at once, so that appends don't wait behind them all.
   The others wait their turn, and none is refused.
-- A `READ` that returns no updates leaves a shard idle, wherever it starts.
 - Any whole request restarts a worker's timeout, even one that's refused, but part of a line doesn't.
-  The time that the server takes over a request doesn't count. A server that was held up can't tell
-  when a request arrived, so it keeps a worker whose request is there when it looks.
-- A worker also ends if a reply can't be sent for as long as its timeout, because it isn't reading.
-  If the server was held up meanwhile, the worker gets up to a second more.
+  A server that was held up can't tell when a request arrived, so it keeps a worker whose request is
+  there when it looks.
+- A worker also counts as silent if a reply can't be sent for as long as its timeout, because it isn't
+  reading. If the server was held up meanwhile, the worker gets up to a second more.
 - A consumer may read from before its checkpoint, until it confirms the shard's end. It may also skip
   updates, since the server takes its word for a position.
 - A shutdown answers a worker's `WAIT` with `ERR ended`, and any other early, with whatever there is.
   Other requests that have already arrived are carried out, so a worker's last checkpoint counts.
-- A client's closing its sending side answers its `WAIT` early too, since that can't be told from
-  its having gone.
 - A connection is closed after 5 minutes between requests, if a request takes 30 seconds to arrive,
   if it reads none of a reply for a minute, or if its first line looks like HTTP or TLS.
 
 ### Limits
-- **A shard's busiest key doesn't count toward its being busy.** A key can't be divided, so a split
-  can't relieve its traffic. Two keys that are each just under the limit stay in one shard. So does a
-  key with 100,000 updates a window, along with 1,000 others that have one each.
-- **There are no accounts.** Anyone who can reach the port may append, and may act under any
-  consumer's or worker's name.
-- **Updates are kept forever,** and a new consumer starts from the very first one. A consumer's place
-  in each closed shard stays in memory until it leaves: 3,000 consumers of 500 shards take about 35 MB.
 - **When memory is full, a new consumer's `JOIN` and a `FINISH` get `ERR down`.** Producers and workers
   then use 2 MB that's set aside for them, and are refused only if that runs out. It holds the workers
   of about ten consumers with 256 shards and the longest names, and far more with short ones. Each
@@ -94,20 +80,10 @@ None.
 - **Workers share the server's one core with producers.** With 100 of them over 256 shards, a flood
   goes at about half of its rate with no readers. With 1,000, a new connection may wait for seconds.
   Ending 900 at once over 4,096 shards takes about three seconds.
-- **A window counts at most 250,000 keys.** If a backfill of that many comes first, a flood later in
-  the same window goes unseen until the next. With the longest keys, this many get a producer cut
+- **A window stops counting once it has seen 250,000 different keys.** Its splits go by what it had
+  counted, and no shard counts as quiet in it. So if a backfill of that many comes first, a flood later
+  in the same window goes unseen until the next. With the longest keys, this many get a producer cut
   off under a memory limit of 56 MB.
-- **A producer can't send a whole backlog before it reads a reply.** 100,000 short updates worked.
-  With 400,000, each side waited for the other after about 36,000, and the connection was reset a
-  minute later.
-- **An update that's sent again may be added twice,** so a chart may step back for a moment. A
-  producer that gets no reply can't tell whether it was saved.
-- **`PRODUCER` is optional.** A producer that reconnects without it can leave a key at an old total.
-- **`PAUSE` doesn't take a shard that isn't idle,** because of rule 9. A worker that always reads ahead
-  of its checkpoint keeps that shard until it catches up or ends.
-- **Pausing every worker doesn't stop a chart,** because of rules 3 and 8. So a paused worker gets every
-  shard when the last unpaused one goes.
-- **A slow worker can lift its own pause,** by timing out and connecting again.
 - **A connection remembers each name that it has read for,** until it closes.
 - **Waiting costs time even with no traffic.** Over 256 shards, 3,000 `WAIT`s by connections that aren't
   workers take the whole core, and other requests then take a second or so. Over 4,096, 300 nearly do.
