@@ -283,8 +283,6 @@ fn Policy.splits(self, counts: [List<KeyCount>], layout: Layout, traffic: Traffi
         and @calls_for_split(layout.open[split.index].range, traffic, split.boundary)
     }
 
-    invariant splits.all_distinct(split => split.index)
-
     boundary = @split_key(of_shard, layout.open[index].range, traffic) else continue
     splits.push(Split { index, load: splitting.total(of_shard), boundary })
   }

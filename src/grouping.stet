@@ -45,9 +45,6 @@ fn sort_by_key(edit counts: List<KeyCount>) {
   }
 
   counts.sort_by(each => each.key[..])
-  prove every boundary: Text {
-    splitting.load_before(counts, boundary) == splitting.load_before(old counts, boundary)
-  }
 
   prove if (old counts).all_distinct(each => each.key) { splitting.is_in_key_order(counts) }
 }

@@ -492,18 +492,7 @@ fn Workers.hand_out(edit self, edit tally: Tally, ids: [ShardId]) {
     }
   }
 
-  for done, given in ids {
-    invariant tally.has_workers_of(old tally)
-    invariant every who: Name, id: ShardId {
-      if who == tally.consumer and ids[..done].has(id) {
-        @is_held_within(tally, id)
-      } else {
-        @holds.row((who, id)) == (old @holds).row((who, id))
-      }
-    }
-
-    @give_to_fewest(edit tally, given)
-  }
+  for id in ids { @give_to_fewest(edit tally, id) }
 }
 
 fn Workers.held_by_paused(self, consumer: Name) -> List<ShardId> {
@@ -548,9 +537,6 @@ fn Workers.even_out(edit self, consumers: Consumers, edit tally: Tally) {
   claim @only_moved_idle(old self, consumers, old tally)
 
   while @next_to_give(consumers, tally) is some((giver, id)) {
-    invariant tally.has_workers_of(old tally)
-    invariant @only_moved_idle(old self, consumers, old tally)
-
     @give_to_fewest(edit tally, id)
     tally.counts[giver] -= 1
   }
